@@ -1,0 +1,92 @@
+// An arrow from one lock to another says that a task held the first while it waited for the second.
+import ./held { Held, Lock, Take }
+
+// A take that could have waited, with what its task held just before. Sightings share their Held.
+pub data Sighting { taken: Frozen<Take>, held: Frozen<Held> }
+
+// Whether this is an occurrence of the arrow. A task that asks again for a lock of its own is
+// waiting for itself, whatever else it holds, so that's only an arrow from the lock to itself.
+spec fn Sighting.shows(self, from: Lock, to: Lock) -> Bool {
+  @taken.lock == to and @held.holds.has(from) and (from == to or not @held.holds.has(to))
+}
+
+pub fn Sighting.is_under(self, guard: Lock) -> Bool { @held.has_in_mode(guard, :exclusive) }
+
+// A guard is a lock that was held exclusively in every occurrence. The witnesses are the first
+// occurrence, and each later one that ruled out a guard, so they alone say which guards are left.
+pub data Arrow { count: Int, witnesses: List<Sighting> } where witnesses.size > 0
+
+pub fn Arrow.first(self) -> read Sighting { @witnesses[0] }
+
+pub fn Arrow.has_guard(self, guard: Lock) -> Bool { @witnesses.all(each => each.is_under(guard)) }
+
+fn Arrow.add(edit self, sighting: Sighting) {
+  claim every guard: Lock {
+    @has_guard(guard) == ((old self).has_guard(guard) and sighting.is_under(guard))
+  }
+
+  claim identical(@witnesses, old @witnesses) or identical(@witnesses, old @witnesses + [sighting])
+
+  @count += 1
+  if @first().held.holds.any((lock, _) => not sighting.is_under(lock) and @has_guard(lock)) {
+    @witnesses.push(sighting)
+  }
+}
+
+// The two ends of an arrow: the lock that was held, and the lock that was taken.
+pub type Ends = (Lock, Lock)
+
+// The arrows, in the order that they first occurred. `seen` is every sighting that was recorded.
+pub type Arrows {
+  pub readonly by_ends: Map<Ends, Arrow> = Map(),
+  pub readonly seen: ProofOnly<List<Sighting>> = proof_only([]),
+}
+  // What an arrow cites is an occurrence of that arrow.
+  claim every ends, arrow in @by_ends {
+    every witness in arrow.witnesses { witness.shows(ends.0, ends.1) }
+  }
+
+  // No occurrence is left out, and none lacks one of its arrow's guards.
+  claim every sighting in @seen { is_covered(@by_ends, sighting) }
+
+spec fn is_covered(by_ends: Map<Ends, Arrow>, sighting: Sighting) -> Bool {
+  every from: Lock {
+    if sighting.shows(from, sighting.taken.lock) { covers(by_ends, from, sighting) }
+  }
+}
+
+spec fn covers(by_ends: Map<Ends, Arrow>, from: Lock, sighting: Sighting) -> Bool {
+  by_ends.get((from, sighting.taken.lock)) is some(arrow) and every guard: Lock {
+    if arrow.has_guard(guard) { sighting.is_under(guard) }
+  }
+}
+
+pub fn Arrows.new() -> Arrows { Arrows {} }
+
+fn Arrows.add_one(edit self, from: Lock, sighting: Sighting) {
+  proved require sighting.shows(from, sighting.taken.lock)
+  claim identical(@seen, old @seen)
+  claim covers(@by_ends, from, sighting)
+  claim every other: Lock {
+    if covers(old @by_ends, other, sighting) { covers(@by_ends, other, sighting) }
+  }
+
+  ends = (from, sighting.taken.lock)
+  if edit @by_ends.get(ends) is some(arrow) {
+    arrow.add(sighting)
+  } else {
+    @by_ends[ends] = Arrow { count: 1, witnesses: [sighting] }
+  }
+}
+
+pub fn Arrows.record(edit self, sighting: Sighting) {
+  claim identical(@seen, old @seen + [sighting])
+
+  if sighting.held.has(sighting.taken.lock) {
+    @add_one(sighting.taken.lock, sighting)
+  } else {
+    for from, _ in sighting.held.holds { @add_one(from, sighting) }
+  }
+
+  @seen = proof_only(@seen + [sighting])
+}

@@ -1,0 +1,46 @@
+import ./samples { nested, replay }
+
+// Each arrow, with its count and the lines of its witnesses.
+fn Trace.summary(self) -> Text {
+  @arrows.by_ends
+    .map(((from, to), arrow) => {
+      lines = arrow.witnesses.map(each => each.taken.line.number)
+      "{@locks.name(from)}>{@locks.name(to)} x{arrow.count} {lines}"
+    })
+    .sorted()
+    .join(", ")
+}
+
+test "each held lock gets an arrow to the one that's taken" {
+  expect replay(nested(["a b c", "a b"])).summary() == "a>b x2 [2], a>c x1 [3], b>c x1 [3]"
+}
+
+test "hand-over-hand locking links only the neighbors" {
+  lines = "t take a; t take b; t release a; t take c; t release b; t take d"
+  expect replay(lines).summary() == "a>b x1 [2], b>c x1 [4], c>d x1 [6]"
+}
+
+test "tasks don't share what they hold, and every line is numbered" {
+  expect replay("t take a; ; # note; u take b; booting; t take c").summary() == "a>c x1 [6]"
+}
+
+test "a try-lock is held, but no arrow leads to it" {
+  expect replay("t take a; t try-take b; t take c").summary() == "a>c x1 [3], b>c x1 [3]"
+}
+
+test "an occurrence that rules out a guard is kept as a witness" {
+  expect replay(nested(["g a b", "g a b", "a b", "a b"])).summary().starts_with("a>b x4 [3, 14],")
+}
+
+test "taking a lock again is an arrow to itself, unless it's recursive" {
+  lines = "t take a; t take b; t take a; t release a; t release b; t take c"
+  expect replay(lines).summary() == "a>a x1 [3], a>b x1 [2], a>c x1 [6]"
+  expect replay(lines, ["a"]).summary() == "a>b x1 [2], a>c x1 [6]"
+  expect replay("t take-shared a; t take a", ["a"]).summary() == "a>a x1 [2]"
+}
+
+test "names that aren't UTF-8 stay apart" {
+  var trace = Trace.new([])
+  for byte in [u8(0xfe), 0xff] { trace.add_line(concat(["t take ", [byte]])) }
+  expect trace.locks.count() == 2
+}
