@@ -44,3 +44,9 @@ test "names that aren't UTF-8 stay apart" {
   for byte in [u8(0xfe), 0xff] { trace.add_line(concat(["t take ", [byte]])) }
   expect trace.locks.count() == 2
 }
+
+test "skipped lines and releases of unheld locks are counted" {
+  trace = replay("# note; booting; t release a; t ta; t take a")
+  expect trace.skipped == Tally { count: 2, first: Citation { number: 2, text: "booting" } }
+  expect trace.unheld_releases.count == 1 and trace.unheld_releases.first?.number == 3
+}
