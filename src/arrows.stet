@@ -6,7 +6,7 @@ pub data Sighting { taken: Frozen<Take>, held: Frozen<Held> }
 
 // Whether this is an occurrence of the arrow. A task that asks again for a lock of its own is
 // waiting for itself, whatever else it holds, so that's only an arrow from the lock to itself.
-spec fn Sighting.shows(self, from: Lock, to: Lock) -> Bool {
+pub spec fn Sighting.shows(self, from: Lock, to: Lock) -> Bool {
   @taken.lock == to and @held.holds.has(from) and (from == to or not @held.holds.has(to))
 }
 

@@ -1,0 +1,53 @@
+// Decides whether a circle is protected. A circle is given as its arrows, in order.
+import ./arrows { Arrows, Ends, Sighting }
+import ./audit { Doubt }
+import ./held { Lock }
+
+// The lock that lets only one task into the circle at a time, if there is one.
+pub fn protector(arrows: Arrows, doubts: Map<Lock, Doubt>, circle: [Ends]) -> Lock? {
+  require circle.size > 0
+  require every ends in circle { arrows.by_ends.has(ends) }
+
+  // One exclusive lock was held in every occurrence of all the arrows.
+  claim if result is some(guard) {
+    every sighting in arrows.seen {
+      every ends in circle {
+        if sighting.shows(ends.0, ends.1) {
+          sighting.held.holds.get(guard) is some(hold) and hold.since.mode is :exclusive
+        }
+      }
+    }
+  }
+
+  // Nobody is reassured by a lock that may not be exclusive, or about a task that waits for itself.
+  claim if result is some(guard) { not doubts.has(guard) and circle.size > 1 }
+
+  // No protector is overlooked.
+  claim if result is none and circle.size > 1 {
+    every lock: Lock { doubts.has(lock) or not guards_all(arrows, circle, lock) }
+  }
+
+  if circle.size == 1 { return none }
+  for lock, _ in arrows.by_ends[circle[0]].first().held.holds {
+    if guards_all(arrows, circle, lock) and not doubts.has(lock) { return lock }
+  }
+
+  none
+}
+
+pub fn guards_all(arrows: Arrows, circle: [Ends], lock: Lock) -> Bool {
+  circle.all(ends => arrows.by_ends.get(ends) is some(arrow) and arrow.has_guard(lock))
+}
+
+// The locks that the first occurrence of each arrow was under, outermost first. If the circle is
+// dangerous anyway, a reader needs to be told why each of them doesn't count.
+pub fn apparent_protectors(arrows: Arrows, circle: [Ends]) -> List<Lock> {
+  firsts = circle.map(ends => arrows.by_ends[ends].first())
+  holds = firsts[0].held.holds.values().sorted_by(hold => hold.since.line.number)
+  holds.map(hold => hold.since.lock).filter(lock => firsts.all(first => first.is_under(lock)))
+}
+
+// The first occurrence of the arrow that wasn't under the lock.
+pub fn first_without(arrows: Arrows, ends: Ends, lock: Lock) -> read Sighting? {
+  arrows.by_ends[ends].witnesses.first_where(each => not each.is_under(lock))
+}
