@@ -12,6 +12,14 @@ pub type Reason =
 
 pub data Doubt { line: Citation, reason: Reason }
 
+pub fn Doubt.explanation(self) -> Text {
+  match @reason {
+    :overlap(other) => "two tasks held it at once, by lines {other} and {@line.number}"
+    :retaken => "its holder took it again on line {@line.number}"
+    :stray_release => "a task that didn't hold it released it on line {@line.number}"
+  }
+}
+
 pub type Audit {
   pub readonly doubts: Map<Lock, Doubt> = Map(),  // The first doubt about each lock.
   waiting: Map<Task, Frozen<Take>> = Map(),

@@ -16,7 +16,7 @@ fn with_tool(scene: fn()) {
 
 test "reads a file or standard input" with scenarios {
   with_tool(() => {
-    expect run_command("log") == CommandResult { stdout: "6 events\n" }
+    expect run_command("log").stdout.starts_with("1 dangerous circle, 0 protected\n6 events,")
     expect run_command("", input: crossed) == run_command("log")
     expect run_command("-", input: crossed) == run_command("log")
   })
@@ -30,5 +30,15 @@ test "a log that's missing or has no events is refused" with scenarios {
       exit_code: 2,
       stderr: "lockpic: the log has no lines like `TASK take LOCK`\n",
     }
+  })
+}
+
+test "the options reach the search" with scenarios {
+  with_tool(() => {
+    expect run_command("log --max-length 1").stdout
+      .contains("There are circles of more than 1 lock.")
+    expect run_command("log --enlarge 0").stdout.contains("Counted but not shown: 1 circle.")
+    expect run_command("--recursive a", input: "t take a\nt take a").stdout.contains("0 dangerous")
+    expect run_command(each("log --max-length 0", "log --enlarge -1")).exit_code == 2
   })
 }

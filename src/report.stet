@@ -1,0 +1,52 @@
+// The findings as plain text. Unlike the picture, this lists every arrow and shortens nothing.
+import printf
+import ./study { Study, counted }
+
+fn add_ranks(edit lines: List<Text>, study: Study) {
+  (nested, lone) = study.nested_and_lone()
+  lines.extend(["", "Locks, outermost first"])
+  by_rank = nested.sorted_by(lock => study.ranking.ranks[lock])
+  for row in by_rank.chunks_by(lock => study.ranking.ranks[lock]) {
+    lines.push("  {study.ranking.ranks[row[0]] + 1}: {row.map(lock => study.name(lock)).join(" ")}")
+  }
+
+  if not lone.is_empty() {
+    lines.push("  no arrows: {lone.map(lock => study.name(lock)).join(" ")}")
+  }
+}
+
+fn add_circles(edit lines: List<Text>, study: Study) {
+  for at, circle in study.findings.worst {
+    lines.extend(["", "Circle {at + 1}, {circle.role().name}: {study.route(circle)}"])
+    for reason in study.reasons(circle) { lines.push("  {reason}") }
+    for ends in circle.arrows {
+      for exhibit in study.exhibits(circle, ends) {
+        lines.push("  {study.name(ends.0)} → {study.name(ends.1)}, {study.caption(ends, exhibit)}")
+        for quote in exhibit.quotes { lines.push("    {quote.line.number}: {quote.line.text}") }
+      }
+    }
+  }
+}
+
+fn add_arrows(edit lines: List<Text>, study: Study) {
+  lines.extend(["", "Arrows"])
+  for (from, to), arrow in study.trace.arrows.by_ends {
+    first = arrow.first()
+    cited =
+      "line {first.taken.line.number}, held since line {first.held.holds[from].since.line.number}"
+    lines.push(
+      "  {study.name(from)} → {study.name(to)}: {cited}, seen {counted(arrow.count, "time")}"
+    )
+  }
+}
+
+pub fn write(study: Study) -> Text {
+  var lines: List<Text> = [study.headline(), study.totals()]
+  lines.extend(study.caveats())
+  add_ranks(edit lines, study)
+  add_circles(edit lines, study)
+  add_arrows(edit lines, study)
+
+  // A log's control characters mustn't reach a terminal.
+  lines.map(line => printf.replace_control_chars(line.replace("\t", " ")) + "\n").join("")
+}

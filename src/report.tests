@@ -1,0 +1,62 @@
+import ./samples { nested, replay }
+
+fn report_of(lines: Str) -> Text { write(Study.new(replay(lines), 4, 100)) }
+
+test "a circle that's under its outer lock only at first" {
+  expect report_of(nested(["g a b", "g b a", "b a", "x"])) == """
+    1 dangerous circle, 0 protected
+    18 events, 4 tasks, 4 locks, 4 arrows
+
+    Locks, outermost first
+      1: g
+      2: b
+      3: a
+      no arrows: x
+
+    Circle 1, dangerous: a → b → a
+      No one exclusive lock is known to cover every occurrence of these arrows.
+      g covers some, but wasn't held exclusively at line 14.
+      a → b, seen 1 time, first in task t0
+        1: t0 take g
+        2: t0 take a
+        3: t0 take b
+      b → a, seen 2 times, first in task t1
+        7: t1 take g
+        8: t1 take b
+        9: t1 take a
+      b → a, without g, in task t2
+        13: t2 take b
+        14: t2 take a
+
+    Arrows
+      g → a: line 2, held since line 1, seen 2 times
+      g → b: line 3, held since line 1, seen 2 times
+      a → b: line 3, held since line 2, seen 1 time
+      b → a: line 9, held since line 8, seen 2 times
+
+    """
+}
+
+test "a protected circle names its protector" {
+  expect report_of(nested(["g a b", "g b a"]))
+    .contains("Circle 1, protected: a → b → a\n  g was held exclusively in every occurrence")
+}
+
+test "a damaged log is owned up to" {
+  text = report_of("u release z; " + nested(["g a b", "g b a"]).replace("t0 release g", "t0 rel"))
+  expect text.contains("Skipped 1 line with no lock event, starting at line 5.")
+  expect text.contains("Ignored 1 release of a lock that wasn't held, starting at line 1.")
+  expect text.contains("g isn't trusted to protect a circle: two tasks held it at once")
+  expect text.contains("g seems to, but two tasks held it at once, by lines 2 and 8.")
+}
+
+test "so is a search that stopped short" {
+  text = write(Study.new(replay(nested(["a b", "b c", "c a", "x x"])), 2, 0))
+  expect text.starts_with("1 dangerous circle of up to 2 locks, 0 protected\n")
+  expect text.contains("There are circles of more than 2 locks.")
+  expect text.contains("Counted but not shown: 1 circle.")
+}
+
+test "control characters aren't passed on" {
+  expect not report_of(nested(["a\u{1b}[2J b", "b a\u{1b}[2J"])).contains("\u{1b}")
+}

@@ -1,0 +1,182 @@
+// All that was learned from a log, and the sentences that the report and the picture share.
+import ./arrows { Arrow, Ends, Sighting }
+import ./cycles { Length }
+import ./findings { Circle, Findings }
+import ./held { Citation, Lock }
+import ./ranking { Ranking }
+import ./trace { Trace }
+import ./verdict
+
+pub data Study { trace: Trace, findings: Findings, ranking: Ranking }
+
+pub fn Study.new(take replayed: Trace, max_length: Length, max_enlarged: Size) -> Study {
+  Study {
+    findings: findings.find(replayed, max_length, max_enlarged),
+    ranking: ranking.rank(replayed.locks.count(), replayed.arrows),
+    trace: replayed,
+  }
+}
+
+pub fn Study.name(self, lock: Lock) -> Text { @trace.locks.name(lock) }
+
+pub fn Study.arrow(self, ends: Ends) -> read Arrow { @trace.arrows.by_ends[ends] }
+
+// The locks that have an arrow, and those that have none.
+pub fn Study.nested_and_lone(self) -> (List<Lock>, List<Lock>) {
+  var nested = Set<Lock>()
+  for (from, to), _ in @trace.arrows.by_ends { nested.extend([from, to]) }
+  locks = List.filled_by(@trace.locks.count(), lock => Lock(lock))
+  (locks.filter(lock => nested.has(lock)), locks.filter(lock => not nested.has(lock)))
+}
+
+pub fn counted(count: Int, noun: Str) -> Text {
+  "{count.with_commas()} {noun}{if count == 1 { "" } else { "s" }}"
+}
+
+pub fn Study.headline(self) -> Text {
+  dangerous = counted(@findings.dangerous_count, "dangerous circle")
+  scope = if @findings.longer is :no {
+    ""
+  } else {
+    " of up to {counted(@findings.max_length, "lock")}"
+  }
+
+  "{dangerous}{scope}, {@findings.protected_count.with_commas()} protected"
+}
+
+pub fn Study.totals(self) -> Text {
+  parts = [
+    counted(@trace.event_count, "event"),
+    counted(@trace.tasks.count(), "task"),
+    counted(@trace.locks.count(), "lock"),
+    counted(@trace.arrows.by_ends.size, "arrow"),
+  ]
+
+  parts.join(", ")
+}
+
+// Each way in which the findings may be incomplete.
+pub fn Study.caveats(self) -> List<Text> {
+  var notes = List<Text>()
+  longer = "circles of more than {counted(@findings.max_length, "lock")}"
+  match @findings.longer {
+    :no => {}
+    :maybe => notes.push("There may be {longer}. Raise --max-length to look for them.")
+    :yes => notes.push("There are {longer}. Raise --max-length to see them.")
+  }
+
+  left_out = @findings.dangerous_count + @findings.protected_count - @findings.worst.size
+  if left_out > 0 {
+    notes.push("Counted but not shown: {counted(left_out, "circle")}. Raise --enlarge to see more.")
+  }
+
+  if @trace.skipped.first is some(line) {
+    count = counted(@trace.skipped.count, "line")
+    notes.push("Skipped {count} with no lock event, starting at line {line.number}.")
+  }
+
+  if @trace.unheld_releases.first is some(line) {
+    count = counted(@trace.unheld_releases.count, "release")
+    notes.push("Ignored {count} of a lock that wasn't held, starting at line {line.number}.")
+  }
+
+  for lock, doubt in @trace.audit.doubts {
+    notes.push("{@name(lock)} isn't trusted to protect a circle: {doubt.explanation()}.")
+  }
+
+  notes
+}
+
+// Such as "a → b → a".
+pub fn Study.route(self, circle: Circle) -> Text {
+  "{circle.arrows.map(ends => @name(ends.0)).join(" → ")} → {@name(circle.arrows[0].0)}"
+}
+
+// The locks that seem to protect a dangerous circle, if you only look at the first occurrences.
+fn Study.near_misses(self, circle: Circle) -> List<Lock> {
+  if circle.protector is not none or circle.arrows.size == 1 { return [] }
+  verdict.apparent_protectors(@trace.arrows, circle.arrows)
+}
+
+// Why the circle got its verdict.
+pub fn Study.reasons(self, circle: Circle) -> List<Text> {
+  var reasons = List<Text>()
+  if circle.protector is some(lock) {
+    reasons.push("{@name(lock)} was held exclusively in every occurrence of every arrow.")
+  } else if circle.arrows.size == 1 {
+    reasons.push(
+      "A task asked for a lock that it already held. If that's allowed, use --recursive."
+    )
+  } else {
+    reasons.push("No one exclusive lock is known to cover every occurrence of these arrows.")
+  }
+
+  for lock in @near_misses(circle) {
+    lines = circle.arrows.filter_map(
+      ends => verdict.first_without(@trace.arrows, ends, lock)?.taken.line.number
+    )
+    reasons.push(
+      if lines.min() is some(number) {
+        "{@name(lock)} covers some, but wasn't held exclusively at line {number}."
+      } else {
+        "{@name(lock)} seems to, but {@trace.audit.doubts[lock].explanation()}."
+      }
+    )
+  }
+
+  if circle.is_detour {
+    reasons.push("A shorter circle runs through some of the same locks.")
+  }
+
+  reasons
+}
+
+// What a quoted line shows: the task taking an outer lock, the arrow's first lock or its second.
+pub type Part = outer | holding | taking
+
+pub data Quote { part: Part, line: Citation }
+
+// One occurrence of an arrow. `without` has the near misses that it rules out.
+pub data Exhibit { task: Text, quotes: List<Quote>, without: List<Lock> }
+
+fn Study.exhibit(
+  self,
+  sighting: Sighting,
+  from: Lock,
+  outer: [Lock],
+  take without: List<Lock>,
+) -> Exhibit {
+  holds = sighting.held.holds
+  var quotes =
+    outer.filter_map(lock => Quote { part: :outer, line: (try holds.get(lock)).since.line })
+  quotes.push(Quote { part: :holding, line: holds[from].since.line })
+  quotes.push(Quote { part: :taking, line: sighting.taken.line })
+  quotes.sort_by(quote => quote.line.number)
+  Exhibit { task: @trace.tasks.name(sighting.taken.task), quotes, without }
+}
+
+// The arrow's first occurrence, and any later ones that the circle's verdict depends on.
+pub fn Study.exhibits(self, circle: Circle, ends: Ends) -> List<Exhibit> {
+  near_misses = @near_misses(circle)
+  outer: List<Lock> = if circle.protector is some(lock) { [lock] } else { copy near_misses }
+  var exhibits = List<Exhibit>()
+  for at, witness in @arrow(ends).witnesses {
+    without = near_misses.filter(
+      lock => verdict.first_without(@trace.arrows, ends, lock)?.taken.line.number
+        == witness.taken.line.number
+    )
+    if at == 0 or not without.is_empty() {
+      exhibits.push(@exhibit(witness, ends.0, outer, without))
+    }
+  }
+
+  exhibits
+}
+
+pub fn Study.caption(self, ends: Ends, exhibit: Exhibit) -> Text {
+  if exhibit.without.is_empty() {
+    "seen {counted(@arrow(ends).count, "time")}, first in task {exhibit.task}"
+  } else {
+    "without {exhibit.without.map(lock => @name(lock)).join(" or ")}, in task {exhibit.task}"
+  }
+}
