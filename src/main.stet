@@ -2,6 +2,7 @@
 import cli
 import io
 import ./cycles { Length }
+import ./picture
 import ./report
 import ./study { Study }
 import ./trace { Trace }
@@ -9,23 +10,49 @@ import ./trace { Trace }
 // Draws the order in which a kernel's tasks take their locks, and the circles in that order.
 data Options {
   log: cli.FileOrDash?,    // lines of `TASK take|release LOCK` (default: standard input)
+  out: cli.File?,          // save to FILE (default: standard output)
+  text: Bool,              // write a text report, and not an SVG picture
   max_length: Length = 4,  // look for circles of up to N locks
   enlarge: Size = 100,     // show the log lines of the worst N circles
   recursive: List<Text>,   // a lock that its holder may take again
 }
 
-Options is cli.Cli { log as "LOG", recursive as "--recursive LOCK" }
+Options is cli.Cli {
+  log as "LOG", out as "-o --out FILE", recursive as "--recursive LOCK"
+}
 
-fn read_trace(path: Path?, recursive: [Text]) -> Trace {
-  var replayed = Trace.new(recursive)
-  io.reader_or_stdin(path).each_line(line => replayed.add_line(line))
+type OutIsLog {}
+
+// The log may have taken a week to catch, so this fails if saving to `out` would replace it.
+fn open_log(log: Path?, out: Path?) -> io.Reader {
+  if log is some(path) {
+    if out is some(target) and io.is_same_file(path, target) { fail OutIsLog {} }
+    return io.reader(path)
+  }
+
+  redirected = io.open_stdin() else return io.stdin()
+  if out is some(target)
+      and io.stat(target) is some(stat)
+      and stat.is_same_file(redirected.stat()) {
+    fail OutIsLog {}
+  }
+
+  redirected.into_reader()
+}
+
+fn read_trace(options: Options) -> Trace {
+  var replayed = Trace.new(options.recursive)
+  open_log(options.log?.path(), options.out?.path()).each_line(line => replayed.add_line(line))
   replayed
 }
 
 fn main() -> u8 {
   options = cli.read<Options>("lockpic") catch e { return cli.report(e) }
-  replayed = read_trace(options.log?.path(), options.recursive) catch e {
-    return io.report(2, "lockpic: {e}")
+  replayed = read_trace(options) catch e {
+    return match e {
+      OutIsLog(_) => cli.report(cli.invalid("lockpic", "--out is the log"))
+      io.Error(reason) => io.report(2, "lockpic: {reason}")
+    }
   }
 
   // An empty picture would look like good news.
@@ -33,7 +60,12 @@ fn main() -> u8 {
     return io.report(2, "lockpic: the log has no lines like `TASK take LOCK`")
   }
 
-  output = report.write(Study.new(replayed, options.max_length, options.enlarge))
-  io.with_stdout(add => add(output)) catch e { return io.report(3, "lockpic: {e}") }
+  result = Study.new(replayed, options.max_length, options.enlarge)
+  output = if options.text { report.write(result) } else { picture.draw(result) }
+  io.save_or_print(options.out?.path(), add => add(output)) catch e {
+    return io.report(3, "lockpic: {e}")
+  }
+
+  if options.out is not none { io.print_error(result.headline()) }
   0
 }

@@ -1,5 +1,5 @@
 // These tests run the real main on a simulated machine.
-import server/scenarios { CommandResult, run_command }
+import server/scenarios { CommandResult, check_all_or_nothing, read_file, run_command }
 
 const crossed = """
   one take a
@@ -16,7 +16,8 @@ fn with_tool(scene: fn()) {
 
 test "reads a file or standard input" with scenarios {
   with_tool(() => {
-    expect run_command("log").stdout.starts_with("1 dangerous circle, 0 protected\n6 events,")
+    expect run_command("log --text").stdout
+      .starts_with("1 dangerous circle, 0 protected\n6 events,")
     expect run_command("", input: crossed) == run_command("log")
     expect run_command("-", input: crossed) == run_command("log")
   })
@@ -41,4 +42,26 @@ test "the options reach the search" with scenarios {
     expect run_command("--recursive a", input: "t take a\nt take a").stdout.contains("0 dangerous")
     expect run_command(each("log --max-length 0", "log --enlarge -1")).exit_code == 2
   })
+}
+
+test "the picture is printed or saved" with scenarios {
+  with_tool(() => {
+    printed = run_command("log").stdout
+    expect printed.starts_with("<svg ") and printed.ends_with("</svg>\n")
+    expect run_command("log -o out.svg")
+      == CommandResult { stderr: "1 dangerous circle, 0 protected\n" }
+    expect read_file("out.svg") == printed
+    expect run_command("log -o missing/out.svg").exit_code == 3
+  })
+}
+
+test "the picture never overwrites the log" with scenarios {
+  with_tool(() => {
+    expect run_command(each("log -o log", "log -o ./log")).exit_code == 2
+    expect read_file("log") == crossed
+  })
+}
+
+test "whatever fails, the picture is saved whole or not at all" with scenarios {
+  with_tool(() => check_all_or_nothing("log -o out.svg"))
 }

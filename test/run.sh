@@ -22,6 +22,16 @@ printf 'one take a\none take b\n' > log
 expect_exit 0 "$PROGRAM" log
 expect_text out '2 events'
 
+# The log is never overwritten, however it's named.
+cp log original
+ln -s log link
+expect_exit 2 "$PROGRAM" log -o link
+expect_exit 2 "$PROGRAM" -o log < log
+cmp log original
+
+expect_exit 0 "$PROGRAM" -o saved.svg < log
+cat log | "$PROGRAM" | cmp - saved.svg
+
 expect_exit 2 "$PROGRAM" missing
 expect_text err 'no such file or folder'
 
