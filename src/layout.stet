@@ -90,7 +90,7 @@ fn Layout.untangle(edit self) {
     count = @crossings()
     if count < fewest {
       fewest = count
-      best = (@rows, @places)
+      best = (copy @rows, copy @places)
     }
   }
 

@@ -1,11 +1,16 @@
 // Puts the whole picture together, from top to bottom.
 import ./cards
-import ./study { Study }
-import ./svg { Drawing }
+import ./arrows { Ends }
+import ./findings { Role }
+import ./held { Lock }
+import ./hierarchy
+import ./study { Study, counted }
+import ./svg { Drawing, LockSize, Point }
 
 const margin = 28.0
 const padding = 20.0
 const usual_width = 1120.0
+const key = "An arrow leads from a held lock to one that was then taken. Its number is the log line where that first happened."
 
 fn add_header(edit page: Drawing, study: Study) {
   ink = if study.findings.dangerous_count > 0 { "ink dangerous" } else { "" }
@@ -26,15 +31,102 @@ fn add_caveats(edit page: Drawing, caveats: [Text]) {
   page.height += notes.height + 36.0
 }
 
+table legend_entry(role: Role) -> Str {
+  :orderly   => "on no circle"
+  :long      => "only on a longer circle"
+  :protected => "on a protected circle"
+  :dangerous => "on a dangerous circle"
+}
+
+fn add_legend(edit body: Drawing, study: Study) {
+  var x = 0.0
+  y = body.height + 18.0
+  for role in Role.all {
+    if role is :long and study.findings.longer is not :yes { continue }
+    body.add(svg.arrow(role, "M{Point { x, y }.coordinates()}h30"))
+    body.add(svg.text("", x + 48.0, y, legend_entry(role)))
+    x += 84.0 + 7.0 * F64(legend_entry(role).size)
+  }
+
+  body.height += 42.0
+}
+
+// Locks that have no arrow have no rank either, so they're only listed.
+fn add_lone_locks(edit body: Drawing, study: Study, locks: [Lock]) {
+  if locks.is_empty() { return }
+  body.height += 14.0
+  body.add_prose("quiet", 0.0, body.width, "These locks have no arrows:")
+
+  pitch = LockSize.small.height + 8.0
+  var x = 0.0
+  for lock in locks {
+    width = svg.lock_width(:small, study.name(lock))
+    if x + width > body.width {
+      x = 0.0
+      body.height += pitch
+    }
+
+    center = Point { x: x + width / 2.0, y: body.height + pitch / 2.0 }
+    body.add(svg.lock(:small, :orderly, center, study.name(lock)))
+    x += width + 8.0
+  }
+
+  body.height += pitch
+}
+
+fn add_omissions(edit body: Drawing, study: Study, drawn: [Ends]) {
+  is_drawn = Set.of(drawn)
+  omitted = study.trace.arrows.by_ends.keys().filter(ends => not is_drawn.has(ends))
+  if omitted.is_empty() { return }
+
+  closing = omitted.count(ends => not hierarchy.points_down(study, ends))
+  var sentence = "Not drawn: {counted(omitted.size - closing, "arrow")} implied by a chain above"
+  if closing > 0 {
+    sentence += ", and {closing.with_commas()} on circles that aren't enlarged"
+  }
+
+  body.height += 10.0
+  body.add_prose("quiet", 0.0, body.width, "{sentence}. --text lists every arrow.")
+}
+
+// The panel with the hierarchy in it. It's at least `min_width` wide.
+fn draw_order(study: Study, min_width: F64) -> Drawing {
+  (nested, lone) = study.nested_and_lone()
+  drawn = hierarchy.arrows_to_draw(study)
+  var body = Drawing { width: min_width - 2.0 * padding, height: 48.0 }
+  body.add(svg.text("heading", 0.0, 30.0, "Order of acquisition"))
+  body.add_prose("quiet", 0.0, body.width, key)
+  add_legend(edit body, study)
+
+  ranks = hierarchy.draw(study, nested, drawn, body.width)
+  body.place(ranks, 0.0, body.height)
+  body.height += ranks.height
+  add_omissions(edit body, study, drawn)
+  add_lone_locks(edit body, study, lone)
+
+  var panel = Drawing {
+    width: max(body.width, ranks.width) + 2.0 * padding,
+    height: body.height + padding,
+  }
+
+  panel.add(svg.box("panel", 0.0, 0.0, panel.width, panel.height, 10.0))
+  panel.place(body, padding, 0.0)
+  panel
+}
+
 pub fn draw(study: Study) -> Text {
   circles = cards.draw(study, usual_width)
   var page = Drawing { width: max(usual_width, circles.width) }
   add_header(edit page, study)
   add_caveats(edit page, study.caveats())
+
+  order = draw_order(study, page.width)
+  page.place(order, 0.0, page.height + 16.0)
+  page.height += 16.0 + order.height
   page.place(circles, 0.0, page.height)
   page.height += circles.height
 
-  var sheet = Drawing { width: page.width + 2.0 * margin, height: page.height + 2.0 * margin }
+  var sheet = Drawing { width: order.width + 2.0 * margin, height: page.height + 2.0 * margin }
   sheet.place(page, margin, margin)
   sheet.document("Lock order: {study.headline()}")
 }

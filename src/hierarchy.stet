@@ -1,0 +1,262 @@
+// Draws the locks by rank, with the outermost at the top.
+//
+// Locks sit in the even rows. An arrow has a slot of its own in each row that it passes, so it
+// never runs behind a lock or a tag, and its tag sits in the odd row next to the lock it points at.
+import markup
+import ./arrows { Ends }
+import ./findings { Role }
+import ./held { Lock }
+import ./layout { Link, Slot }
+import ./study { Study, counted }
+import ./svg { Drawing, LockSize, Point }
+
+const rank_gutter = 104.0
+const loop_reach = 30.0
+
+// The arrows that make up the hierarchy, those of the enlarged circles, and those that close a
+// circle that was too long to search.
+pub fn arrows_to_draw(study: Study) -> List<Ends> {
+  var chosen = Set<Ends>()
+  for outer in 0..study.trace.locks.count() {
+    for inner in study.ranking.directly_inside(outer) { chosen.add((outer, inner)) }
+  }
+
+  for circle in study.findings.worst { chosen.extend(circle.arrows) }
+  for ends, role in study.findings.roles {
+    if role is :long and not points_down(study, ends) { chosen.add(ends) }
+  }
+
+  chosen.into_list()
+}
+
+pub fn points_down(study: Study, ends: Ends) -> Bool {
+  study.ranking.ranks[ends.0] < study.ranking.ranks[ends.1]
+}
+
+fn cited_line(study: Study, ends: Ends) -> Int { study.arrow(ends).first().taken.line.number }
+
+// The slots that an arrow joins, from top to bottom, whichever way it points.
+data Route { ends: Ends, slots: List<Size>, tag: Size }
+
+// The first slots are the locks', in the order of `locks`. `loops` has those with an arrow to
+// themselves.
+type Plan {
+  locks: Set<Lock>,
+  loops: Set<Lock>,
+  slots: List<Slot> = [],
+  links: List<Link> = [],
+  routes: List<Route> = [],
+}
+
+fn Plan.slot_of(self, lock: Lock) -> Size { @locks.position(lock) else panic("it has an arrow") }
+
+fn Plan.add_route(edit self, study: Study, ends: Ends) {
+  is_down = points_down(study, ends)
+  top = @slot_of(if is_down { ends.0 } else { ends.1 })
+  bottom = @slot_of(if is_down { ends.1 } else { ends.0 })
+  first_row = @slots[top].row + 1
+  last_row = @slots[bottom].row - 1
+  tag = @slots.size + (if is_down { last_row - first_row } else { 0 })
+
+  var passed: List<Size> = [top]
+  for row in first_row..=last_row {
+    width = if @slots.size == tag { svg.tag_width(cited_line(study, ends)) + 12.0 } else { 16.0 }
+    passed.push(@slots.size)
+    @slots.push(Slot { row, width })
+  }
+
+  passed.push(bottom)
+
+  // A circle's locks are kept close together, and a long arrow is kept straight.
+  pull = if study.findings.role(ends) is :orderly { 1.0 } else { 2.0 }
+  for at in 1..passed.size {
+    stiffness = if at == 1 or at == passed.size - 1 { pull } else { 4.0 * pull }
+    @links.push(Link { upper: passed[at - 1], lower: passed[at], stiffness })
+  }
+
+  @routes.push(Route { ends, slots: passed, tag })
+}
+
+fn Plan.new(study: Study, locks: [Lock], arrows: [Ends]) -> Plan {
+  loops = arrows.filter(((from, to)) => from == to).map(ends => ends.0)
+  var plan = Plan { locks: Set.of(locks), loops: Set.of(loops) }
+  for lock in locks {
+    var width = svg.lock_width(:small, study.name(lock)) + 24.0
+    if plan.loops.has(lock) {
+      width += 2.0 * (loop_reach + svg.tag_width(cited_line(study, (lock, lock))))
+    }
+
+    plan.slots.push(Slot { row: 2 * study.ranking.ranks[lock], width })
+  }
+
+  for ends in arrows {
+    if ends.0 != ends.1 { plan.add_route(study, ends) }
+  }
+
+  plan
+}
+
+// The middle of each row. Rows are further apart where arrows have far to go sideways.
+fn Plan.row_levels(self, centers: [F64]) -> List<F64> {
+  var gaps = List.filled(@slots.map(slot => slot.row + 1).max() else 0, 44.0)
+  for link in @links {
+    edit gap = gaps[@slots[link.upper].row]
+    gap = max(gap, 30.0 + 2.2 * (centers[link.upper] - centers[link.lower]).abs().sqrt())
+  }
+
+  var levels = List<F64>(), y = 24.0
+  for gap in gaps {
+    levels.push(y)
+    y += gap
+  }
+
+  levels
+}
+
+// Where each route meets its top lock, or its bottom one. The arrows on one edge of a lock are
+// spread along it, in the order that they head off in.
+fn Plan.ports(self, study: Study, points: [Point], is_top: Bool) -> List<F64> {
+  var by_lock = Map<Size, List<(F64, Int)>>(), ports = List.filled(@routes.size, 0.0)
+  for at, route in @routes {
+    slots = if is_top { copy route.slots } else { route.slots.reversed() }
+    by_lock.get_or_insert(slots[0], []).push((points[slots[1]].x, at))
+  }
+
+  for slot, headings in by_lock {
+    room = svg.lock_width(:small, study.name(@locks.key_at(slot))) - 8.0
+    spacing = min(room / F64(headings.size), 28.0)
+    for order, (_, at) in headings.sorted_by(((x, _)) => x) {
+      ports[at] = points[slot].x + (F64(order) - F64(headings.size - 1) / 2.0) * spacing
+    }
+  }
+
+  ports
+}
+
+// A smooth path that's vertical at each of the points.
+fn curve_through(points: [Point]) -> Text {
+  var path = "M{points[0].coordinates()}"
+  for at in 1..points.size {
+    (from, to) = (points[at - 1], points[at])
+    y = (from.y + to.y) / 2.0
+    path.add(
+      "C{Point { ..from, y }.coordinates()} {Point { ..to, y }.coordinates()} {to.coordinates()}"
+    )
+  }
+
+  path
+}
+
+fn route_path(
+  route: Route,
+  points: [Point],
+  top_port: F64,
+  bottom_port: F64,
+  is_down: Bool,
+) -> Text {
+  half = LockSize.small.height / 2.0
+  last = route.slots.size - 1
+  top_y = points[route.slots[0]].y + half + (if is_down { 0.0 } else { svg.arrowhead })
+  bottom_y = points[route.slots[last]].y - half - (if is_down { svg.arrowhead } else { 0.0 })
+
+  var stops: List<Point> = [Point { x: top_port, y: top_y }]
+  for at in 1..last {
+    point = points[route.slots[at]]
+    if at % 2 == 0 {
+      // It goes straight through a row of locks.
+      stops.extend([Point { ..point, y: point.y - half }, Point { ..point, y: point.y + half }])
+    } else {
+      stops.push(point)
+    }
+  }
+
+  stops.push(Point { x: bottom_port, y: bottom_y })
+  if not is_down { stops.reverse() }
+  curve_through(stops)
+}
+
+// An arrow with its tag. Its hint quotes the two lines of its first occurrence.
+fn cited_arrow(study: Study, ends: Ends, path: Str, tag: Point) -> Html {
+  arrow = study.arrow(ends)
+  role = study.findings.role(ends)
+  cited = [arrow.first().held.holds[ends.0].since.line, arrow.first().taken.line]
+  heading = "{study.name(ends.0)} → {study.name(ends.1)}, seen {counted(arrow.count, "time")}"
+  quotes = cited.map(line => "\n{line.number}: {svg.printable(line.text)}").join("")
+  shapes = [svg.arrow(role, path), svg.tag(role, tag, cited_line(study, ends))]
+  svg.with_hint(svg.printable(heading) + quotes, shapes)
+}
+
+// An arrow from a lock's right side back to itself.
+fn loop_arrow(study: Study, lock: Lock, center: Point) -> Html {
+  side = center.x + svg.lock_width(:small, study.name(lock)) / 2.0
+  start = Point { x: side, y: center.y - 10.0 }
+  end = Point { x: side + svg.arrowhead, y: center.y + 10.0 }
+  path = "M{start.coordinates()}h20a10 10 0 0 1 0 20L{end.coordinates()}"
+  x = side + loop_reach + svg.tag_width(cited_line(study, (lock, lock))) / 2.0
+  cited_arrow(study, (lock, lock), path, Point { ..center, x })
+}
+
+fn add_ranks(edit drawing: Drawing, levels: [F64]) {
+  for row in 0..levels.size by 2 {
+    drawing.add(svg.box("band", 0.0, levels[row] - 22.0, drawing.width, 44.0, 6.0))
+    end = if row == 0 { "outermost" } else if row == levels.size - 1 { "innermost" } else { "" }
+    drawing.add(svg.text("quiet", 10.0, levels[row], "{row / 2 + 1}  {end}"))
+  }
+}
+
+// Each lock takes the color of the worst circle that it's on.
+fn lock_roles(study: Study) -> List<Role> {
+  var roles = List.filled(study.trace.locks.count(), Role.orderly)
+  for (from, _), role in study.findings.roles {
+    if Int(role) > Int(roles[from]) { roles[from] = role }
+  }
+
+  roles
+}
+
+// Draws these locks and the arrows among them. The drawing is at least `min_width` wide.
+pub fn draw(study: Study, locks: [Lock], arrows: [Ends], min_width: F64) -> Drawing {
+  plan = Plan.new(study, locks, arrows)
+  centers = layout.arrange(plan.slots, plan.links)
+  levels = plan.row_levels(centers)
+  right_edges = List.filled_by(centers.size, slot => centers[slot] + plan.slots[slot].width / 2.0)
+  used = right_edges.max_by(edge => edge) else return Drawing {}
+
+  var drawing = Drawing { width: max(min_width, rank_gutter + used) }
+  drawing.height = levels[levels.size - 1] + 24.0
+  left = max(rank_gutter, (drawing.width - used) / 2.0)
+  points = List.filled_by(centers.size, slot => Point {
+    x: left + centers[slot],
+    y: levels[plan.slots[slot].row],
+  })
+
+  add_ranks(edit drawing, levels)
+
+  top_ports = plan.ports(study, points, is_top: true)
+  bottom_ports = plan.ports(study, points, is_top: false)
+  var shapes = List<(Int, Html)>()
+  for at, route in plan.routes {
+    is_down = points_down(study, route.ends)
+    path = route_path(route, points, top_ports[at], bottom_ports[at], is_down)
+    shapes.push(
+      (
+        Int(study.findings.role(route.ends)),
+        cited_arrow(study, route.ends, path, points[route.tag]),
+      )
+    )
+  }
+
+  // The worst arrows are drawn on top.
+  shapes.sort_by(((severity, _)) => severity)
+  for (_, shape) in take shapes { drawing.add(shape) }
+  for lock in plan.loops {
+    drawing.add(loop_arrow(study, lock, points[plan.slot_of(lock)]))
+  }
+
+  roles = lock_roles(study)
+  for slot, lock in locks {
+    drawing.add(svg.lock(:small, roles[lock], points[slot], study.name(lock)))
+  }
+
+  drawing
+}

@@ -1,0 +1,25 @@
+import ./samples { nested, replay }
+
+fn drawn(paths: [Str], max_enlarged: Size) -> List<Text> {
+  study = Study.new(replay(nested(paths)), 2, max_enlarged)
+  arrows_to_draw(study).map(((from, to)) => study.name(from) + study.name(to)).sorted()
+}
+
+test "an implied arrow is drawn only if it's on an enlarged circle" {
+  expect drawn(["a b c"], 9) == ["ab", "bc"]
+  expect drawn(["a b c", "c a"], 9) == ["ab", "ac", "bc", "ca"]
+  expect drawn(["a b c", "c a"], 0) == ["ab", "bc"]
+}
+
+test "a circle that was too long to search is still closed" {
+  expect drawn(["a b", "b c", "c a"], 9) == ["ab", "bc", "ca"]
+}
+
+test "a path runs from the held lock to the taken one, whichever is higher" {
+  route = Route { ends: (0, 1), slots: [0, 2, 1], tag: 2 }
+  points = [0.0, 100.0, 50.0].map(y => Point { x: 0.0, y })
+  down = route_path(route, points, 1.0, 2.0, is_down: true)
+  up = route_path(route, points, 1.0, 2.0, is_down: false)
+  expect down.starts_with("M1 15C") and down.ends_with(" 2 76")
+  expect up.starts_with("M2 85C") and up.ends_with(" 1 24")
+}
