@@ -70,7 +70,7 @@ fn Plan.add_route(edit self, study: Study, ends: Ends) {
   // A circle's locks are kept close together, and a long arrow is kept straight.
   pull = if study.findings.role(ends) is :orderly { 1.0 } else { 2.0 }
   for at in 1..passed.size {
-    stiffness = if at == 1 or at == passed.size - 1 { pull } else { 4.0 * pull }
+    stiffness = if at == 1 or at == passed.size - 1 { pull } else { 12.0 * pull }
     @links.push(Link { upper: passed[at - 1], lower: passed[at], stiffness })
   }
 
@@ -133,15 +133,23 @@ fn Plan.ports(self, study: Study, points: [Point], is_top: Bool) -> List<F64> {
   ports
 }
 
-// A smooth path that's vertical at each of the points.
+// How far a smooth path leans as it passes a point, in pixels across for each pixel down. It's
+// vertical at its ends and wherever it turns back, and never leans enough to overshoot.
+fn lean_at(points: [Point], at: Int) -> F64 {
+  if at == 0 or at == points.size - 1 { return 0.0 }
+  before = (points[at].x - points[at - 1].x) / (points[at].y - points[at - 1].y)
+  after = (points[at + 1].x - points[at].x) / (points[at + 1].y - points[at].y)
+  if before * after <= 0.0 { 0.0 } else { 2.0 * before * after / (before + after) }
+}
+
 fn curve_through(points: [Point]) -> Text {
   var path = "M{points[0].coordinates()}"
   for at in 1..points.size {
     (from, to) = (points[at - 1], points[at])
-    y = (from.y + to.y) / 2.0
-    path.add(
-      "C{Point { ..from, y }.coordinates()} {Point { ..to, y }.coordinates()} {to.coordinates()}"
-    )
+    reach = (to.y - from.y) / 2.0
+    leaving = Point { x: from.x + reach * lean_at(points, at - 1), y: from.y + reach }
+    arriving = Point { x: to.x - reach * lean_at(points, at), y: to.y - reach }
+    path.add("C{leaving.coordinates()} {arriving.coordinates()} {to.coordinates()}")
   }
 
   path
@@ -217,19 +225,22 @@ fn lock_roles(study: Study) -> List<Role> {
 // Draws these locks and the arrows among them. The drawing is at least `min_width` wide.
 pub fn draw(study: Study, locks: [Lock], arrows: [Ends], min_width: F64) -> Drawing {
   plan = Plan.new(study, locks, arrows)
-  centers = layout.arrange(plan.slots, plan.links)
-  levels = plan.row_levels(centers)
-  right_edges = List.filled_by(centers.size, slot => centers[slot] + plan.slots[slot].width / 2.0)
-  used = right_edges.max_by(edge => edge) else return Drawing {}
+  packed = layout.arrange(plan.slots, plan.links)
+  right_edges = List.filled_by(packed.size, slot => packed[slot] + plan.slots[slot].width / 2.0)
+  needed = right_edges.max_by(edge => edge) else return Drawing {}
 
-  var drawing = Drawing { width: max(min_width, rank_gutter + used) }
-  drawing.height = levels[levels.size - 1] + 24.0
-  left = max(rank_gutter, (drawing.width - used) / 2.0)
+  // Spare room goes between the locks, up to a point.
+  stretch = ((min_width - rank_gutter) / needed).clamp(1.0, 1.5)
+  used = needed * stretch
+  width = max(min_width, rank_gutter + used)
+  centers = packed.map(x => x * stretch + max(rank_gutter, (width - used) / 2.0))
+  levels = plan.row_levels(centers)
   points = List.filled_by(centers.size, slot => Point {
-    x: left + centers[slot],
+    x: centers[slot],
     y: levels[plan.slots[slot].row],
   })
 
+  var drawing = Drawing { width, height: levels[levels.size - 1] + 24.0 }
   add_ranks(edit drawing, levels)
 
   top_ports = plan.ports(study, points, is_top: true)

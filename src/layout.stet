@@ -1,4 +1,5 @@
 // Spreads things along rows, so that the links between neighboring rows are short and seldom cross.
+import random
 
 pub data Slot { row: Size, width: F64 }
 
@@ -16,10 +17,11 @@ type Layout {
 }
 
 const ordering_sweeps = 16
-const spacing_sweeps = 80
+const spacing_sweeps = 120
 
-// The rows start in depth-first order, which keeps the slots of each tree together.
-fn Layout.new(slots: [Slot], links: [Link]) -> Layout {
+// The rows start in depth-first order, which keeps the slots of each tree together. The seed
+// chooses among such orders.
+fn Layout.new(slots: [Slot], links: [Link], seed: u64) -> Layout {
   var layout = Layout {
     rows: List.filled(slots.map(slot => slot.row + 1).max() else 0, []),
     places: List.filled(slots.size, 0),
@@ -33,13 +35,16 @@ fn Layout.new(slots: [Slot], links: [Link]) -> Layout {
   }
 
   var is_placed = List.filled(slots.size, false)
-  var pending = List.filled_by(slots.size, slot => Size(slot)).reversed()
+  var pending = List.filled_by(slots.size, slot => Size(slot)), rng = random.new(seed)
+  rng.shuffle(edit pending)
   while pending.pop() is some(slot) {
     if is_placed[slot] { continue }
     is_placed[slot] = true
     layout.places[slot] = layout.rows[slots[slot].row].size
     layout.rows[slots[slot].row].push(slot)
-    for tie in layout.above[slot] + layout.below[slot] { pending.push(tie.other) }
+    var ties = layout.above[slot] + layout.below[slot]
+    rng.shuffle(edit ties)
+    for tie in ties { pending.push(tie.other) }
   }
 
   layout
@@ -98,6 +103,18 @@ fn Layout.untangle(edit self) {
   @places = best.1
 }
 
+// Untangling gets stuck easily, so this starts from several orders, and more if there are few
+// slots.
+fn least_tangled(slots: [Slot], links: [Link]) -> Layout {
+  attempts = List.filled_by(1 + 50_000 / (slots.size + 500), seed => {
+    var attempt = Layout.new(slots, links, u64(seed))
+    attempt.untangle()
+    attempt
+  })
+
+  attempts.min_by(attempt => attempt.crossings()) else panic("there's at least one attempt")
+}
+
 // Slots that touch each other, and so move together.
 data Block { count: Int, weight: F64, moment: F64 }
 
@@ -116,7 +133,7 @@ fn Layout.space_row(self, row: Size, slots: [Slot], is_snapping: Bool, edit cent
     var block = Block { count: 1, weight: 0.0001, moment: 0.0001 * -offset }
     for tie in @above[slot] + @below[slot] {
       distance = (centers[tie.other] - centers[slot]).abs()
-      weight = if is_snapping { tie.stiffness * 20.0 / (distance + 2.0) } else { tie.stiffness }
+      weight = if is_snapping { tie.stiffness * 20.0 / (distance + 0.3) } else { tie.stiffness }
       block.weight += weight
       block.moment += weight * (centers[tie.other] - offset)
     }
@@ -142,8 +159,8 @@ fn Layout.space_row(self, row: Size, slots: [Slot], is_snapping: Bool, edit cent
 
 // The center of each slot. No two slots in a row overlap, and the leftmost begins at 0.
 pub fn arrange(slots: [Slot], links: [Link]) -> List<F64> {
-  var layout = Layout.new(slots, links), centers = List.filled(slots.size, 0.0)
-  layout.untangle()
+  layout = least_tangled(slots, links)
+  var centers = List.filled(slots.size, 0.0)
   for sweep in 0..spacing_sweeps {
     for step in 0..layout.rows.size {
       layout.space_row(layout.row_at(sweep, step), slots, sweep >= spacing_sweeps / 2, edit centers)

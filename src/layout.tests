@@ -11,10 +11,12 @@ test "a chain is straight" {
 
 test "links that needn't cross don't" {
   links = [link(0, 4), link(0, 5), link(1, 3), link(1, 5), link(2, 4)]
-  var layout = Layout.new(slots_in([0, 0, 0, 1, 1, 1]), links)
-  expect layout.crossings() > 0
-  layout.untangle()
-  expect layout.crossings() == 0
+  expect least_tangled(slots_in([0, 0, 0, 1, 1, 1]), links).crossings() == 0
+}
+
+test "links that have to cross are counted" {
+  links = [link(0, 2), link(0, 3), link(1, 2), link(1, 3)]
+  expect least_tangled(slots_in([0, 0, 1, 1]), links).crossings() == 1
 }
 
 test "slots never overlap" (sizes: List<(u8, u8)>, pairs: List<(u8, u8)>) {
