@@ -1,0 +1,30 @@
+#!/bin/sh
+# Runs long, wide, deep and tangled logs through the built program, $PROGRAM.
+set -eu
+
+# Makes a log by the awk statements in $2, where nest("a b") takes those locks and releases them,
+# and checks that its picture has the headline $1.
+check() {
+  awk '
+    function nest(path,  locks, count, i) {
+      count = split(path, locks, " ")
+      for (i = 1; i <= count; i++) print "[1.0] task take", locks[i]
+      for (i = 1; i <= count; i++) print "[1.0] task release", locks[i]
+    }
+    BEGIN { '"$2"' }' | "$PROGRAM" > picture.svg
+  grep -qF "<title>Lock order: $1</title>" picture.svg || { echo "expected $1"; exit 1; }
+}
+
+# After three million protected lines, a single occurrence lacks the outer lock.
+check '1 dangerous circle, 0 protected' \
+  'for (n = 0; n < 250000; n++) { nest("g a b"); nest("g b a") }; nest("a b")'
+grep -qF 'held exclusively at line 3000002' picture.svg
+
+# 40 locks in every order make C(40,2) + 2 C(40,3) + 6 C(40,4) short circles.
+check '568,880 dangerous circles of up to 4 locks, 0 protected' \
+  'for (a = 0; a < 40; a++) for (b = 0; b < 40; b++) if (a != b) nest(a " " b)'
+
+# One rank of 5,000 locks, 5,000 ranks of one lock, and 300 locks that are all held at once.
+check '0 dangerous circles, 0 protected' 'for (n = 0; n < 5000; n++) nest("dir " n " heap")'
+check '0 dangerous circles, 0 protected' 'for (n = 0; n < 5000; n++) nest((n + 1) " " n)'
+check '0 dangerous circles, 0 protected' 'for (n = 0; n < 300; n++) all = all " " n; nest(all)'
