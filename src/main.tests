@@ -1,5 +1,5 @@
 // These tests run the real main on a simulated machine.
-import server/scenarios { CommandResult, check_all_or_nothing, read_file, run_command }
+import server/scenarios { CommandResult, check_all_or_nothing, read_file, run_command, write_file }
 
 const crossed = """
   one take a
@@ -9,6 +9,8 @@ const crossed = """
   two take b
   two take a
   """
+
+const example: [u8] = embed "../examples/kernel.log"
 
 fn with_tool(scene: fn()) {
   scenarios.run(main, autostart: false, files: [("log", crossed)], scene)
@@ -64,4 +66,16 @@ test "the picture never overwrites the log" with scenarios {
 
 test "whatever fails, the picture is saved whole or not at all" with scenarios {
   with_tool(() => check_all_or_nothing("log -o out.svg"))
+}
+
+test "the example has the circles that README.md describes" with scenarios {
+  with_tool(() => {
+    write_file("kernel.log", example)
+    lines = run_command("kernel.log --text").stdout
+    expect lines.lines().filter(line => line.starts_with("Circle ")).join("\n") == """
+      Circle 1, dangerous: dir_cache → inode → dir_cache
+      Circle 2, dangerous: address_space → page_cache → inode → address_space
+      Circle 3, protected: socket → route_table → socket
+      """
+  })
 }
