@@ -17,3 +17,29 @@
 5. An outer lock is ranked above its inner locks, unless they're on a circle together.
 6. The picture never looks safer than the log is: it says what was skipped, doubted or not searched.
 7. Nothing in the log can break the picture, and the picture never overwrites the log.
+
+## Other rules
+- A try-lock can't wait, so no arrow leads to it, and it isn't an occurrence of any arrow. Once it's
+  held, arrows lead from it, and it can protect a circle.
+- A shared lock never protects. A circle of shared takes is still dangerous, since a waiting writer
+  can hold readers up. So is a circle that only one task was seen on, since two may run that code.
+- A `take` or `take-shared` of a lock that the task already holds is a dangerous circle of one lock,
+  and makes no other arrow. `--recursive` excuses it only if the mode is the same. The lock is held
+  until every take is released, in the mode of the first.
+- A lock is doubted, and protects nothing anywhere in the log, if two tasks held it at once without
+  both sharing it, if its holder took it again without that excuse, or if it was taken and a task
+  that didn't hold it later released it. A task counts as waiting, and not as holding, until its
+  next event.
+- A release by a task that doesn't hold the lock changes no task's held set, and is reported.
+- Any line whose second word, after the prefixes, is a verb and that has a third is an event, even
+  "please take care". Names are compared byte for byte.
+- The ranking honors the commonest arrows first, and the earliest among equals. An arrow that would
+  then close a circle points upward. A lock with no arrows has no rank.
+- The hierarchy leaves out an arrow that a chain of others implies, or that points upward on a
+  short circle, unless it's on an enlarged circle. It says how many it left out.
+- Circles are listed dangerous first. Then come those with no shorter circle among their locks
+  that's as bad, and then the shortest.
+- An arrow has the color of the worst short circle that it's on, or amber if it's only on longer
+  ones. If longer circles exist or might, the headline gives the length that was searched.
+- A name that's wider than 24 columns loses its middle in a box, but not in the quoted lines.
+- With `-o`, the headline is also printed on standard error.
