@@ -11,8 +11,13 @@ pub table Verb | word: Str         | is_exclusive: Bool | waits: Bool {
 }
 
 pub const model_locks = 6
+const model_tasks = 3
 
-pub data Step { task: Int, verb: Verb, lock: Int } where 0 <= task < 3, 0 <= lock < model_locks
+pub type ModelLock = Int where 0 <= it < model_locks
+pub type ModelLength = Int where 1 <= it <= model_locks
+
+pub data Step { task: Int, verb: Verb, lock: Int }
+  where 0 <= task < model_tasks, 0 <= lock < model_locks
 
 pub fn Step.line(self) -> Text { "t{@task} {@verb.word} {@lock}" }
 
@@ -27,12 +32,22 @@ fn holding(steps: [Step], task: Int, lock: Int) -> Int? {
   try unreleased.first()
 }
 
+// The locks that are named by --recursive.
+pub type Recursive = List<ModelLock>
+
+fn is_excused(steps: [Step], at: Int, recursive: Recursive) -> Bool {
+  step = steps[at]
+  recursive.has(step.lock)
+    and holding(steps[..at], step.task, step.lock) is some(since)
+    and steps[since].verb.is_exclusive == step.verb.is_exclusive
+}
+
 pub data Occurrence { from: Int, to: Int, held_line: Int, line: Int, exclusive: List<Int> }
 
-pub fn occurrences(steps: [Step]) -> List<Occurrence> {
+fn occurrences(steps: [Step], recursive: Recursive) -> List<Occurrence> {
   var found = List<Occurrence>()
   for at, step in steps {
-    if not step.verb.waits { continue }
+    if not step.verb.waits or is_excused(steps, at, recursive) { continue }
     holds = List.filled_by(model_locks, lock => holding(steps[..at], step.task, lock))
     exclusive = List
       .filled_by(model_locks, lock => lock)
@@ -53,12 +68,37 @@ pub fn occurrences(steps: [Step]) -> List<Occurrence> {
   found
 }
 
-pub fn is_on(circle: [Int], seen: Occurrence) -> Bool {
-  circle.find(seen.from) is some(at) and circle[(at + 1) % circle.size] == seen.to
+// The take by which the task is known to hold the lock as step `at` begins, and not just to be
+// waiting for it.
+fn won(steps: [Step], at: Int, task: Int, lock: Int) -> Step? {
+  since = try holding(steps[..at], task, lock)
+  if steps[since + 1..at + 1].any(step => step.task == task) { steps[since] } else { none }
+}
+
+// Whether the step at `at` gives a reason to doubt the lock.
+fn raises_doubt(steps: [Step], at: Int, lock: Int, recursive: Recursive) -> Bool {
+  holders = List.filled_by(model_tasks, task => task).filter_map(task => won(steps, at, task, lock))
+  if holders.size > 1 and holders.any(holder => holder.verb.is_exclusive) { return true }
+
+  step = steps[at]
+  if step.lock != lock { return false }
+  was_held = holding(steps[..at], step.task, lock) is not none
+  if step.verb is not :unlock { return was_held and not is_excused(steps, at, recursive) }
+  not was_held and steps[..at].any(earlier => earlier.lock == lock and earlier.verb is not :unlock)
+}
+
+pub fn is_on(circle: [Int], from: Int, to: Int) -> Bool {
+  circle.find(from) is some(at) and circle[(at + 1) % circle.size] == to
+}
+
+// Turns a circle so that it begins with its lowest lock.
+pub fn lowest_first(circle: [Int]) -> List<Int> {
+  lowest = circle.find_min_by(lock => lock) else panic("a circle has a lock")
+  circle[lowest..] + circle[..lowest]
 }
 
 // Every circle that begins with `path`, whose first lock is its lowest.
-pub fn circles_from(path: [Int], all: [Occurrence]) -> List<List<Int>> {
+fn circles_from(path: [Int], all: [Occurrence]) -> List<List<Int>> {
   var found = List<List<Int>>()
   for next in path[0]..model_locks {
     if not all.any(seen => seen.from == path[path.size - 1] and seen.to == next) { continue }
@@ -69,8 +109,67 @@ pub fn circles_from(path: [Int], all: [Occurrence]) -> List<List<Int>> {
   found
 }
 
-pub fn protects(lock: Int, circle: [Int], all: [Occurrence]) -> Bool {
-  circle.size > 1 and all.all(seen => not is_on(circle, seen) or seen.exclusive.has(lock))
+pub data Model {
+  steps: List<Step>,
+  occurrences: List<Occurrence>,
+  circles: List<List<Int>>,
+  short_circles: List<List<Int>>,
+  doubted: List<Int>,
+}
+
+pub fn Model.new(steps: [Step], recursive: Recursive, max_length: Int) -> Model {
+  all = occurrences(steps, recursive)
+  locks = List.filled_by(model_locks, lock => lock)
+  positions = List.filled_by(steps.size, at => at)
+  circles = locks.flat_map(lock => circles_from([lock], all))
+  Model {
+    steps,
+    occurrences: all,
+    short_circles: circles.filter(circle => circle.size <= max_length),
+    circles,
+    doubted: locks.filter(lock => positions.any(at => raises_doubt(steps, at, lock, recursive))),
+  }
+}
+
+// Each arrow once, in the order that they first occurred.
+pub fn Model.arrows(self) -> List<(Int, Int)> {
+  Set.of(@occurrences.map(seen => (seen.from, seen.to))).into_list()
+}
+
+pub fn Model.occurrences_of(self, from: Int, to: Int) -> List<Occurrence> {
+  @occurrences.filter(seen => seen.from == from and seen.to == to)
+}
+
+pub fn Model.protectors(self, circle: [Int]) -> List<Int> {
+  if circle.size == 1 { return [] }
+  own = @occurrences.filter(seen => is_on(circle, seen.from, seen.to))
+  List
+    .filled_by(model_locks, lock => lock)
+    .filter(lock => not @doubted.has(lock) and own.all(seen => seen.exclusive.has(lock)))
+}
+
+pub fn Model.verdict(self, circle: [Int]) -> Text {
+  if @protectors(circle).is_empty() { "dangerous" } else { "protected" }
+}
+
+// The worst of the circles that pass the test.
+pub fn Model.worst_role(self, is_wanted: fn([Int]) -> Bool) -> Text {
+  verdicts = @short_circles.filter(circle => is_wanted(circle)).map(circle => @verdict(circle))
+  if verdicts.has("dangerous") { return "dangerous" }
+  if verdicts.has("protected") { return "protected" }
+  if @circles.any(circle => is_wanted(circle)) { "long" } else { "orderly" }
+}
+
+// Whether a chain of these arrows, which may be empty, leads from one lock to the other.
+pub fn has_chain(arrows: [(Int, Int)], start: Int, goal: Int) -> Bool {
+  var reached = Set.of([start])
+  for _ in 0..model_locks {
+    for (from, to) in arrows {
+      if reached.has(from) { reached.add(to) }
+    }
+  }
+
+  reached.has(goal)
 }
 
 // A log that a kernel with working locks could write. Its tasks interleave, release in any order,
@@ -78,7 +177,7 @@ pub fn protects(lock: Int, circle: [Int], all: [Occurrence]) -> Bool {
 pub fn working_log(seed: u64) -> List<Step> {
   var rng = random.new(seed), steps = List<Step>(), held = List<Step>()
   for _ in 0..120 {
-    task = rng.below(3)
+    task = rng.below(model_tasks)
     is_inside = held.any(hold => hold.task == task and hold.lock == 0)
     lock = if is_inside or rng.below(12) == 0 { rng.below(model_locks) } else { 0 }
     verb = if rng.below(8) == 0 { Verb.all[rng.below(4)] } else { :lock }
@@ -94,4 +193,26 @@ pub fn working_log(seed: u64) -> List<Step> {
   }
 
   steps
+}
+
+// A working log in which a few lines were lost, repeated, swapped or given to another task. Most of
+// its locks are still trusted, so a single missed doubt changes a verdict.
+pub fn damaged_log(seed: u64) -> List<Step> {
+  var rng = random.new(seed), steps = working_log(seed)
+  for _ in 0..1 + rng.below(3) {
+    at = rng.below(steps.size - 1)
+    match rng.below(4) {
+      0 => _ = steps.remove(at)
+      1 => steps.insert(at, steps[at])
+      2 => steps.swap(at, at + 1)
+      else => steps[at] = Step { ..steps[at], task: rng.below(model_tasks) }
+    }
+  }
+
+  steps
+}
+
+// The same log, with each take and release of a recursive lock made twice.
+pub fn reentering(steps: [Step], recursive: Recursive) -> List<Step> {
+  steps.flat_map(step => List.filled(if recursive.has(step.lock) { 2 } else { 1 }, step))
 }

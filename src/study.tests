@@ -1,40 +1,50 @@
 // Compares whole studies with the slow model.
-import ./model {
-  Occurrence, Step, circles_from, is_on, model_locks, occurrences, protects, working_log,
-}
+import ./model { Model, ModelLength, Recursive, Step }
 import ./samples { replay }
 
 fn Study.model_lock(self, lock: Lock) -> Int { @name(lock).to_int() else panic("it's a number") }
 
-fn check_arrows(study: Study, all: [Occurrence], circles: [List<Int>]) {
-  expect study.trace.arrows.by_ends.size == Set.of(all.map(seen => (seen.from, seen.to))).size
-  for (from, to), arrow in study.trace.arrows.by_ends {
-    own = all.filter(
-      seen => seen.from == study.model_lock(from) and seen.to == study.model_lock(to)
-    )
+fn check_arrows(study: Study, slow: Model) {
+  expect study.trace.arrows.by_ends.size == slow.arrows().size
+  for ends, arrow in study.trace.arrows.by_ends {
+    (from, to) = (study.model_lock(ends.0), study.model_lock(ends.1))
+    own = slow.occurrences_of(from, to)
     expect arrow.count == own.size
     expect arrow.first().taken.line.number == own[0].line
-    expect arrow.first().held.holds[from].since.line.number == own[0].held_line
+    expect arrow.first().held.holds[ends.0].since.line.number == own[0].held_line
 
-    is_on_circle = circles.any(circle => is_on(circle, own[0]))
-    expect (study.findings.role((from, to)) is not :orderly) == is_on_circle
-    expect is_on_circle or study.ranking.ranks[from] < study.ranking.ranks[to]
+    role = slow.worst_role(circle => model.is_on(circle, from, to))
+    expect study.findings.role(ends).name == role
+    expect role != "orderly" or study.ranking.ranks[ends.0] < study.ranking.ranks[ends.1]
   }
 }
 
-fn check_quotes(study: Study, circle: Circle, steps: [Step], all: [Occurrence]) {
+// NOTES.md doesn't order the arrows that first occur on one line. They all point at one lock, so no
+// circle has two of them, and their order can't matter.
+fn check_ranks(study: Study, slow: Model) {
+  var honored = List<(Int, Int)>(), ranks = List.filled(model.model_locks, 0)
+  for (from, to) in slow.arrows().sorted_by(ends => -slow.occurrences_of(ends.0, ends.1).size) {
+    if not model.has_chain(honored, to, from) { honored.push((from, to)) }
+  }
+
+  for _ in 0..model.model_locks {
+    for (from, to) in honored { ranks[to] = max(ranks[to], ranks[from] + 1) }
+  }
+
+  for lock, rank in study.ranking.ranks { expect rank == ranks[study.model_lock(lock)] }
+}
+
+fn check_quotes(study: Study, circle: Circle, slow: Model) {
   for ends in circle.arrows {
     for exhibit in study.exhibits(circle, ends) {
       for quote in exhibit.quotes {
-        expect quote.line.text == steps[quote.line.number - 1].line()
+        expect quote.line.text == slow.steps[quote.line.number - 1].line()
       }
 
-      expect all.any(
-        seen => seen.from == study.model_lock(ends.0)
-          and seen.to == study.model_lock(ends.1)
-          and exhibit.quotes.any(
-            quote => quote.part is :holding and quote.line.number == seen.held_line
-          )
+      expect slow.occurrences_of(study.model_lock(ends.0), study.model_lock(ends.1)).any(
+        seen => exhibit.quotes.any(
+          quote => quote.part is :holding and quote.line.number == seen.held_line
+        )
           and exhibit.quotes.any(quote => quote.part is :taking and quote.line.number == seen.line)
           and exhibit.without.all(lock => not seen.exclusive.has(study.model_lock(lock)))
       )
@@ -42,53 +52,69 @@ fn check_quotes(study: Study, circle: Circle, steps: [Step], all: [Occurrence]) 
   }
 }
 
-fn check_study(steps: [Step], max_length: Length) -> Study {
-  study = Study.new(replay(steps.map(step => step.line()).join("; ")), max_length, 1000)
-  all = occurrences(steps)
-  circles = List.filled_by(model_locks, lock => circles_from([lock], all)).flat_map(each => each)
-  check_arrows(study, all, circles)
-
+fn check_circles(study: Study, slow: Model) {
   var reported = List<List<Int>>()
-  doubted = study.trace.audit.doubts.keys().map(lock => study.model_lock(lock))
   for circle in study.findings.worst {
     locks = circle.arrows.map(ends => study.model_lock(ends.0))
-    lowest = locks.find_min_by(lock => lock) else panic("a circle has a lock")
-    reported.push(locks[lowest..] + locks[..lowest])
-    if circle.protector is some(lock) {
-      expect protects(study.model_lock(lock), locks, all)
-    } else {
-      for lock in 0..model_locks { expect doubted.has(lock) or not protects(lock, locks, all) }
-    }
-
-    check_quotes(study, circle, steps, all)
+    reported.push(model.lowest_first(locks))
+    expect circle.role().name == slow.verdict(locks)
+    if circle.protector is some(lock) { expect slow.protectors(locks).has(study.model_lock(lock)) }
+    check_quotes(study, circle, slow)
   }
 
-  short = circles.filter(circle => circle.size <= max_length)
+  short = slow.short_circles
   expect reported.sorted() == short.sorted()
   expect study.findings.dangerous_count
     == study.findings.worst.count(each => each.protector is none)
   expect study.findings.dangerous_count + study.findings.protected_count == short.size
-  expect study.findings.longer is :maybe or (study.findings.longer is :yes) == (short != circles)
+  expect study.findings.longer is :maybe
+    or (study.findings.longer is :yes) == (short != slow.circles)
+}
+
+fn check_study(steps: [Step], recursive: Recursive, max_length: Length) -> Study {
+  replayed = replay(steps.map(step => step.line()).join("; "), recursive.map(lock => "{lock}"))
+  study = Study.new(replayed, max_length, 1000)
+  slow = Model.new(steps, recursive, max_length)
+  expect study.trace.audit.doubts.map((lock, _) => study.model_lock(lock)).sorted() == slow.doubted
+  check_arrows(study, slow)
+  check_ranks(study, slow)
+  check_circles(study, slow)
   study
 }
 
-type ModelLength = Int where 1 <= it <= model_locks
-
 test "any log, however damaged, agrees with the model" (
   steps: List<Step>,
+  recursive: Recursive,
   max_length: ModelLength,
 ) {
-  _ = check_study(steps, max_length)
+  _ = check_study(steps, [], max_length)
+  _ = check_study(steps, recursive, max_length)
 }
 
 test "logs of working locks agree with the model, and raise no doubt" {
+  recursive: Recursive = if each(false, true) { [0, 3] } else { [] }
   var dangerous = 0, protected = 0
   for seed in 0..200 {
-    study = check_study(working_log(u64(seed)), 4)
+    study = check_study(model.reentering(model.working_log(u64(seed)), recursive), recursive, 4)
     expect study.trace.audit.doubts.is_empty()
     dangerous += study.findings.dangerous_count
     protected += study.findings.protected_count
   }
 
   expect dangerous > 100 and protected > 100
+}
+
+test "slightly damaged logs agree with the model, and raise each kind of doubt" {
+  recursive: Recursive = if each(false, true) { [0, 3] } else { [] }
+  var overlaps = 0, retakes = 0, strays = 0, protected = 0
+  for seed in 0..300 {
+    study = check_study(model.damaged_log(u64(seed)), recursive, 2 + seed % 3)
+    doubts = study.trace.audit.doubts
+    overlaps += doubts.count((_, doubt) => doubt.reason is :overlap(_))
+    retakes += doubts.count((_, doubt) => doubt.reason is :retaken)
+    strays += doubts.count((_, doubt) => doubt.reason is :stray_release)
+    protected += study.findings.protected_count
+  }
+
+  expect overlaps > 30 and retakes > 30 and strays > 30 and protected > 30
 }
