@@ -29,7 +29,7 @@
 - A lock is doubted, and protects nothing anywhere in the log, if two tasks held it at once without
   both sharing it, if its holder took it again without that excuse, or if it was taken and a task
   that didn't hold it later released it. A task counts as waiting, and not as holding, until its
-  next event.
+  next event. After a try-lock it counts as holding at once.
 - A release by a task that doesn't hold the lock changes no task's held set, and is reported.
 - Any line whose second word, after the prefixes, is a verb and that has a third is an event, even
   "please take care". Names are compared byte for byte.

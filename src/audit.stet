@@ -2,7 +2,7 @@
 // several locks share can make a lock seem held when it protects nothing.
 //
 // A take may be logged before the task waits, so the task only counts as a holder once it has gone
-// on to its next event.
+// on to its next event. A try-lock is only logged once it has been won, so it counts at once.
 import ./held { Citation, Lock, Take, Task }
 
 pub type Reason =
@@ -47,9 +47,10 @@ pub fn Audit.goes_on(edit self, task: Task) {
   @holders[taken.lock][task] = taken
 }
 
-pub fn Audit.takes(edit self, taken: Frozen<Take>) {
+pub fn Audit.takes(edit self, taken: Frozen<Take>, can_wait: Bool) {
   if not @holders.has(taken.lock) { @holders[taken.lock] = Map() }
   @waiting[taken.task] = taken
+  if not can_wait { @goes_on(taken.task) }
 }
 
 pub fn Audit.retakes(edit self, taken: Take) { @doubt(taken.lock, taken.line, :retaken) }

@@ -15,6 +15,13 @@ test "two holders at once are doubted, unless both share the lock" {
   expect doubts("t take-shared g; t take a; u take-shared g; u take b") == []
 }
 
+test "a try-lock that succeeds on a held lock is doubted, since it can't have waited" {
+  expect doubts("t take g; t take a; u try-take g; t release g; u take b") == [(3, :overlap(1))]
+  expect doubts("t try-take g; u take g; u release g; t release g") == [(2, :overlap(1))]
+  expect doubts("t try-take-shared g; u try-take-shared g") == []
+  expect doubts("t take g; u try-take g; u release g; t release g") == []
+}
+
 test "taking a lock again is doubted, unless it's recursive and the mode is the same" {
   expect doubts("t take g; t take g") == [(2, :retaken)]
   expect doubts("t take g; t try-take g") == [(2, :retaken)]

@@ -68,11 +68,17 @@ fn occurrences(steps: [Step], recursive: Recursive) -> List<Occurrence> {
   found
 }
 
-// The take by which the task is known to hold the lock as step `at` begins, and not just to be
+// The take by which the task is known to hold the lock when step `at` is logged, and not just to be
 // waiting for it.
 fn won(steps: [Step], at: Int, task: Int, lock: Int) -> Step? {
+  latest = steps[at]
+  if latest.task == task and latest.lock == lock and latest.verb is :try_lock | :try_share {
+    return latest
+  }
+
   since = try holding(steps[..at], task, lock)
-  if steps[since + 1..at + 1].any(step => step.task == task) { steps[since] } else { none }
+  has_gone_on = steps[since + 1..at + 1].any(step => step.task == task)
+  if has_gone_on or not steps[since].verb.waits { steps[since] } else { none }
 }
 
 // Whether the step at `at` gives a reason to doubt the lock.

@@ -66,7 +66,7 @@ fn Trace.add_event(edit self, event: Event, line: [u8]) {
       is_reentry = held.has_in_mode(lock, mode) and @recursive.has(event.lock)
       if not is_reentry {
         if can_wait { @arrows.record(Sighting { taken, held }) }
-        if held.has(lock) { @audit.retakes(taken.value) } else { @audit.takes(taken) }
+        if held.has(lock) { @audit.retakes(taken.value) } else { @audit.takes(taken, can_wait) }
       }
 
       held.edit_value(locks => locks.add(taken))

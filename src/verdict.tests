@@ -40,3 +40,9 @@ test "a lock that was released early doesn't protect" {
 test "a lock whose release was lost doesn't protect" {
   expect protector_in(nested(["g a b", "g b a"]).replace("t0 release g", "t0 rel")) is none
 }
+
+test "a lock that a try-lock got past doesn't protect" {
+  first = "t take g; t take a; t take b; t release b; t release a"
+  expect protector_in("{first}; t release g; u try-take g; u take b; u take a") == "g"
+  expect protector_in("{first}; u try-take g; t release g; u take b; u take a") is none
+}
