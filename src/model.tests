@@ -146,6 +146,15 @@ pub fn Model.occurrences_of(self, from: Int, to: Int) -> List<Occurrence> {
   @occurrences.filter(seen => seen.from == from and seen.to == to)
 }
 
+pub fn Model.unheld_releases(self) -> Int {
+  var count = 0
+  for at, step in @steps {
+    if step.verb is :unlock and holding(@steps[..at], step.task, step.lock) is none { count += 1 }
+  }
+
+  count
+}
+
 pub fn Model.protectors(self, circle: [Int]) -> List<Int> {
   if circle.size == 1 { return [] }
   own = @occurrences.filter(seen => is_on(circle, seen.from, seen.to))

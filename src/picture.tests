@@ -26,6 +26,16 @@ test "rings of any size, with names of any length, can be drawn" {
   paths = List.filled_by(count, at => "{stem}{at} {stem}{(at + 1) % count}")
   file = draw(Study.new(replay(nested(paths.map(path => path[..]))), 9, 100))
   expect file.count("class=\"lock large dangerous\"") == count and not file.contains("NaN")
+
+  // Path n is on lines 4n + 1 to 4n + 4.
+  for panel in viewer.panels(file)[1..] {
+    expect follow_ring(panel).size == count
+    for arrow in panel.arrows() {
+      from = arrow.from.words.last_bytes(1).to_int() else panic("a name keeps its last digit")
+      expect arrow.to.words.ends_with("{(from + 1) % count}")
+        and arrow.tag.words == "{4 * from + 2}"
+    }
+  }
 }
 
 test "an arrow in the hierarchy quotes the lines that it cites" {
@@ -97,6 +107,73 @@ fn check_omissions(panel: Panel, slow: Model) {
   expect prose.contains(", and {closing} on circles") == (closing > 0)
 }
 
+// The locks that you pass by following a ring's arrows until you're back at the start.
+fn follow_ring(card: Panel) -> List<Text> {
+  arrows = card.arrows()
+  var names: List<Text> = [arrows[0].from.words]
+  for _ in arrows {
+    leaving = arrows.filter(arrow => arrow.from.words == names[names.size - 1])
+    expect leaving.size == 1
+    names.push(leaving[0].to.words)
+  }
+
+  last = names.pop()
+  expect last == names[0] and names.sorted() == card.boxes.map(box => copy box.words).sorted()
+  names
+}
+
+// Returns the card's circle.
+fn check_card(card: Panel, slow: Model) -> List<Int> {
+  circle = follow_ring(card).map(name => name.to_int() else panic("the model's locks are numbers"))
+  verdict = slow.verdict(circle)
+  expect card.texts[0].ends_with(": {verdict}") and card.is_fenced == (verdict == "protected")
+  expect (card.boxes + card.tags).all(label => label.role == verdict)
+  expect card.is_fenced == slow.protectors(circle).any(lock => card.texts.has("under {lock}"))
+
+  for quote in card.quotes { expect quote.text == slow.steps[quote.number - 1].line() }
+  for arrow in card.arrows() {
+    own = slow.occurrences_of(lock_in(arrow.from), lock_in(arrow.to))
+    expect not own.is_empty() and arrow.tag.words == "{own[0].line}" and arrow.role == verdict
+    expect card.quotes.any(quote => quote.number == own[0].line and quote.is_tagged)
+    expect card.quotes.any(quote => quote.number == own[0].held_line and not quote.is_tagged)
+  }
+
+  model.lowest_first(circle)
+}
+
+fn check_cards(cards: [Panel], slow: Model, max_enlarged: Size) {
+  shown = cards.map(card => check_card(card, slow))
+  expect Set.of(shown).size == shown.size and shown.all(circle => slow.short_circles.has(circle))
+
+  // Sorting puts "dangerous" before "protected".
+  verdicts = slow.short_circles.map(circle => slow.verdict(circle)).sorted()
+  expect shown.map(circle => slow.verdict(circle)) == verdicts.first_items(max_enlarged)
+}
+
+// The picture never looks safer than the log is.
+fn check_header(header: Panel, slow: Model, max_length: Int, max_enlarged: Size) {
+  count = slow.short_circles.size
+  dangerous = slow.short_circles.count(circle => slow.verdict(circle) == "dangerous")
+  headline = header.texts[0]
+  expect headline.starts_with("{dangerous} dangerous circle")
+  expect headline.ends_with(", {count - dangerous} protected")
+
+  prose = header.texts.join(" ")
+  if slow.circles.size > count {
+    expect headline.contains("of up to {max_length} lock")
+    expect prose.contains("circles of more than {max_length} lock")
+  }
+
+  expect prose.contains("Counted but not shown: {count - max_enlarged} circle")
+    == (count > max_enlarged)
+  for lock in 0..model.model_locks {
+    expect prose.contains("{lock} isn't trusted") == slow.doubted.has(lock)
+  }
+
+  unheld = slow.unheld_releases()
+  expect prose.contains("Ignored {unheld} release") == (unheld > 0)
+}
+
 // Returns the colors of the hierarchy's arrows.
 fn check_picture(
   steps: [Step],
@@ -107,7 +184,9 @@ fn check_picture(
   replayed = replay(steps.map(step => step.line()).join("; "), recursive.map(lock => "{lock}"))
   panels = viewer.panels(draw(Study.new(replayed, max_length, max_enlarged)))
   slow = Model.new(steps, recursive, max_length)
+  check_header(panels[0], slow, max_length, max_enlarged)
   check_hierarchy(panels[1], slow)
+  check_cards(panels[2..], slow, max_enlarged)
   panels[1].arrows().map(arrow => copy arrow.role)
 }
 

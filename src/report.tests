@@ -57,6 +57,11 @@ test "so is a search that stopped short" {
   expect text.contains("Counted but not shown: 1 circle.")
 }
 
+test "each doubt names its line" {
+  expect report_of("t take g; t try-take g").contains("its holder took it again on line 2.")
+  expect report_of("t take g; ; u release g").contains("didn't hold it released it on line 3.")
+}
+
 test "control characters aren't passed on" {
   expect not report_of(nested(["a\u{1b}[2J b", "b a\u{1b}[2J"])).contains("\u{1b}")
 }

@@ -10,14 +10,27 @@ fn Spot.distance(self, other: Spot) -> F64 {
 // A lock's box, or a tag. Like an arrow's, its `role` is what its color means.
 pub data Label { center: Spot, width: F64, height: F64, words: Text, role: Text }
 
-// Whether the spot is in the box, or within a few pixels of it.
-fn Label.touches(self, spot: Spot) -> Bool {
-  (spot.x - @center.x).abs() <= @width / 2.0 + 3.5
-    and (spot.y - @center.y).abs() <= @height / 2.0 + 3.5
+// How far the spot is outside the box. It's negative inside.
+fn Label.gap(self, spot: Spot) -> F64 {
+  max((spot.x - @center.x).abs() - @width / 2.0, (spot.y - @center.y).abs() - @height / 2.0)
 }
 
 // A path goes through its `stops`, and its arrowhead ends at `tip`.
 data Stroke { stops: List<Spot>, tip: Spot, role: Text, hint: List<Text> }
+
+fn Stroke.leaves(self, box: Label) -> Bool { -0.5 < box.gap(@stops[0]) < 3.5 }
+
+// The head begins about its own length from the box, and points toward it, perhaps at a slant.
+fn Stroke.points_at(self, box: Label) -> Bool {
+  -0.5 < box.gap(@tip) < box.gap(@stops[@stops.size - 1]) < 10.5
+}
+
+fn Stroke.passes(self, tag: Label) -> Bool {
+  @stops[1..@stops.size - 1].any(stop => tag.gap(stop) < 0.5)
+}
+
+// The first row of a quoted log line, and the number beside it.
+pub data Quoted { number: Int, text: Text, is_tagged: Bool }
 
 // The hierarchy, or a circle's card.
 pub data Panel {
@@ -26,6 +39,7 @@ pub data Panel {
   tags: List<Label> = [],
   strokes: List<Stroke> = [],
   legend: List<(Text, Text)> = [],
+  quotes: List<Quoted> = [],
   is_fenced: Bool = false,
 }
 
@@ -38,11 +52,9 @@ fn only(labels: [Label]) -> Label {
 
 pub fn Panel.arrows(self) -> List<DrawnArrow> {
   @strokes.map(stroke => DrawnArrow {
-    from: only(@boxes.filter(box => box.touches(stroke.stops[0]))),
-    to: only(@boxes.filter(box => box.touches(stroke.tip))),
-    tag: only(
-      @tags.filter(tag => stroke.stops[1..stroke.stops.size - 1].any(stop => tag.touches(stop)))
-    ),
+    from: only(@boxes.filter(box => stroke.leaves(box))),
+    to: only(@boxes.filter(box => stroke.points_at(box))),
+    tag: only(@tags.filter(tag => stroke.passes(tag))),
     role: stroke.role,
     hint: stroke.hint,
   })
@@ -135,12 +147,19 @@ fn read_label(file: Str, lines: [Str], origin: Spot, color: Str) -> Label {
 
   center = Spot { x: left + width / 2.0, y: top + height / 2.0 }
   label = Label { center, width, height, words: between(lines[1], ">", "<"), role: meaning(color) }
-  expect label.touches(Spot {
-    x: origin.x + length(lines[1], "x"),
-    y: origin.y + length(lines[1], "y"),
-  })
-
+  anchor = Spot { x: origin.x + length(lines[1], "x"), y: origin.y + length(lines[1], "y") }
+  expect label.gap(anchor) < 0.0
   label
+}
+
+// The last of these three lines is a row of a quote. If it's the first row, a number is beside it.
+fn read_quote(lines: [Str]) -> Quoted? {
+  is_tagged = lines[1] == "</g>"
+  if not is_tagged and not lines[1].starts_with("<text class=\"code quiet end\"") { return none }
+  beside = lines[if is_tagged { 0 } else { 1 }]
+  expect (length(beside, "y") - length(lines[2], "y")).abs() < 1.0
+  number = between(beside, ">", "<").to_int() else panic("a quote has a number")
+  Quoted { number, text: between(lines[2], ">", "<"), is_tagged }
 }
 
 // The header, the hierarchy, and then each card.
@@ -170,6 +189,9 @@ pub fn panels(file: Str) -> List<Panel> {
       } else {
         panel.strokes.push(stroke)
       }
+    } else if line.starts_with("<text class=\"code\"")
+        or line.starts_with("<text class=\"code quiet\"") {
+      if read_quote(lines[at - 2..at + 1]) is some(quote) { panel.quotes.push(quote) }
     } else if line.starts_with("<text") {
       panel.texts.push(between(line, ">", "<").replace("&#39;", "'"))
     } else if line.starts_with("<rect class=\"fence\"") {
