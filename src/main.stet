@@ -2,6 +2,7 @@
 import cli
 import io
 import ./cycles { Length }
+import ./log { parse }
 import ./picture
 import ./report
 import ./study { Study }
@@ -21,20 +22,42 @@ Options is cli.Cli {
   log as "LOG", out as "-o --out FILE", recursive as "--recursive LOCK"
 }
 
-type OutIsLog {}
+table OutIsLog | message: LogLine {
+  surely       | "--out is the log"
+  perhaps      | "--out has lock events, so it may be the log"
+}
+
+// Whether this file has lock events, and isn't an earlier picture or report that quotes some.
+fn looks_like_log(path: Path) -> Bool {
+  if io.stat(path)?.kind != :file { return false }
+  var reader = io.reader(path)
+  first = reader.read_line() else return false
+  if parse(first) is :event(_) { return true }
+  if first.starts_with("<svg ") or first.contains(" dangerous circle") { return false }
+  while reader.read_line() is some(line) {
+    if parse(line) is :event(_) { return true }
+  }
+
+  false
+}
 
 // The log may have taken a week to catch, so this fails if saving to `out` would replace it.
 fn open_log(log: Path?, out: Path?) -> io.Reader {
   if log is some(path) {
-    if out is some(target) and io.is_same_file(path, target) { fail OutIsLog {} }
+    if out is some(target) and io.is_same_file(path, target) { fail OutIsLog.surely }
     return io.reader(path)
   }
 
-  redirected = io.open_stdin() else return io.stdin()
+  redirected = io.open_stdin() else {
+    // There's no telling where a stream comes from, as in `cat log | lockpic -o log`.
+    if out is some(target) and looks_like_log(target) { fail OutIsLog.perhaps }
+    return io.stdin()
+  }
+
   if out is some(target)
       and io.stat(target) is some(stat)
       and stat.is_same_file(redirected.stat()) {
-    fail OutIsLog {}
+    fail OutIsLog.surely
   }
 
   redirected.into_reader()
@@ -50,7 +73,7 @@ fn main() -> u8 {
   options = cli.read<Options>("lockpic") catch e { return cli.report(e) }
   replayed = read_trace(options) catch e {
     return match e {
-      OutIsLog(_) => cli.report(cli.invalid("lockpic", "--out is the log"))
+      OutIsLog(clash) => cli.report(cli.invalid("lockpic", clash.message))
       io.Error(reason) => io.report(2, "lockpic: {reason}")
     }
   }

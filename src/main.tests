@@ -64,6 +64,32 @@ test "the picture never overwrites the log" with scenarios {
   })
 }
 
+test "nor a log that may have been piped in" with scenarios {
+  with_tool(() => {
+    contents = "{each("", "booting\n")}{crossed}"
+    write_file("log", contents)
+    expect run_command(each("-o log", "- --text -o log"), input: contents) == CommandResult {
+      exit_code: 2,
+      stderr: "lockpic: --out has lock events, so it may be the log (see --help)\n",
+    }
+
+    expect read_file("log") == contents
+  })
+}
+
+test "a piped log's result replaces any other file, even one that seems to quote an event"
+    with scenarios {
+  with_tool(() => {
+    input = "take take release\ntake take b\ntake release release\ntake take release"
+    options = each("-", "- --text")
+    write_file("out", each("", "some notes\n"))
+    for _ in 0..2 {
+      expect run_command("{options} -o out", input: input).exit_code == 0
+      expect read_file("out") == run_command(options, input: input).stdout
+    }
+  })
+}
+
 test "whatever fails, the picture is saved whole or not at all" with scenarios {
   with_tool(() => check_all_or_nothing("log -o out.svg"))
 }

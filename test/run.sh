@@ -27,10 +27,16 @@ cp log original
 ln -s log link
 expect_exit 2 "$PROGRAM" log -o link
 expect_exit 2 "$PROGRAM" -o log < log
+expect_exit 2 "$PROGRAM" -o log <> log
+(read -r _; expect_exit 2 "$PROGRAM" -o log) < log
+cat log | expect_exit 2 "$PROGRAM" -o link
 cmp log original
 
 expect_exit 0 "$PROGRAM" -o saved.svg < log
 cat log | "$PROGRAM" | cmp - saved.svg
+cat log | "$PROGRAM" -o /dev/stdout | cmp - saved.svg
+cat log | "$PROGRAM" -o /dev/stdout > printed.svg
+cmp printed.svg saved.svg
 
 expect_exit 2 "$PROGRAM" missing
 expect_text err 'no such file or folder'
