@@ -8,6 +8,13 @@ import ./report
 import ./study { Study }
 import ./trace { Trace }
 
+// The only write is to the path that was checked against the log.
+claim before io.save_or_print(target, _) {
+  last open_log(_, checked) returned _ and identical(checked, target)
+}
+
+claim never uses files except [files.read, io.save_or_print]
+
 // Draws the order in which a kernel's tasks take their locks, and the circles in that order.
 data Options {
   log: cli.FileOrDash?,    // lines of `TASK take|release LOCK` (default: standard input)
@@ -43,6 +50,10 @@ fn looks_like_log(path: Path) -> Bool {
 
 // The log may have taken a week to catch, so this fails if saving to `out` would replace it.
 fn open_log(log: Path?, out: Path?) -> io.Reader {
+  claim if succeeds and log is some(path) and out is some(target) {
+    io.is_same_file(path, target) returned false
+  }
+
   if log is some(path) {
     if out is some(target) and io.is_same_file(path, target) { fail OutIsLog.surely }
     return io.reader(path)
