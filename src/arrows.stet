@@ -41,13 +41,19 @@ pub type Arrows {
   pub readonly by_ends: Map<Ends, Arrow> = Map(),
   pub readonly seen: ProofOnly<List<Sighting>> = proof_only([]),
 }
-  // What an arrow cites is an occurrence of that arrow.
-  claim every ends, arrow in @by_ends {
-    every witness in arrow.witnesses { witness.shows(ends.0, ends.1) }
-  }
+  // What an arrow cites was recorded, and is an occurrence of that arrow.
+  claim cites_only(@by_ends, @seen)
 
   // No occurrence is left out, and none lacks one of its arrow's guards.
   claim every sighting in @seen { is_covered(@by_ends, sighting) }
+
+spec fn cites_only(by_ends: Map<Ends, Arrow>, seen: [Sighting]) -> Bool {
+  every ends, arrow in by_ends {
+    every witness in arrow.witnesses {
+      witness.shows(ends.0, ends.1) and any sighting in seen { identical(sighting, witness) }
+    }
+  }
+}
 
 spec fn is_covered(by_ends: Map<Ends, Arrow>, sighting: Sighting) -> Bool {
   every from: Lock {
@@ -63,19 +69,27 @@ spec fn covers(by_ends: Map<Ends, Arrow>, from: Lock, sighting: Sighting) -> Boo
 
 pub fn Arrows.new() -> Arrows { Arrows {} }
 
-fn Arrows.add_one(edit self, from: Lock, sighting: Sighting) {
+fn add_one(
+  edit by_ends: Map<Ends, Arrow>,
+  from: Lock,
+  sighting: Sighting,
+  earlier: ProofOnly<List<Sighting>>,
+) {
   proved require sighting.shows(from, sighting.taken.lock)
-  claim identical(@seen, old @seen)
-  claim covers(@by_ends, from, sighting)
+  proved require cites_only(by_ends, earlier + [sighting])
+  proved require every other in earlier { is_covered(by_ends, other) }
+  claim cites_only(by_ends, earlier + [sighting])
+  claim every other in earlier { is_covered(by_ends, other) }
+  claim covers(by_ends, from, sighting)
   claim every other: Lock {
-    if covers(old @by_ends, other, sighting) { covers(@by_ends, other, sighting) }
+    if covers(old by_ends, other, sighting) { covers(by_ends, other, sighting) }
   }
 
   ends = (from, sighting.taken.lock)
-  if edit @by_ends.get(ends) is some(arrow) {
+  if edit by_ends.get(ends) is some(arrow) {
     arrow.add(sighting)
   } else {
-    @by_ends[ends] = Arrow { count: 1, witnesses: [sighting] }
+    by_ends[ends] = Arrow { count: 1, witnesses: [sighting] }
   }
 }
 
@@ -83,9 +97,14 @@ pub fn Arrows.record(edit self, sighting: Sighting) {
   claim identical(@seen, old @seen + [sighting])
 
   if sighting.held.has(sighting.taken.lock) {
-    @add_one(sighting.taken.lock, sighting)
+    add_one(edit @by_ends, sighting.taken.lock, sighting, @seen)
   } else {
-    for from, _ in sighting.held.holds { @add_one(from, sighting) }
+    for from, _ in sighting.held.holds {
+      invariant cites_only(@by_ends, @seen + [sighting])
+      invariant every other in @seen { is_covered(@by_ends, other) }
+
+      add_one(edit @by_ends, from, sighting, @seen)
+    }
   }
 
   @seen = proof_only(@seen + [sighting])

@@ -1,7 +1,8 @@
 // What a log's events mean, said slowly and plainly. The replay is proved against these
 // definitions, and none of them runs.
+import ./arrows { Ends, Sighting }
 import ./held { Held, Lock, Take, Task }
-import ./log { Action }
+import ./log { Action, Mode }
 
 // An event, with its names numbered, and the line that it's on.
 pub spec data Entry {
@@ -47,5 +48,71 @@ pub spec fn is_held_set(held: Held, events: [Entry], task: Task) -> Bool {
     } else {
       not held.holds.has(lock)
     }
+  }
+}
+
+pub spec fn holds_in_mode(events: [Entry], task: Task, lock: Lock, mode: Mode) -> Bool {
+  holding(events, task, lock) is some(hold)
+    and hold.since.action is :acquire(held, _)
+    and held == mode
+}
+
+// From here on, `earlier` is all the events that came before `event`.
+pub spec fn is_reentry(earlier: [Entry], event: Entry) -> Bool {
+  event.is_recursive
+    and event.action is :acquire(mode, _)
+    and holds_in_mode(earlier, event.task, event.lock, mode)
+}
+
+pub spec fn can_wait(earlier: [Entry], event: Entry) -> Bool {
+  event.action is :acquire(_, true) and not is_reentry(earlier, event)
+}
+
+// Whether the event's task could wait for the arrow's second lock, while it held the first. One
+// that already holds the second is only waiting for itself.
+pub spec fn is_occurrence(earlier: [Entry], event: Entry, ends: Ends) -> Bool {
+  can_wait(earlier, event)
+    and event.lock == ends.1
+    and holding(earlier, event.task, ends.0) is not none
+    and (ends.0 == ends.1 or holding(earlier, event.task, ends.1) is none)
+}
+
+pub spec fn is_sighting_of(sighting: Sighting, earlier: [Entry], event: Entry) -> Bool {
+  can_wait(earlier, event)
+    and is_take_of(sighting.taken.value, event)
+    and is_held_set(sighting.held.value, earlier, event.task)
+}
+
+// Whether there's one sighting for each take that can wait, in order, and no other.
+pub spec fn are_sightings_of(seen: [Sighting], events: [Entry]) -> Bool {
+  latest = events.last() else return seen.is_empty()
+  earlier = events[..events.size - 1]
+  if not can_wait(earlier, latest) { return are_sightings_of(seen, earlier) }
+
+  seen.last() is some(sighting)
+    and is_sighting_of(sighting, earlier, latest)
+    and are_sightings_of(seen[..seen.size - 1], earlier)
+}
+
+pub proof fn sighting_has_take(seen: [Sighting], events: [Entry], index: Int) {
+  require are_sightings_of(seen, events), 0 <= index < seen.size
+  claim any at, event in events { is_sighting_of(seen[index], events[..at], event) }
+
+  last = events.size - 1
+  if not can_wait(events[..last], events[last]) {
+    sighting_has_take(seen, events[..last], index)
+  } else if index < seen.size - 1 {
+    sighting_has_take(seen[..seen.size - 1], events[..last], index)
+  }
+}
+
+pub proof fn take_has_sighting(seen: [Sighting], events: [Entry], at: Int) {
+  require are_sightings_of(seen, events), 0 <= at < events.size, can_wait(events[..at], events[at])
+  claim any sighting in seen { is_sighting_of(sighting, events[..at], events[at]) }
+
+  last = events.size - 1
+  if at < last {
+    kept = if can_wait(events[..last], events[last]) { seen[..seen.size - 1] } else { seen }
+    take_has_sighting(kept, events[..last], at)
   }
 }

@@ -1,8 +1,8 @@
 // Replays a log a line at a time. Only the lines that may be cited are kept.
-import ./arrows { Arrows, Sighting }
+import ./arrows { Arrows, Ends, Sighting }
 import ./audit { Audit }
 import ./held { Citation, Held, Lock, Take, Task }
-import ./history { Entry, holding, is_held_set }
+import ./history { Entry, holding, holds_in_mode, is_held_set, is_occurrence, is_sighting_of }
 import ./log { Event }
 
 // Numbers each name as it first appears.
@@ -57,6 +57,9 @@ pub type Trace {
       every lock: Lock { holding(@events, task, lock) is none }
     }
   }
+
+  // Every take that can wait is recorded, with its own line and its own task's held set.
+  claim history.are_sightings_of(@arrows.seen, @events)
 
 // `recursive` names the locks that their holder may take again.
 pub fn Trace.new(recursive: [Text]) -> Trace {
@@ -135,4 +138,34 @@ fn Trace.add_event(edit self, event: Event, line: [u8]) {
       }
     }
   }
+}
+
+// Whatever an arrow cites is a real line, where a task took its second lock while it held the
+// first.
+pub proof fn arrows_cite_real_lines(trace: Trace, ends: Ends) {
+  require trace.arrows.by_ends.has(ends)
+  claim every witness in trace.arrows.by_ends[ends].witnesses {
+    any at, event in trace.events {
+      is_occurrence(trace.events[..at], event, ends)
+        and is_sighting_of(witness, trace.events[..at], event)
+    }
+  }
+
+  prove every index, sighting in trace.arrows.seen {
+    any at, event in trace.events { is_sighting_of(sighting, trace.events[..at], event) }
+  } by {
+    history.sighting_has_take(trace.arrows.seen, trace.events, index)
+  }
+}
+
+// Each occurrence in the log has its arrow, and its task held all of that arrow's guards.
+pub proof fn no_occurrence_is_missed(trace: Trace, ends: Ends, at: Int) {
+  require 0 <= at < trace.events.size, is_occurrence(trace.events[..at], trace.events[at], ends)
+  claim trace.arrows.by_ends.get(ends) is some(arrow) and every guard: Lock {
+    if arrow.has_guard(guard) {
+      holds_in_mode(trace.events[..at], trace.events[at].task, guard, :exclusive)
+    }
+  }
+
+  history.take_has_sighting(trace.arrows.seen, trace.events, at)
 }

@@ -2,6 +2,8 @@
 import ./arrows { Arrows, Ends, Sighting }
 import ./audit { Doubt }
 import ./held { Lock }
+import ./history { Entry, holds_in_mode, is_occurrence }
+import ./trace { Trace, arrows_cite_real_lines, no_occurrence_is_missed }
 
 // The lock that lets only one task into the circle at a time, if there is one.
 pub fn protector(arrows: Arrows, doubts: Map<Lock, Doubt>, circle: [Ends]) -> Lock? {
@@ -37,6 +39,33 @@ pub fn protector(arrows: Arrows, doubts: Map<Lock, Doubt>, circle: [Ends]) -> Lo
 
 pub fn guards_all(arrows: Arrows, circle: [Ends], lock: Lock) -> Bool {
   circle.all(ends => arrows.by_ends.get(ends) is some(arrow) and arrow.has_guard(lock))
+}
+
+// Whether the lock was held exclusively in each of the log's occurrences of the arrow.
+pub spec fn is_always_held(events: [Entry], ends: Ends, lock: Lock) -> Bool {
+  every at, event in events {
+    if is_occurrence(events[..at], event, ends) {
+      holds_in_mode(events[..at], event.task, lock, :exclusive)
+    }
+  }
+}
+
+// The few witnesses that an arrow keeps give the same answer as the whole log would.
+pub proof fn guards_match_log(trace: Trace, ends: Ends, lock: Lock) {
+  require trace.arrows.by_ends.has(ends)
+  claim trace.arrows.by_ends[ends].has_guard(lock) == is_always_held(trace.events, ends, lock)
+
+  if trace.arrows.by_ends[ends].has_guard(lock) {
+    prove every at, event in trace.events {
+      if is_occurrence(trace.events[..at], event, ends) {
+        holds_in_mode(trace.events[..at], event.task, lock, :exclusive)
+      }
+    } by {
+      no_occurrence_is_missed(trace, ends, at)
+    }
+  } else {
+    arrows_cite_real_lines(trace, ends)
+  }
 }
 
 // The locks that the first occurrence of each arrow was under, outermost first. If the circle is
