@@ -42,7 +42,7 @@ fn is_detour(trace: Trace, circle: [Ends], is_protected: Bool) -> Bool {
 
       var shorter = List.filled_by(kept, at => circle[(first + at) % circle.size])
       shorter.push(shortcut)
-      if verdict.protector(trace.arrows, trace.audit.doubts, shorter) is none { return true }
+      if verdict.judge(trace, shorter) is none { return true }
     }
   }
 
@@ -69,7 +69,7 @@ pub fn find(trace: Trace, max_length: Length, max_kept: Size) -> Findings {
 
   var by_severity = Map<(Bool, Bool, Int), List<Circle>>()
   cycles.each_circle(cycles.graph_of(trace.locks.count(), knotted), max_length, circle => {
-    protector = verdict.protector(trace.arrows, trace.audit.doubts, circle)
+    protector = verdict.judge(trace, circle)
     is_protected = protector is not none
     if is_protected { findings.protected_count += 1 } else { findings.dangerous_count += 1 }
     for ends in circle {

@@ -30,6 +30,8 @@ pub spec data Holding { since: Entry, depth: Int }
 // How the task holds the lock after these events. Only its own takes and releases of that one lock
 // matter, so it makes no difference in which order it releases others, or what other tasks do.
 pub spec fn holding(events: [Entry], task: Task, lock: Lock) -> Holding? {
+  claim if result is some(hold) { hold.depth > 0 }
+
   latest = try events.last()
   earlier = holding(events[..events.size - 1], task, lock)
   if latest.task != task or latest.lock != lock { return earlier }
@@ -92,6 +94,94 @@ pub spec fn are_sightings_of(seen: [Sighting], events: [Entry]) -> Bool {
   seen.last() is some(sighting)
     and is_sighting_of(sighting, earlier, latest)
     and are_sightings_of(seen[..seen.size - 1], earlier)
+}
+
+// The lock that the task's latest event asked for, if it may still be waiting for that.
+pub spec fn awaited(events: [Entry], task: Task) -> Lock? {
+  latest = try events.last()
+  earlier = events[..events.size - 1]
+  if latest.task != task { return awaited(earlier, task) }
+
+  is_new = holding(earlier, task, latest.lock) is none
+  if is_new and latest.action is :acquire(_, true) { latest.lock } else { none }
+}
+
+// Whether some other task is known to hold the lock, in a way that rules out holding it in `mode`.
+pub spec fn is_shut_out(events: [Entry], task: Task, lock: Lock, mode: Mode) -> Bool {
+  any other: Task {
+    other != task
+      and holding(events, other, lock) is not none
+      and awaited(events, other) != lock
+      and (mode is :exclusive or holds_in_mode(events, other, lock, :exclusive))
+  }
+}
+
+// Whether the event shows that two tasks held the lock at once, without both sharing it. A task
+// that does anything has won all the locks that it asked for, and a try-lock is won when it's
+// logged.
+pub spec fn shows_overlap(earlier: [Entry], event: Entry, lock: Lock) -> Bool {
+  if holding(earlier, event.task, lock) is some(hold) {
+    hold.since.action is :acquire(mode, _) and is_shut_out(earlier, event.task, lock, mode)
+  } else {
+    event.lock == lock
+      and event.action is :acquire(mode, false)
+      and is_shut_out(earlier, event.task, lock, mode)
+  }
+}
+
+pub spec fn was_taken(events: [Entry], lock: Lock) -> Bool {
+  any event in events { event.lock == lock and event.action is not :release }
+}
+
+// Whether a lock's holder takes it again without excuse, or it has been taken and a task that
+// doesn't hold it releases it.
+pub spec fn is_misuse(earlier: [Entry], event: Entry) -> Bool {
+  is_held = holding(earlier, event.task, event.lock) is not none
+  match event.action {
+    :acquire(_, _) => is_held and not is_reentry(earlier, event)
+    :release => not is_held and was_taken(earlier, event.lock)
+  }
+}
+
+// Whether any of the events shows that the lock doesn't really keep other tasks out.
+pub spec fn is_doubtful(events: [Entry], lock: Lock) -> Bool {
+  latest = events.last() else return false
+  earlier = events[..events.size - 1]
+  is_doubtful(earlier, lock)
+    or shows_overlap(earlier, latest, lock)
+    or (latest.lock == lock and is_misuse(earlier, latest))
+}
+
+// The event that's being replayed, and those that came before it.
+pub spec data Turn { earlier: List<Entry>, event: Entry }
+
+pub spec fn Turn.events(self) -> [Entry] { @earlier + [@event] }
+
+// Whether the event's task holds its lock before it, and after it.
+pub spec fn Turn.was_held(self) -> Bool { holding(@earlier, @event.task, @event.lock) is not none }
+pub spec fn Turn.is_held(self) -> Bool { holding(@events(), @event.task, @event.lock) is not none }
+
+// What one more event changes. It leaves other tasks and other locks alone.
+pub proof fn turn_is_local(turn: Turn) {
+  spec earlier = turn.earlier
+  spec event = turn.event
+  spec events = turn.events()
+  claim events[..events.size - 1] == earlier
+  claim every task: Task {
+    task == event.task or awaited(events, task) == awaited(earlier, task)
+  }
+
+  claim every task: Task {
+    every lock: Lock {
+      (task == event.task and lock == event.lock)
+        or holding(events, task, lock) == holding(earlier, task, lock)
+    }
+  }
+
+  claim every lock: Lock {
+    was_taken(events, lock)
+      == (was_taken(earlier, lock) or (event.lock == lock and event.action is not :release))
+  }
 }
 
 pub proof fn sighting_has_take(seen: [Sighting], events: [Entry], index: Int) {

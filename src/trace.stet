@@ -2,7 +2,7 @@
 import ./arrows { Arrows, Ends, Sighting }
 import ./audit { Audit }
 import ./held { Citation, Held, Lock, Take, Task }
-import ./history { Entry, holding, holds_in_mode, is_held_set, is_occurrence, is_sighting_of }
+import ./history { Entry, Turn, holding, holds_in_mode, is_held_set, is_occurrence, is_sighting_of }
 import ./log { Event }
 
 // Numbers each name as it first appears.
@@ -61,6 +61,9 @@ pub type Trace {
   // Every take that can wait is recorded, with its own line and its own task's held set.
   claim history.are_sightings_of(@arrows.seen, @events)
 
+  // A lock is doubted just if the log gives a reason to doubt it.
+  claim @audit.matches(@events)
+
 // `recursive` names the locks that their holder may take again.
 pub fn Trace.new(recursive: [Text]) -> Trace {
   Trace { recursive: Set.of(recursive.map(name => copy name.bytes)) }
@@ -113,9 +116,11 @@ fn Trace.add_event(edit self, event: Event, line: [u8]) {
   lock = @locks.number(event.lock)
   spec is_recursive = @recursive.has(event.lock)
   spec entry = Entry { task, action: event.action, lock, is_recursive, number: @line_count, line }
+  turn: ProofOnly<Turn> = proof_only(Turn { earlier: @events, event: entry })
   @events = proof_only(@events + [entry])
 
-  @audit.goes_on(task)
+  @audit.goes_on(task, turn)
+  proof audit.keeps_holding(@audit, turn)
   edit held = @held_by_task.get_or_insert_by(task, () => Frozen.of(Held.new()))
 
   match event.action {
@@ -124,7 +129,11 @@ fn Trace.add_event(edit self, event: Event, line: [u8]) {
       is_reentry = held.has_in_mode(lock, mode) and @recursive.has(event.lock)
       if not is_reentry {
         if can_wait { @arrows.record(Sighting { taken, held }) }
-        if held.has(lock) { @audit.retakes(taken.value) } else { @audit.takes(taken, can_wait) }
+        if held.has(lock) {
+          @audit.retakes(taken.value, turn)
+        } else {
+          @audit.takes(taken, can_wait, turn)
+        }
       }
 
       held.edit_value(locks => locks.add(taken))
@@ -132,9 +141,9 @@ fn Trace.add_event(edit self, event: Event, line: [u8]) {
     :release => {
       if not held.edit_value(locks => locks.release(lock)) {
         @unheld_releases.add(@line_count, line)
-        @audit.releases_unheld(lock, cite(@line_count, line))
+        @audit.releases_unheld(lock, cite(@line_count, line), turn)
       } else if not held.has(lock) {
-        @audit.lets_go(task, lock)
+        @audit.lets_go(task, lock, turn)
       }
     }
   }

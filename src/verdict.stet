@@ -2,7 +2,7 @@
 import ./arrows { Arrows, Ends, Sighting }
 import ./audit { Doubt }
 import ./held { Lock }
-import ./history { Entry, holds_in_mode, is_occurrence }
+import ./history { Entry, holds_in_mode, is_doubtful, is_occurrence }
 import ./trace { Trace, arrows_cite_real_lines, no_occurrence_is_missed }
 
 // The lock that lets only one task into the circle at a time, if there is one.
@@ -66,6 +66,34 @@ pub proof fn guards_match_log(trace: Trace, ends: Ends, lock: Lock) {
   } else {
     arrows_cite_real_lines(trace, ends)
   }
+}
+
+pub spec fn protects(events: [Entry], circle: [Ends], lock: Lock) -> Bool {
+  circle.size > 1
+    and not is_doubtful(events, lock)
+    and every ends in circle { is_always_held(events, ends, lock) }
+}
+
+// The verdict on one of a trace's circles. It's right both ways, going by the log's own events.
+pub fn judge(trace: Trace, circle: [Ends]) -> Lock? {
+  claim if result is some(lock) { protects(trace.events, circle, lock) }
+  claim if result is none {
+    every lock: Lock { not protects(trace.events, circle, lock) }
+  }
+
+  prove every lock: Lock {
+    trace.audit.doubts.has(lock) == is_doubtful(trace.events, lock)
+  }
+
+  prove every ends, arrow in trace.arrows.by_ends {
+    every lock: Lock {
+      arrow.has_guard(lock) == is_always_held(trace.events, ends, lock)
+    }
+  } by {
+    guards_match_log(trace, ends, lock)
+  }
+
+  protector(trace.arrows, trace.audit.doubts, circle)
 }
 
 // The locks that the first occurrence of each arrow was under, outermost first. If the circle is
