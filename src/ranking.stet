@@ -7,28 +7,160 @@ import ./held { Lock }
 
 // `inner` has the arrows that were honored, and each of them leads to a greater rank.
 pub type Ranking { pub readonly ranks: List<Int>, pub readonly inner: List<List<Lock>> }
+  claim @inner.size == @ranks.size and every rank in @ranks { rank >= 0 }
+  claim every from in 0..min(@inner.size, @ranks.size) {
+    every to in @inner[from] { to < @ranks.size and @ranks[from] < @ranks[to] }
+  }
+
+// Whether at most `length` of the log's arrows lead from one lock to the other.
+pub spec fn has_chain(arrows: Arrows, from: Lock, to: Lock, length: Int) -> Bool {
+  decreases max(length, 0)
+
+  from == to
+    or (length > 0 and any last: Lock {
+      arrows.by_ends.has((last, to)) and has_chain(arrows, from, last, length - 1)
+    })
+}
+
+// The same, for any number of honored arrows.
+spec fn Ranking.reaches(self, from: Lock, to: Lock) -> Bool {
+  decreases @ranks.get(to) else 0
+
+  from == to or any last: Lock { @honors(last, to) and @reaches(from, last) }
+}
+
+spec fn Ranking.honors(self, from: Lock, to: Lock) -> Bool {
+  from < @inner.size and @inner[from].has(to)
+}
+
+spec fn Ranking.honors_only(self, arrows: Arrows) -> Bool {
+  every from: Lock {
+    every to: Lock {
+      if @honors(from, to) { arrows.by_ends.has((from, to)) }
+    }
+  }
+}
+
+proof fn honored_chain_is_real(
+  ranking: Ranking,
+  arrows: Arrows,
+  from: Lock,
+  to: Lock,
+  length: Int,
+) {
+  require ranking.honors_only(arrows), to < ranking.ranks.size, ranking.ranks[to] <= length
+  claim if ranking.reaches(from, to) { has_chain(arrows, from, to, length) }
+  decreases length
+
+  prove every last: Lock {
+    if ranking.honors(last, to) and ranking.reaches(from, last) {
+      has_chain(arrows, from, last, length - 1)
+    }
+  } by {
+    honored_chain_is_real(ranking, arrows, from, last, length - 1)
+  }
+}
+
+// Whether a search for `goal` has nothing to gain from an arrow to `next`.
+spec fn Ranking.is_passed(self, seen: Set<Lock>, goal: Lock, next: Lock) -> Bool {
+  next != goal and (seen.has(next) or (@ranks.get(next) else 0) >= (@ranks.get(goal) else 0))
+}
+
+spec fn Ranking.is_explored(self, seen: Set<Lock>, goal: Lock, lock: Lock) -> Bool {
+  every next: Lock {
+    if @honors(lock, next) { @is_passed(seen, goal, next) }
+  }
+}
+
+proof fn search_is_complete(ranking: Ranking, seen: Set<Lock>, from: Lock, goal: Lock, lock: Lock) {
+  require seen.has(from), every each in seen { ranking.is_explored(seen, goal, each) }
+  claim if lock != from and ranking.reaches(from, lock) { ranking.is_passed(seen, goal, lock) }
+  decreases ranking.ranks.get(lock) else 0
+
+  prove every last: Lock {
+    if ranking.honors(last, lock) and ranking.reaches(from, last) {
+      ranking.is_passed(seen, goal, lock)
+    }
+  } by {
+    search_is_complete(ranking, seen, from, goal, last)
+  }
+}
 
 // Whether honored arrows lead from one lock to the other.
 fn Ranking.leads(self, from: Lock, to: Lock) -> Bool {
+  claim from == to or result == @reaches(from, to)
+
   var seen = Set.of([from]), pending: List<Lock> = [from]
   while pending.pop() is some(lock) {
-    for next in @inner[lock] {
+    invariant seen.has(from) and every each in pending { @reaches(from, each) }
+    invariant every each in seen { pending.has(each) or @is_explored(seen, to, each) }
+
+    for at, next in @inner[lock] {
+      invariant seen.has(from) and every each in pending { @reaches(from, each) }
+      invariant every each in seen {
+        each == lock or pending.has(each) or @is_explored(seen, to, each)
+      }
+
+      invariant every each in @inner[lock][..at] { @is_passed(seen, to, each) }
+
+      prove @honors(lock, next) and @reaches(from, next)
       if next == to { return true }
       if @ranks[next] < @ranks[to] and seen.add(next) { pending.push(next) }
     }
   }
 
+  proof search_is_complete(self, seen, from, to, to)
   false
+}
+
+// Whether the lock is below this rank, or is due to be moved below it.
+spec fn will_be_below(ranks: [Int], needed: Map<Lock, Int>, lock: Lock, rank: Int) -> Bool {
+  (needed.get(lock) else ranks.get(lock) else 0) > rank
 }
 
 // Moves a lock down to `rank`, and the locks inside it as far as they then have to go.
 fn Ranking.push_down(edit self, start: Lock, rank: Int) {
+  proved require start < @ranks.size and rank > @ranks[start]
+  claim @inner == old @inner and @ranks[start] >= rank
+  claim every lock: Lock {
+    (old self).reaches(start, lock) or @ranks.get(lock) == (old @ranks).get(lock)
+  }
+
   // Going by the old ranks, a lock comes after all that can push it, so it only moves once.
-  var needed = Map.of_pairs([(start, rank)]), pending = Heap<(Int, Lock)>()
+  var needed = Map<Lock, Int>(), pending = Heap<(Int, Lock)>()
+  needed[start] = rank
   pending.push((@ranks[start], start), (a, b) => a < b)
   while pending.pop((a, b) => a < b) is some((_, lock)) {
-    @ranks[lock] = needed[lock]
-    for next in @inner[lock] {
+    invariant @ranks.size == old @ranks.size and every each in @ranks { each >= 0 }
+    invariant every each: Lock {
+      (old self).reaches(start, each) or @ranks.get(each) == (old @ranks).get(each)
+    }
+
+    invariant will_be_below(@ranks, needed, start, rank - 1)
+    invariant every each, least in needed {
+      each < @ranks.size and least > @ranks[each] and (old self).reaches(start, each)
+    }
+
+    invariant every each, _ in needed { pending.items().has((@ranks[each], each)) }
+    invariant every from in 0..@ranks.size {
+      every to in @inner[from] { will_be_below(@ranks, needed, to, @ranks[from]) }
+    }
+
+    @ranks[lock] = needed.swap_remove(lock) else panic("a pending lock has a rank to move to")
+    for at, next in @inner[lock] {
+      invariant will_be_below(@ranks, needed, start, rank - 1)
+      invariant every each, least in needed {
+        each < @ranks.size and least > @ranks[each] and (old self).reaches(start, each)
+      }
+
+      invariant every each, _ in needed { pending.items().has((@ranks[each], each)) }
+      invariant every from in 0..@ranks.size {
+        from == lock or every to in @inner[from] { will_be_below(@ranks, needed, to, @ranks[from]) }
+      }
+
+      invariant every to in @inner[lock][..at] { will_be_below(@ranks, needed, to, @ranks[lock]) }
+
+      prove (old self).honors(lock, next) and (old self).reaches(start, next)
       if @ranks[next] > @ranks[lock] { continue }
       if not needed.has(next) { pending.push((@ranks[next], next), (a, b) => a < b) }
       edit least = needed.get_or_insert(next, 0)
@@ -37,15 +169,68 @@ fn Ranking.push_down(edit self, start: Lock, rank: Int) {
   }
 }
 
+spec fn is_on_circle(arrows: Arrows, from: Lock, to: Lock) -> Bool {
+  any length: Int { has_chain(arrows, to, from, length) }
+}
+
+// Honors the arrow, unless it would close a circle.
+fn Ranking.offer(edit self, from: Lock, to: Lock) {
+  claim from < @ranks.size and @ranks.size == old @ranks.size
+  claim every outer: Lock {
+    every lock: Lock {
+      @honors(outer, lock)
+        == ((old self).honors(outer, lock)
+          or (outer == from and lock == to and not (old self).reaches(to, from)))
+    }
+  }
+
+  proof chains_lead_down(self, to, from)
+  if @ranks[from] >= @ranks[to] {
+    if from == to or @leads(to, from) { return }
+    @push_down(to, @ranks[from] + 1)
+  }
+
+  @inner[from].push(to)
+}
+
+proof fn chains_lead_down(ranking: Ranking, from: Lock, to: Lock) {
+  claim if from != to and ranking.reaches(from, to) {
+    (ranking.ranks.get(from) else 0) < (ranking.ranks.get(to) else 0)
+  }
+
+  decreases ranking.ranks.get(to) else 0
+
+  prove every last: Lock {
+    if ranking.honors(last, to) and ranking.reaches(from, last) {
+      (ranking.ranks.get(from) else 0) < ranking.ranks[to]
+    }
+  } by {
+    chains_lead_down(ranking, from, last)
+  }
+}
+
 pub fn rank(lock_count: Size, arrows: Arrows) -> Ranking {
+  // An outer lock is ranked above its inner locks, unless they're on a circle together.
+  claim every ends, _ in arrows.by_ends {
+    is_on_circle(arrows, ends.0, ends.1) or result.ranks[ends.0] < result.ranks[ends.1]
+  }
+
+  // No arrow is made up.
+  claim result.honors_only(arrows)
+
   var ranking = Ranking { ranks: List.filled(lock_count, 0), inner: List.filled(lock_count, []) }
-  for (from, to) in arrows.by_ends.keys().sorted_by(ends => -arrows.by_ends[ends].count) {
-    if ranking.ranks[from] >= ranking.ranks[to] {
-      if from == to or ranking.leads(to, from) { continue }
-      ranking.push_down(to, ranking.ranks[from] + 1)
+  commonest = arrows.by_ends.keys().sorted_by(ends => -arrows.by_ends[ends].count)
+  prove every ends in commonest { arrows.by_ends.has(ends) }
+  prove every ends, _ in arrows.by_ends { commonest.has(ends) }
+  for at, (from, to) in commonest {
+    invariant ranking.honors_only(arrows)
+    invariant every ends in commonest[..at] {
+      ranking.honors(ends.0, ends.1) or is_on_circle(arrows, ends.0, ends.1)
     }
 
-    ranking.inner[from].push(to)
+    spec before = ranking
+    ranking.offer(from, to)
+    proof honored_chain_is_real(before, arrows, to, from, before.ranks[from])
   }
 
   ranking
