@@ -68,7 +68,7 @@ pub fn find(trace: Trace, max_length: Length, max_kept: Size) -> Findings {
   for ends in knotted { findings.roles[ends] = :long }
 
   var by_severity = Map<(Bool, Bool, Int), List<Circle>>()
-  cycles.each_circle(cycles.graph_of(trace.locks.count(), knotted), max_length, circle => {
+  cycles.each_circle(trace.locks.count(), knotted, max_length, circle => {
     protector = verdict.judge(trace, circle)
     is_protected = protector is not none
     if is_protected { findings.protected_count += 1 } else { findings.dangerous_count += 1 }
