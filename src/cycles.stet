@@ -2,7 +2,8 @@
 import graph { Graph }
 import ./arrows { Ends }
 import ./held { Lock }
-import ./walk { Links, Walk, is_link }
+import ./walk { Links, Walk, is_closed_path, is_link, is_near }
+import ./way_back { are_distances, distances_to }
 
 pub type Length = Int where it >= 1, "must be at least 1"
 
@@ -25,40 +26,248 @@ fn links_of(lock_count: Size, edges: [Ends]) -> Links {
   links
 }
 
-// How many arrows it takes to get to `goal` from each lock, for those that need at most `limit`.
-fn distances_to(goal: Lock, backward: Links, is_done: [Bool], limit: Int) -> Map<Lock, Int> {
-  var distances = Map<Lock, Int>(), next = 0
-  distances[goal] = 0
-  while next < distances.size and distances.value_at(next) < limit {
-    distance = distances.value_at(next) + 1
-    for lock in backward[distances.key_at(next)] {
-      if not is_done[lock] and not distances.has(lock) { distances[lock] = distance }
-    }
-
-    next += 1
-  }
-
-  distances
+// Whether these arrows are among the edges, and make a circle that passes no lock twice.
+pub spec fn is_circle(edges: [Ends], circle: [Ends]) -> Bool {
+  is_closed_path(circle) and every ends in circle { edges.has(ends) }
 }
 
-// Calls `visit` once with the arrows of each circle that has at most `max_length` locks.
-pub fn each_circle(lock_count: Size, edges: [Ends], max_length: Length, visit: fn([Ends])) {
+// A circle is the same one wherever it begins.
+pub spec fn is_same_circle(one: [Ends], other: [Ends]) -> Bool {
+  (every ends in one { other.has(ends) }) and (every ends in other { one.has(ends) })
+}
+
+pub spec fn has_circle(circles: [List<Ends>], circle: [Ends]) -> Bool {
+  any each in circles { is_same_circle(each, circle) }
+}
+
+spec fn meets_done(circle: [Ends], is_done: [Bool]) -> Bool {
+  any ends in circle { is_done.get(ends.0) == true }
+}
+
+pub proof fn turning_keeps_circle(circle: [Ends], at: Int, turned: [Ends]) {
+  require is_closed_path(circle), 0 <= at <= circle.size, turned == circle[at..] + circle[..at]
+  claim is_closed_path(turned) and is_same_circle(turned, circle)
+
+  prove every index in 0..turned.size {
+    turned[index]
+      == circle[if index + at < circle.size { index + at } else { index + at - circle.size }]
+  }
+}
+
+proof fn start_fixes_order(one: [Ends], other: [Ends], count: Int) {
+  require is_closed_path(one), is_closed_path(other), is_same_circle(one, other)
+  require one[0].0 == other[0].0, 0 <= count <= one.size
+  claim count <= other.size and every at in 0..count { one[at] == other[at] }
+
+  if count > 0 {
+    start_fixes_order(one, other, count - 1)
+    prove count <= other.size and one[count - 1].0 == other[count - 1].0
+    prove other.has(one[count - 1])
+  }
+}
+
+// No lock on a short circle seems too far from its start.
+proof fn circle_is_near(
+  distances: Map<Lock, Int>,
+  backward: Links,
+  is_done: [Bool],
+  limit: Int,
+  circle: [Ends],
+  at: Int,
+) {
+  require is_closed_path(circle), circle.size <= limit + 1, not meets_done(circle, is_done)
+  require every ends in circle { is_link(backward, (ends.1, ends.0)) }
+  require are_distances(distances, circle[0].0, backward, is_done, limit), 0 <= at < circle.size
+  claim is_near(distances, circle[at].1, circle.size - at)
+  decreases circle.size - at
+
+  if at < circle.size - 1 {
+    circle_is_near(distances, backward, is_done, limit, circle, at + 1)
+    prove is_link(backward, (circle[at + 1].1, circle[at].1)) and is_done.get(circle[at].1) != true
+  }
+}
+
+// Goes through the circles that have at most `max_length` locks. A lock is done once its walk has
+// begun, and later walks keep away from it.
+pub type Search {
+  pub readonly edges: ProofOnly<List<Ends>>,
+  pub readonly found: ProofOnly<List<List<Ends>>> = proof_only([]),
+  pub readonly walk: Walk,
+  backward: Links,
+  is_done: List<Bool>,
+  starts: List<Lock>,  // The last is next.
+}
+  // No circle is invented, or found twice.
+  claim every circle in @found { @is_short(circle) and meets_done(circle, @is_done) }
+  claim are_distinct(@found)
+
+  // Nor will one be.
+  claim every circle: List<Ends> {
+    if @walk.is_ahead(circle) {
+      @is_short(circle) and meets_done(circle, @is_done) and not has_circle(@found, circle)
+    }
+  }
+
+  // None that passes a done lock has been missed.
+  claim every circle: List<Ends> {
+    if @is_short(circle) and meets_done(circle, @is_done) {
+      has_circle(@found, circle) or is_coming(@walk, circle)
+    }
+  }
+
+  claim @walk.max_length >= 1
+  claim every ends: Ends { is_link(@walk.links, ends) == @edges.has(ends) }
+  claim every ends in @edges { is_link(@backward, (ends.1, ends.0)) }
+  claim every lock in 0..@walk.links.size { @is_done.get(lock) == true or @starts.has(lock) }
+
+pub spec fn are_distinct(circles: [List<Ends>]) -> Bool {
+  every at in 0..circles.size {
+    every before in 0..at { not is_same_circle(circles[before], circles[at]) }
+  }
+}
+
+pub spec fn Search.is_short(self, circle: [Ends]) -> Bool {
+  is_circle(@edges, circle) and circle.size <= @walk.max_length
+}
+
+spec fn is_coming(current: Walk, circle: [Ends]) -> Bool {
+  any turned: List<Ends> { current.is_ahead(turned) and is_same_circle(turned, circle) }
+}
+
+pub fn Search.new(lock_count: Size, edges: [Ends], max_length: Length) -> Search {
+  claim result.edges == edges and result.walk.max_length == max_length and result.found.is_empty()
+
+  forward = links_of(lock_count, edges)
   backward = links_of(lock_count, edges.map(((from, to)) => (to, from)))
-  var current = Walk.new(links_of(lock_count, edges), max_length)
-  var is_done = List.filled(lock_count, false)
 
   // Each lock is dropped once its circles are found, so it pays to begin with the busiest.
-  var starts = List.filled_by(lock_count, lock => Lock(lock))
-  starts.sort_by_int(lock => -(current.links[lock].size + backward[lock].size))
+  var starts = List.filled_by(lock_count, lock => Lock(lock_count - 1 - lock))
+  prove every lock in 0..lock_count { starts[lock_count - 1 - lock] == lock and starts.has(lock) }
+  starts.sort_by_int(lock => forward[lock].size + backward[lock].size)
 
-  for start in starts {
-    invariant current.is_over()
+  Search {
+    edges: proof_only(edges),
+    walk: Walk.new(forward, max_length),
+    backward,
+    is_done: List.filled(lock_count, false),
+    starts,
+  }
+}
 
-    current.restart(start, distances_to(start, backward, is_done, max_length - 1))
-    while not current.is_over() {
-      if current.step() { visit(current.circle) }
+fn Search.begin(edit self) {
+  proved require @walk.is_over()
+  claim @edges == old @edges and @walk.max_length == old @walk.max_length and @found == old @found
+
+  start = @starts.pop() else return
+  if @is_done[start] { panic("each lock is a start just once") }
+  @walk.restart(start, distances_to(start, @backward, @is_done, @walk.max_length - 1))
+
+  prove every circle: List<Ends> {
+    @walk.wants(circle)
+      == ((old self).is_short(circle) and circle[0].0 == start and not meets_done(circle, @is_done))
+  } by {
+    wants_new_circles(old self, @walk, circle)
+  }
+
+  prove every circle: List<Ends> {
+    every at, ends in circle {
+      if (old self).is_short(circle) and ends.0 == start and not meets_done(circle, @is_done) {
+        is_coming(@walk, circle)
+      }
+    }
+  } by {
+    turned = circle[at..] + circle[..at]
+    turning_keeps_circle(circle, at, turned)
+    prove (old self).is_short(turned) and turned[0].0 == start and not meets_done(turned, @is_done)
+    prove @walk.wants(turned) and @walk.is_ahead(turned)
+  }
+
+  @is_done[start] = true
+  prove every circle: List<Ends> {
+    meets_done(circle, @is_done)
+      == (meets_done(circle, old @is_done) or any ends in circle { ends.0 == start })
+  }
+}
+
+proof fn wants_new_circles(search: Search, current: Walk, circle: [Ends]) {
+  require identical(current.links, search.walk.links),
+    current.max_length == search.walk.max_length,
+    current.max_length >= 1
+  require are_distances(
+    current.distances,
+    current.start,
+    search.backward,
+    search.is_done,
+    current.max_length - 1,
+  )
+  require every lock, _ in current.distances { search.is_done.get(lock) != true }
+  claim current.wants(circle)
+    == (search.is_short(circle)
+      and circle[0].0 == current.start
+      and not meets_done(circle, search.is_done))
+
+  if current.wants(circle) {
+    prove every at in 1..circle.size {
+      circle[at - 1].1 == circle[at].0 and current.distances.has(circle[at].0)
     }
 
-    is_done[start] = true
+    prove if circle.size > 1 {
+      circle[circle.size - 1].0 != current.start and circle[circle.size - 2].1 != current.start
+    }
+
+    prove circle.size <= current.max_length
+  } else if search.is_short(circle)
+      and circle[0].0 == current.start
+      and not meets_done(circle, search.is_done) {
+    prove every at in 0..circle.size {
+      is_near(current.distances, circle[at].1, current.max_length - at)
+    } by {
+      circle_is_near(
+        current.distances,
+        search.backward,
+        search.is_done,
+        current.max_length - 1,
+        circle,
+        at,
+      )
+    }
   }
+}
+
+fn Search.step(edit self) -> Bool {
+  proved require not @walk.is_over()
+  claim @edges == old @edges and @walk.max_length == old @walk.max_length
+  claim @found == if result { old @found + [@walk.circle] } else { old @found }
+
+  if not @walk.step() { return false }
+  prove every other: List<Ends> {
+    if (old @walk).is_ahead(other) and is_same_circle(@walk.circle, other) { other == @walk.circle }
+  } by {
+    start_fixes_order(other, @walk.circle, other.size)
+    start_fixes_order(@walk.circle, other, @walk.circle.size)
+  }
+
+  @found = proof_only(@found + [@walk.circle])
+  true
+}
+
+// Finds another circle and leaves it in `walk.circle`, or returns false if there are no more.
+pub fn Search.advance(edit self) -> Bool {
+  claim @edges == old @edges and @walk.max_length == old @walk.max_length
+  claim @found == if result { old @found + [@walk.circle] } else { old @found }
+
+  // It doesn't stop until it has found every short circle.
+  claim result or every circle: List<Ends> {
+    if @is_short(circle) { has_circle(@found, circle) }
+  }
+
+  while not (@walk.is_over() and @starts.is_empty()) {
+    invariant @edges == old @edges
+      and @walk.max_length == old @walk.max_length
+      and @found == old @found
+
+    if @walk.is_over() { @begin() } else if @step() { return true }
+  }
+
+  false
 }

@@ -1,6 +1,6 @@
 fn count(lock_count: Size, edges: [Ends], max_length: Length) -> Int {
-  var found = 0
-  each_circle(lock_count, edges, max_length, _ => { found += 1 })
+  var found = 0, search = Search.new(lock_count, edges, max_length)
+  while search.advance() { found += 1 }
   found
 }
 

@@ -68,7 +68,9 @@ pub fn find(trace: Trace, max_length: Length, max_kept: Size) -> Findings {
   for ends in knotted { findings.roles[ends] = :long }
 
   var by_severity = Map<(Bool, Bool, Int), List<Circle>>()
-  cycles.each_circle(trace.locks.count(), knotted, max_length, circle => {
+  var search = cycles.Search.new(trace.locks.count(), knotted, max_length)
+  while search.advance() {
+    circle = search.walk.circle
     protector = verdict.judge(trace, circle)
     is_protected = protector is not none
     if is_protected { findings.protected_count += 1 } else { findings.dangerous_count += 1 }
@@ -84,7 +86,7 @@ pub fn find(trace: Trace, max_length: Length, max_kept: Size) -> Findings {
     if kept.size < max_kept {
       kept.push(Circle { arrows: in_log_order(trace.arrows, circle), protector, is_detour: detour })
     }
-  })
+  }
 
   for severity in by_severity.keys().sorted() { findings.worst.extend(by_severity[severity]) }
   findings.worst.truncate(max_kept)
