@@ -7,7 +7,7 @@ import ./way_back { are_distances, distances_to }
 
 pub type Length = Int where it >= 1, "must be at least 1"
 
-pub fn graph_of(lock_count: Size, edges: [Ends]) -> Graph {
+fn graph_of(lock_count: Size, edges: [Ends]) -> Graph {
   pairs = edges.map(((from, to)) => (Int(from), Int(to)))
   Graph.from_edges(lock_count, pairs) else panic("an arrow's locks are numbered by its trace")
 }
@@ -270,4 +270,51 @@ pub fn Search.advance(edit self) -> Bool {
   }
 
   false
+}
+
+// The arrows that are on a circle of any length, and the most locks that one circle could have.
+pub fn knots(lock_count: Size, edges: [Ends]) -> (List<Ends>, Int) {
+  claim every circle: List<Ends> { is_circle(result.0, circle) == is_circle(edges, circle) }
+
+  // An arrow is on a circle exactly if both of its locks are in one strongly connected component.
+  components = graph_of(lock_count, edges).strongly_connected_components()
+  labels = components.labels
+
+  // The library's answer isn't proved. This is enough to show that no circle leaves a component.
+  if edges.any(((from, to)) => labels[from] < labels[to]) {
+    panic("no arrow leads to a later component")
+  }
+
+  knotted = edges.filter(((from, to)) => labels[from] == labels[to])
+  prove never_climb(edges, labels)
+  prove every circle: List<Ends> {
+    every at, ends in circle {
+      if is_circle(edges, circle) { knotted.has(ends) }
+    }
+  } by {
+    labels_fall(edges, labels, circle, 0, at)
+    labels_fall(edges, labels, circle, at, circle.size - 1)
+    prove edges.has(ends) and labels[ends.0] == labels[ends.1]
+  }
+
+  (knotted, components.to_lists().map(members => members.size).max() else 0)
+}
+
+spec fn never_climb(edges: [Ends], labels: [u32]) -> Bool {
+  every ends in edges {
+    max(ends.0, ends.1) < labels.size and labels[ends.0] >= labels[ends.1]
+  }
+}
+
+proof fn labels_fall(edges: [Ends], labels: [u32], circle: [Ends], first: Int, last: Int) {
+  require never_climb(edges, labels), is_circle(edges, circle), 0 <= first <= last < circle.size
+  claim labels[circle[first].0] >= labels[circle[last].0]
+    and labels[circle[first].1] >= labels[circle[last].1]
+
+  prove edges.has(circle[first]) and edges.has(circle[last])
+
+  if first < last {
+    labels_fall(edges, labels, circle, first, last - 1)
+    prove edges.has(circle[last - 1])
+  }
 }
