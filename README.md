@@ -47,21 +47,38 @@ hundred locks that are taken in every order make 24 million of them, which take 
 twice the locks make sixteen times as many. For such a tangle, use `--max-length 3`.
 
 ## What's proved, and what's tested
-Proved:
-- A release undoes one take of that lock, and leaves every other held lock exactly as it was,
-  whatever the order. A take changes only its own lock too.
-- Each occurrence that an arrow keeps to cite is a take of its second lock while its first was
-  held, and every recorded occurrence has its arrow.
-- A lock is named as a circle's protector only if it was held exclusively in every recorded
-  occurrence of all the circle's arrows. It's never a lock in the list of doubted ones, and a task
-  that waits for itself is never protected.
+Proved, for any log. src/history.stet says what its events mean, and the replay is held to that.
+- Each line that's parsed as an event is replayed once, under its own line number. A task's held set
+  is exactly what its own takes and releases have left it, whatever order it releases locks in, and
+  whatever other tasks do.
+- Each occurrence that an arrow keeps to cite is a real line, by number and text, where a task could
+  have waited for the second lock while it held the first. Every such take has its arrows. (A task
+  that asks again for its own lock only waits for itself, unless `--recursive` excuses it.)
+- A lock is doubted exactly when the log gives one of the reasons in NOTES.md.
+- A circle is judged protected exactly when it has two or more locks, and one undoubted lock was
+  held exclusively in every occurrence of all its arrows. The protector that's named is such a lock.
+- Every short circle is counted exactly once, under its true verdict, and nothing else is. So the
+  count of dangerous circles is never 0 while there's a short one. All of a dangerous one's arrows
+  are marked dangerous. Each circle that's chosen for enlarging is real, and has its true verdict.
+- An outer lock is ranked above its inner locks, unless they're on a circle together.
+- No file is written but the output. If the log is named on the command line, the system has first
+  said that the two aren't the same file.
 
-Those proofs start from the takes and held sets that the replay records, and end at the verdict.
-The rest is only tested:
-- Turning the log's lines into those records, the line numbers and quotes, finding every short
-  circle once, not calling a protected circle dangerous, and the ranking. These are compared with a
-  slow model, on generated logs.
-- Which locks are doubted, the warnings, the drawing, that any name gives well-formed XML, and that
-  the log is never overwritten.
+The proofs start at the parser's answer for each line, and stop at the counts, verdicts and ranks,
+before anything is drawn or printed. They don't show that a run finishes, or never panics.
+
+Checked on every run: the search leaves out the arrows that a library says are on no circle. If that
+could lose a circle, the program panics.
+
+Only tested, on generated logs and against a slow model that shares no code with the program:
+- The picture, which is read back from the SVG. Each arrow, in the hierarchy and in the rings, joins
+  the right boxes the right way round, in the right color and with the right line number. The quoted
+  lines and the headline are right, and it says what was doubted, left out or not searched.
+- That the dangerous circles are enlarged first and once each, that an arrow cites its first
+  occurrence, how often it was seen, and the exact ranks.
+
+Only tested, on examples: parsing, the options, the text report, the warning about skipped lines, the
+order among circles with the same verdict, that any name gives well-formed XML, and that a log on
+standard input isn't overwritten. Nothing can stop the shell from overwriting it, as with `> LOG`.
 
 A trace only shows the orders that happened while it was recorded. NOTES.md has the finer rules.
