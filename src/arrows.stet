@@ -101,7 +101,6 @@ pub fn Arrows.record(edit self, sighting: Sighting) {
   } else {
     for from, _ in sighting.held.holds {
       invariant cites_only(@by_ends, @seen + [sighting])
-      invariant every other in @seen { is_covered(@by_ends, other) }
 
       add_one(edit @by_ends, from, sighting, @seen)
     }

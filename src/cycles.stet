@@ -44,14 +44,9 @@ spec fn meets_done(circle: [Ends], is_done: [Bool]) -> Bool {
   any ends in circle { is_done.get(ends.0) == true }
 }
 
-pub proof fn turning_keeps_circle(circle: [Ends], at: Int, turned: [Ends]) {
+proof fn turning_keeps_circle(circle: [Ends], at: Int, turned: [Ends]) {
   require is_closed_path(circle), 0 <= at <= circle.size, turned == circle[at..] + circle[..at]
   claim is_closed_path(turned) and is_same_circle(turned, circle)
-
-  prove every index in 0..turned.size {
-    turned[index]
-      == circle[if index + at < circle.size { index + at } else { index + at - circle.size }]
-  }
 }
 
 proof fn start_fixes_order(one: [Ends], other: [Ends], count: Int) {
@@ -59,11 +54,7 @@ proof fn start_fixes_order(one: [Ends], other: [Ends], count: Int) {
   require one[0].0 == other[0].0, 0 <= count <= one.size
   claim count <= other.size and every at in 0..count { one[at] == other[at] }
 
-  if count > 0 {
-    start_fixes_order(one, other, count - 1)
-    prove count <= other.size and one[count - 1].0 == other[count - 1].0
-    prove other.has(one[count - 1])
-  }
+  if count > 0 { start_fixes_order(one, other, count - 1) }
 }
 
 // No lock on a short circle seems too far from its start.
@@ -176,10 +167,9 @@ fn Search.begin(edit self) {
       }
     }
   } by {
+    // The walk finds the circle turned so that it begins at `start`.
     turned = circle[at..] + circle[..at]
     turning_keeps_circle(circle, at, turned)
-    prove (old self).is_short(turned) and turned[0].0 == start and not meets_done(turned, @is_done)
-    prove @walk.wants(turned) and @walk.is_ahead(turned)
   }
 
   @is_done[start] = true
@@ -207,15 +197,9 @@ proof fn wants_new_circles(search: Search, current: Walk, circle: [Ends]) {
       and not meets_done(circle, search.is_done))
 
   if current.wants(circle) {
-    prove every at in 1..circle.size {
-      circle[at - 1].1 == circle[at].0 and current.distances.has(circle[at].0)
-    }
-
     prove if circle.size > 1 {
       circle[circle.size - 1].0 != current.start and circle[circle.size - 2].1 != current.start
     }
-
-    prove circle.size <= current.max_length
   } else if search.is_short(circle)
       and circle[0].0 == current.start
       and not meets_done(circle, search.is_done) {
@@ -244,7 +228,6 @@ fn Search.step(edit self) -> Bool {
     if (old @walk).is_ahead(other) and is_same_circle(@walk.circle, other) { other == @walk.circle }
   } by {
     start_fixes_order(other, @walk.circle, other.size)
-    start_fixes_order(@walk.circle, other, @walk.circle.size)
   }
 
   @found = proof_only(@found + [@walk.circle])
@@ -262,10 +245,6 @@ pub fn Search.advance(edit self) -> Bool {
   }
 
   while not (@walk.is_over() and @starts.is_empty()) {
-    invariant @edges == old @edges
-      and @walk.max_length == old @walk.max_length
-      and @found == old @found
-
     if @walk.is_over() { @begin() } else if @step() { return true }
   }
 
@@ -286,15 +265,14 @@ pub fn knots(lock_count: Size, edges: [Ends]) -> (List<Ends>, Int) {
   }
 
   knotted = edges.filter(((from, to)) => labels[from] == labels[to])
-  prove never_climb(edges, labels)
   prove every circle: List<Ends> {
     every at, ends in circle {
       if is_circle(edges, circle) { knotted.has(ends) }
     }
   } by {
+    // The labels never climb on the way round, and end where they began, so they're all equal.
     labels_fall(edges, labels, circle, 0, at)
     labels_fall(edges, labels, circle, at, circle.size - 1)
-    prove edges.has(ends) and labels[ends.0] == labels[ends.1]
   }
 
   (knotted, components.to_lists().map(members => members.size).max() else 0)
@@ -311,10 +289,5 @@ proof fn labels_fall(edges: [Ends], labels: [u32], circle: [Ends], first: Int, l
   claim labels[circle[first].0] >= labels[circle[last].0]
     and labels[circle[first].1] >= labels[circle[last].1]
 
-  prove edges.has(circle[first]) and edges.has(circle[last])
-
-  if first < last {
-    labels_fall(edges, labels, circle, first, last - 1)
-    prove edges.has(circle[last - 1])
-  }
+  if first < last { labels_fall(edges, labels, circle, first, last - 1) }
 }

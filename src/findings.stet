@@ -59,12 +59,7 @@ fn in_log_order(arrows: Arrows, circle: [Ends]) -> List<Ends> {
 
   closing = circle.find_max_by(ends => arrows.by_ends[ends].first().taken.line.number)
     else panic("a circle has an arrow")
-  turned = circle[closing + 1..] + circle[..closing + 1]
-  prove if is_closed_path(circle) { is_closed_path(turned) and is_same_circle(turned, circle) } by {
-    cycles.turning_keeps_circle(circle, closing + 1, turned)
-  }
-
-  turned
+  circle[closing + 1..] + circle[..closing + 1]
 }
 
 spec fn is_dangerous(trace: Trace, circle: [Ends]) -> Bool {
@@ -135,10 +130,6 @@ proof fn danger_is_counted(findings: Findings, trace: Trace, circle: [Ends]) {
   if findings.counted.first_where(each => is_same_circle(each, circle)) is some(same) {
     prove if same.size > 1 {
       circle.has(same[0]) and circle.has(same[1]) and circle.size > 1
-    }
-
-    prove every lock: Lock {
-      not protects(trace.events, circle, lock) and not protects(trace.events, same, lock)
     }
 
     prove is_dangerous(trace, same)

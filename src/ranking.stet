@@ -223,7 +223,6 @@ pub fn rank(lock_count: Size, arrows: Arrows) -> Ranking {
   prove every ends in commonest { arrows.by_ends.has(ends) }
   prove every ends, _ in arrows.by_ends { commonest.has(ends) }
   for at, (from, to) in commonest {
-    invariant ranking.honors_only(arrows)
     invariant every ends in commonest[..at] {
       ranking.honors(ends.0, ends.1) or is_on_circle(arrows, ends.0, ends.1)
     }

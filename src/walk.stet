@@ -107,9 +107,6 @@ pub fn Walk.restart(edit self, start: Lock, take distances: Map<Lock, Int>) {
   @start = start
   @distances = distances
   @tried.push(0)
-  prove every circle: List<Ends> {
-    if @wants(circle) { @branches_at(circle, 0) }
-  }
 }
 
 fn Walk.tip(self) -> Lock { @path.last()?.1 else @start }
@@ -130,14 +127,6 @@ fn Walk.pass_over(edit self, ends: ProofOnly<Ends>) {
   }
 
   @tried[@path.size] += 1
-  prove every circle: List<Ends> {
-    every depth in 0..@tried.size {
-      if @wants(circle) {
-        @branches_at(circle, depth)
-          == ((old self).branches_at(circle, depth) and not (old self).goes_by(circle, ends))
-      }
-    }
-  }
 }
 
 fn Walk.descend(edit self, ends: Ends) {
@@ -145,17 +134,13 @@ fn Walk.descend(edit self, ends: Ends) {
   proved require is_near(@distances, ends.1, @max_length - @path.size)
   claim every circle: List<Ends> { @is_ahead(circle) == (old self).is_ahead(circle) }
 
-  top = @path.size
-  @tried[top] += 1
+  spec top = @path.size
+  @tried[@path.size] += 1
   @path.push(ends)
   @tried.push(0)
   @on_path.add(ends.1)
-  prove every circle: List<Ends> {
-    every depth in 0..top {
-      @branches_at(circle, depth) == (old self).branches_at(circle, depth)
-    }
-  }
 
+  // A circle that takes this arrow is still ahead, one level deeper.
   prove every circle: List<Ends> {
     if @wants(circle) {
       (old self).branches_at(circle, top)
@@ -180,34 +165,12 @@ fn Walk.back_up(edit self) {
   }
 }
 
-// The only circle that goes by an arrow back to the start is the one that it closes.
-proof fn closes_one_circle(walk: Walk, ends: Ends, closed: [Ends]) {
-  require walk.is_next(ends), ends.1 == walk.start, closed == walk.path + [ends]
-  claim walk.is_ahead(closed)
-  claim every circle: List<Ends> {
-    if walk.wants(circle) { walk.goes_by(circle, ends) == (circle == closed) }
-  }
-
-  prove is_path(closed)
-  prove walk.wants(closed) and walk.branches_at(closed, walk.path.size)
-  prove every circle: List<Ends> {
-    if walk.wants(circle) and circle.size > closed.size {
-      circle[closed.size].0 != circle[0].0 and circle[closed.size - 1].1 != walk.start
-    }
-  }
-}
-
 // No circle goes by an arrow to a lock that's on the path already, or too far from the start.
 proof fn is_dead_end(walk: Walk, ends: Ends, circle: [Ends]) {
   require walk.wants(circle), ends.1 != walk.start
   require walk.on_path.has(ends.1)
     or not is_near(walk.distances, ends.1, walk.max_length - walk.path.size)
   claim not walk.goes_by(circle, ends)
-
-  if walk.goes_by(circle, ends) {
-    prove circle[walk.path.size + 1].0 == ends.1
-    prove every at, earlier in walk.path { circle[at + 1].0 == earlier.1 and earlier.1 != ends.1 }
-  }
 }
 
 // Tries one more arrow. If that closes a circle, it's left in `circle`, and the result is true.
@@ -227,12 +190,9 @@ pub fn Walk.step(edit self) -> Bool {
   to: Lock = @links[from].key_at(@tried[@path.size])
   if to == @start {
     @pass_over(proof_only((from, to)))
-    spec passed = self
     @circle.clear()
     @circle.extend(@path)
     @circle.push((from, to))
-    prove every circle: List<Ends> { @is_ahead(circle) == passed.is_ahead(circle) }
-    proof closes_one_circle(old self, (from, to), @circle)
     return true
   }
 

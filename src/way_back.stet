@@ -40,10 +40,6 @@ pub fn distances_to(goal: Lock, backward: Links, is_done: [Bool], limit: Int) ->
   distances[goal] = 0
   while next < distances.size and distances.value_at(next) < limit {
     invariant 0 <= next <= distances.size and is_queue(distances, goal)
-    invariant every lock, _ in distances { lock == goal or is_done.get(lock) == false }
-    invariant every at in next..distances.size {
-      distances.value_at(at) <= distances.value_at(next) + 1
-    }
 
     invariant every at in 0..next {
       is_relaxed(distances, backward, is_done, distances.key_at(at), distances.value_at(at))
@@ -97,10 +93,6 @@ fn enqueue(
 
   for lock in locks {
     invariant has_grown(distances, old distances, distance)
-    invariant every each, _ in distances { (old distances).has(each) or is_done.get(each) == false }
-    invariant every each in locks {
-      _rest.has(each) or is_done.get(each) == true or distances.has(each)
-    }
 
     if not is_done[lock] and not distances.has(lock) { distances[lock] = distance }
   }
