@@ -7,6 +7,10 @@
 - **Is each circle enlarged, however many there are?** A hundred tangled locks make millions of
   circles. All are counted and judged, but only the worst 100 are enlarged, unless `--enlarge` says
   otherwise. The picture says how many it left out.
+- **Is a try-lock always logged after it's won?** It's assumed so, since only those that succeed are
+  logged. One that's logged while another task holds the lock makes that lock doubted.
+- **Which shorter circles push a longer one down the list?** Only those that one extra arrow cuts
+  from it are looked for, and not a circle of one lock. No count or verdict depends on that.
 
 ## Rules that must always hold
 1. Every arrow cites a real log line, where a task took one of its locks while it held the other.

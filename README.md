@@ -77,8 +77,9 @@ Only tested, on generated logs and against a slow model that shares no code with
 - That the dangerous circles are enlarged first and once each, that an arrow cites its first
   occurrence, how often it was seen, and the exact ranks.
 
-Only tested, on examples: parsing, the options, the text report, the warning about skipped lines, the
-order among circles with the same verdict, that any name gives well-formed XML, and that a log on
-standard input isn't overwritten. Nothing can stop the shell from overwriting it, as with `> LOG`.
+Only tested, on examples: reading and parsing the lines, the options, the text report, the warning
+about skipped lines, the order among circles with the same verdict, that any name gives well-formed
+XML, and that a log on standard input isn't overwritten. Nothing can stop the shell from overwriting
+it, as with `> LOG`.
 
 A trace only shows the orders that happened while it was recorded. NOTES.md has the finer rules.
