@@ -77,6 +77,18 @@ test "nor a log that may have been piped in" with scenarios {
   })
 }
 
+test "nor one that was converted on the way, or that begins like a report" with scenarios {
+  with_tool(() => {
+    contents = each(
+      crossed.replace("take", "acquire").replace("release", "unlock"),
+      "# hunting a dangerous circle\n{crossed}",
+    )
+    write_file("log", contents)
+    expect run_command("-o log", input: crossed).exit_code == 2
+    expect read_file("log") == contents
+  })
+}
+
 test "a piped log's result replaces any other file, even one that seems to quote an event"
     with scenarios {
   with_tool(() => {

@@ -30,6 +30,7 @@ expect_exit 2 "$PROGRAM" -o log < log
 expect_exit 2 "$PROGRAM" -o log <> log
 (read -r _; expect_exit 2 "$PROGRAM" -o log) < log
 cat log | expect_exit 2 "$PROGRAM" -o link
+cat log | expect_exit 2 "$PROGRAM" /dev/stdin -o log
 cmp log original
 
 expect_exit 0 "$PROGRAM" -o saved.svg < log
