@@ -1,5 +1,7 @@
 // These tests run the real main on a simulated machine.
-import server/scenarios { CommandResult, check_all_or_nothing, read_file, run_command, write_file }
+import server/scenarios {
+  CommandResult, check_all_or_nothing, read_file, read_file_bytes, run_command, write_file,
+}
 
 const crossed = """
   one take a
@@ -86,6 +88,18 @@ test "nor one that was converted on the way, or that begins like a report" with 
     write_file("log", contents)
     expect run_command("-o log", input: crossed).exit_code == 2
     expect read_file("log") == contents
+  })
+}
+
+test "a pipe could be fed from any file, so none that holds anything else is replaced" (
+  contents: List<u8>,
+) with scenarios {
+  with_tool(() => {
+    earlier = each("", run_command("log").stdout, run_command("log --text").stdout)
+    kept = concat([earlier, contents, "\nlast words"])
+    write_file("out", kept)
+    expect run_command("-o out", input: crossed).exit_code == 2
+    expect read_file_bytes("out") == kept
   })
 }
 
