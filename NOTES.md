@@ -47,5 +47,5 @@
   ones. If longer circles exist or might, the headline gives the length that was searched.
 - A name that's wider than 24 columns loses its middle in a box, but not in the quoted lines.
 - With `-o`, the headline is also printed on standard error.
-- If the log comes through a pipe, `-o` refuses to replace a file that has lock events, since that
-  may be the log. An earlier picture or report is replaced as usual.
+- If the log comes through a pipe, named or not, `-o` only replaces an empty file, an SVG or an
+  earlier report, since any other file may be where the log came from.

@@ -2,7 +2,6 @@
 import cli
 import io
 import ./cycles { Length }
-import ./log { parse }
 import ./picture
 import ./report
 import ./study { Study }
@@ -31,21 +30,21 @@ Options is cli.Cli {
 
 table OutIsLog | message: LogLine {
   surely       | "--out is the log"
-  perhaps      | "--out has lock events, so it may be the log"
+  perhaps      | "--out isn't an earlier result, so it may be the log that's being piped in"
 }
 
-// Whether this file has lock events, and isn't an earlier picture or report that quotes some.
-fn looks_like_log(path: Path) -> Bool {
-  if io.stat(path)?.kind != :file { return false }
+// There's no telling where a stream comes from, or what was done to it on the way, as in
+// `zcat log | lockpic -o log`. So this fails if `out` holds anything but a picture or a report.
+fn check_expendable(out: Path?) {
+  path = out else return
+  if io.stat(path)?.kind != :file { return }
   var reader = io.reader(path)
-  first = reader.read_line() else return false
-  if parse(first) is :event(_) { return true }
-  if first.starts_with("<svg ") or first.contains(" dangerous circle") { return false }
-  while reader.read_line() is some(line) {
-    if parse(line) is :event(_) { return true }
+  first = reader.read_line() else return
+  var last = copy first
+  while reader.read_line() is some(line) { last = line }
+  if not picture.has_ends(first, last) and not report.has_ends(first, last) {
+    fail OutIsLog.perhaps
   }
-
-  false
 }
 
 // The log may have taken a week to catch, so this fails if saving to `out` would replace it.
@@ -59,12 +58,7 @@ fn open_log(log: Path?, out: Path?) -> io.Reader {
     return io.reader(path)
   }
 
-  redirected = io.open_stdin() else {
-    // There's no telling where a stream comes from, as in `cat log | lockpic -o log`.
-    if out is some(target) and looks_like_log(target) { fail OutIsLog.perhaps }
-    return io.stdin()
-  }
-
+  redirected = io.open_stdin() else return io.stdin()
   if out is some(target)
       and io.stat(target) is some(stat)
       and stat.is_same_file(redirected.stat()) {
@@ -75,8 +69,16 @@ fn open_log(log: Path?, out: Path?) -> io.Reader {
 }
 
 fn read_trace(options: Options) -> Trace {
+  out = options.out?.path()
+  reader = open_log(options.log?.path(), out)
+  is_stream = reader.size() is none
+  if is_stream { check_expendable(out) }
+
   var replayed = Trace.new(options.recursive)
-  open_log(options.log?.path(), options.out?.path()).each_line(line => replayed.add_line(line))
+  reader.each_line(line => replayed.add_line(line))
+
+  // The file may have filled up since, as in `tee log | lockpic -o log`.
+  if is_stream { check_expendable(out) }
   replayed
 }
 

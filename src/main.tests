@@ -72,7 +72,7 @@ test "nor a log that may have been piped in" with scenarios {
     write_file("log", contents)
     expect run_command(each("-o log", "- --text -o log"), input: contents) == CommandResult {
       exit_code: 2,
-      stderr: "lockpic: --out has lock events, so it may be the log (see --help)\n",
+      stderr: "lockpic: --out isn't an earlier result, so it may be the log that's being piped in (see --help)\n",
     }
 
     expect read_file("log") == contents
@@ -103,16 +103,25 @@ test "a pipe could be fed from any file, so none that holds anything else is rep
   })
 }
 
-test "a piped log's result replaces any other file, even one that seems to quote an event"
+test "a piped log's result replaces an empty file or an earlier result, even one that seems to quote an event"
     with scenarios {
   with_tool(() => {
-    input = "take take release\ntake take b\ntake release release\ntake take release"
+    quoting = "take take release\ntake take b\ntake release release\ntake take release"
+    input = each(quoting, "t take alone")
     options = each("-", "- --text")
-    write_file("out", each("", "some notes\n"))
+    write_file("out", each("", run_command("log").stdout, run_command("log --text").stdout))
     for _ in 0..2 {
       expect run_command("{options} -o out", input: input).exit_code == 0
       expect read_file("out") == run_command(options, input: input).stdout
     }
+  })
+}
+
+test "a named log's result replaces any other file" with scenarios {
+  with_tool(() => {
+    write_file("out", each("some notes\n", crossed))
+    expect run_command("log -o out").exit_code == 0
+    expect read_file("out") == run_command("log").stdout
   })
 }
 

@@ -130,3 +130,6 @@ pub fn draw(study: Study) -> Text {
   sheet.place(page, margin, margin)
   sheet.document("Lock order: {study.headline()}")
 }
+
+// Whether a file with this first line and this last one is a picture.
+pub fn has_ends(first: [u8], last: [u8]) -> Bool { first.starts_with("<svg ") and last == "</svg>" }

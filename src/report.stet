@@ -50,3 +50,10 @@ pub fn write(study: Study) -> Text {
   // A log's control characters mustn't reach a terminal.
   lines.map(line => printf.replace_control_chars(line.replace("\t", " ")) + "\n").join("")
 }
+
+// Whether a file with this first line and this last one is a report.
+pub fn has_ends(first: [u8], last: [u8]) -> Bool {
+  first.contains(" dangerous circle")
+    and first.ends_with(" protected")
+    and (last == "Arrows" or last.contains(", held since line "))
+}
