@@ -38,6 +38,23 @@ test "a log that's missing or has no events is refused" with scenarios {
   })
 }
 
+test "a log whose lines end with CR alone isn't given the all-clear" with scenarios {
+  with_tool(() => {
+    expect run_command("--text", input: crossed.replace("\n", "\r")) == CommandResult {
+      exit_code: 2,
+      stderr: "lockpic: the log has no lines like `TASK take LOCK`\n",
+    }
+  })
+}
+
+test "a log that stops in the middle of a lock's name is owned up to" with scenarios {
+  with_tool(() => {
+    input = "one take inode\none take dir\ntwo take dir\ntwo take ino"
+    expect run_command(each("", "--text"), input: input).stdout
+      .contains("Line 4 has no line end, so it may have been cut short.")
+  })
+}
+
 test "the options reach the search" with scenarios {
   with_tool(() => {
     expect run_command("log --max-length 1").stdout
