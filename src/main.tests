@@ -55,6 +55,47 @@ test "a log that stops in the middle of a lock's name is owned up to" with scena
   })
 }
 
+table LineEnd | bytes: Str {
+  lf          | "\n"
+  cr_lf       | "\r\n"
+  lf_cr       | "\n\r"
+  cr_cr_lf    | "\r\r\n"
+  cr          | "\r"
+}
+
+const framed: List<Text> = [
+  "# a note", "t take dir", "t take dir2 fs.c", "u take dir2", "u take dir",
+]
+
+test "however its lines end, a log's circle is found, or it says that lines were skipped" (
+  ends: [LineEnd; 5],
+) with scenarios {
+  with_tool(() => {
+    input = List.filled_by(5, at => "{framed[at]}{ends[at].bytes}").join("")
+    result = run_command("--text", input: input)
+    if ends[..4].has(:cr) {
+      expect result.exit_code == 2 or result.stdout.contains("\nSkipped ")
+    } else {
+      expect result.stdout.starts_with("1 dangerous circle, 0 protected\n4 events,")
+      expect not result.stdout.contains("\nSkipped ")
+    }
+  })
+}
+
+test "wherever a log stops, it warns just if that's in the middle of a line" with scenarios {
+  with_tool(() => {
+    end = each("\n", "\r\n", "\n\r")
+    whole = framed.map(line => "{line}{end}").join("")
+    for size in "# a note\r\nt take d".size..=whole.size {
+      lines = whole[..size].split('\n').list()
+      is_cut = not lines[lines.size - 1].is_blank()
+      expect run_command("--text", input: whole[..size]).stdout
+          .contains("Line {lines.size} has no line end")
+        == is_cut
+    }
+  })
+}
+
 test "the options reach the search" with scenarios {
   with_tool(() => {
     expect run_command("log --max-length 1").stdout
