@@ -37,6 +37,9 @@
 - A release by a task that doesn't hold the lock changes no task's held set, and is reported.
 - Any line whose second word, after the prefixes, is a verb and that has a third is an event, even
   "please take care". Names are compared byte for byte.
+- Only LF ends a line. A CR at either end of a line is ignored, and a line with one in its middle is
+  skipped, so a log that only has CRs is refused.
+- A last line that has no line end is read as it stands, with a warning that it may be cut short.
 - The ranking honors the commonest arrows first, and the earliest among equals. An arrow that would
   then close a circle points upward. A lock with no arrows has no rank.
 - The hierarchy leaves out an arrow that a chain of others implies, or that points upward on a

@@ -41,7 +41,10 @@ fn parse_event(line: [u8]) -> Event? {
 }
 
 pub fn parse(line: [u8]) -> Line {
-  start = line.trim_start()
-  if start.is_empty() or start.starts_with("#") { return :comment }
+  text = line.trim()
+
+  // A CR in the middle may end a line, so more events could pass for trailing words or a comment.
+  if text.has('\r') { return :other }
+  if text.is_empty() or text.starts_with("#") { return :comment }
   if parse_event(line) is some(event) { :event(event) } else { :other }
 }

@@ -1,6 +1,8 @@
 // The command: it reads the options and the log, and writes the result. No other module uses ports.
 import cli
 import io
+import streams
+import system
 import ./cycles { Length }
 import ./picture
 import ./report
@@ -13,6 +15,8 @@ claim before io.save_or_print(target, _) {
 }
 
 claim never uses files except [files.read, io.save_or_print]
+
+const byte_order_mark = "\u{feff}"
 
 // Draws the order in which a kernel's tasks take their locks, and the circles in that order.
 data Options {
@@ -68,14 +72,27 @@ fn open_log(log: Path?, out: Path?) -> io.Reader {
   redirected.into_reader()
 }
 
+// Unlike `each_line`, a LineReader shows whether the last line had its end.
+fn replay(take reader: io.Reader, recursive: [Text]) -> Trace {
+  var replayed = Trace.new(recursive), lines = streams.LineReader.new(system.no_limit)
+  while lines.next(() => reader.next()) {
+    var line = lines.line()
+    if lines.number == 1 { line = line.strip_prefix(byte_order_mark) else line }
+    replayed.add_line(line)
+    if not lines.line_with_ending().ends_with("\n") and not line.trim().is_empty() {
+      replayed.note_cut()
+    }
+  }
+
+  replayed
+}
+
 fn read_trace(options: Options) -> Trace {
   out = options.out?.path()
   reader = open_log(options.log?.path(), out)
   is_stream = reader.size() is none
   if is_stream { check_expendable(out) }
-
-  var replayed = Trace.new(options.recursive)
-  reader.each_line(line => replayed.add_line(line))
+  replayed = replay(reader, options.recursive)
 
   // The file may have filled up since, as in `tee log | lockpic -o log`.
   if is_stream { check_expendable(out) }
@@ -88,6 +105,7 @@ fn main() -> u8 {
     return match e {
       OutIsLog(clash) => cli.report(cli.invalid("lockpic", clash.message))
       io.Error(reason) => io.report(2, "lockpic: {reason}")
+      streams.LineTooLong(_) => panic("a line may be of any length")
     }
   }
 

@@ -27,6 +27,12 @@ test "reads a file or standard input" with scenarios {
   })
 }
 
+test "a byte-order mark isn't part of the first task's name" with scenarios {
+  with_tool(() => {
+    expect run_command("", input: "\u{feff}{crossed}") == run_command("log")
+  })
+}
+
 test "a log that's missing or has no events is refused" with scenarios {
   with_tool(() => {
     expect run_command("x")

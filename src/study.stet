@@ -75,6 +75,10 @@ pub fn Study.caveats(self) -> List<Text> {
     notes.push("Skipped {count} with no lock event, starting at line {line.number}.")
   }
 
+  if @trace.cut_line is some(number) {
+    notes.push("Line {number} has no line end, so it may have been cut short.")
+  }
+
   if @trace.unheld_releases.first is some(line) {
     count = counted(@trace.unheld_releases.count, "release")
     notes.push("Ignored {count} of a lock that wasn't held, starting at line {line.number}.")

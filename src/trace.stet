@@ -43,6 +43,7 @@ pub type Trace {
   pub readonly audit: Audit = Audit.new(),
   pub readonly skipped: Tally = Tally {},
   pub readonly unheld_releases: Tally = Tally {},
+  pub readonly cut_line: Int? = none,
   pub readonly line_count: Int = 0,
   pub readonly event_count: Int = 0,
   pub readonly events: ProofOnly<List<Entry>> = proof_only([]),
@@ -105,6 +106,9 @@ pub fn Trace.add_line(edit self, line: [u8]) {
     :comment => {}
   }
 }
+
+// The latest line had no line end. A freeze may have cut it inside the name of a lock.
+pub fn Trace.note_cut(edit self) { @cut_line = @line_count }
 
 fn Trace.add_event(edit self, event: Event, line: [u8]) {
   claim @has_added(old @events, event, line)
