@@ -3,7 +3,7 @@
 set -eu
 
 # Makes a log by the awk statements in $2, where nest("a b") takes those locks and releases them,
-# and checks that its picture has the headline $1.
+# and checks that its picture has the headline $1. None should take a tenth of the time limit.
 check() {
   awk '
     function nest(path,  locks, count, i) {
@@ -11,7 +11,7 @@ check() {
       for (i = 1; i <= count; i++) print "[1.0] task take", locks[i]
       for (i = 1; i <= count; i++) print "[1.0] task release", locks[i]
     }
-    BEGIN { '"$2"' }' | "$PROGRAM" > picture.svg
+    BEGIN { '"$2"' }' | timeout 30 "$PROGRAM" > picture.svg || { echo "exit code $? for $2"; exit 1; }
   grep -qF "<title>Lock order: $1</title>" picture.svg || { echo "expected $1"; exit 1; }
 }
 
@@ -28,3 +28,7 @@ check '568,880 dangerous circles of up to 4 locks, 0 protected' \
 check '0 dangerous circles, 0 protected' 'for (n = 0; n < 5000; n++) nest("dir " n " heap")'
 check '0 dangerous circles, 0 protected' 'for (n = 0; n < 5000; n++) nest((n + 1) " " n)'
 check '0 dangerous circles, 0 protected' 'for (n = 0; n < 300; n++) all = all " " n; nest(all)'
+
+# A hash table locks all of its 1,024 buckets each time that it's resized.
+buckets='for (n = 0; n < 1024; n++) all = all " " n'
+check '0 dangerous circles, 0 protected' "$buckets"'; for (n = 0; n < 50; n++) nest(all)'
