@@ -3,7 +3,7 @@
 set -eu
 
 # Makes a log by the awk statements in $2, where nest("a b") takes those locks and releases them,
-# and checks that its picture has the headline $1. None should take a tenth of the time limit.
+# and checks that its picture has the headline $1. Each should only take a few seconds.
 check() {
   awk '
     function nest(path,  locks, count, i) {
@@ -32,3 +32,16 @@ check '0 dangerous circles, 0 protected' 'for (n = 0; n < 300; n++) all = all " 
 # A hash table locks all of its 1,024 buckets each time that it's resized.
 buckets='for (n = 0; n < 1024; n++) all = all " " n'
 check '0 dangerous circles, 0 protected' "$buckets"'; for (n = 0; n < 50; n++) nest(all)'
+
+# A take costs about as much as its arrows, however the large held set came about: under changing
+# outer locks, in tasks that take turns, a lock at a time, or because another task does the releases.
+check '0 dangerous circles, 0 protected' \
+  "$buckets"'; for (n = 0; n < 50; n++) nest("outer" n % 5 all)'
+check '0 dangerous circles, 0 protected' \
+  'for (n = 0; n < 1000; n++) print "t" n % 2, "take", n
+   for (n = 0; n < 60000; n++) print "t" n % 2, "take heap\nt" n % 2, "release heap"'
+check '0 dangerous circles, 0 protected' \
+  'for (n = 0; n < 1000; n++) { print "task take", n; for (m = 0; m < 60; m++) nest("heap") }'
+check '0 dangerous circles, 0 protected' \
+  'for (n = 0; n < 1000; n++) { print "task take", n; nest("disk"); print "irq release", n }
+   for (n = 0; n < 30000; n++) nest("disk")'
