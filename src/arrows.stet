@@ -12,15 +12,53 @@ pub spec fn Sighting.shows(self, from: Lock, to: Lock) -> Bool {
 
 pub fn Sighting.is_under(self, guard: Lock) -> Bool { @held.has_in_mode(guard, :exclusive) }
 
+// What was held in one of the recorded sightings, which are numbered from 0.
+pub data Snapshot { number: Int, held: Frozen<Held> }
+
+spec fn Snapshot.is_from(self, seen: [Sighting]) -> Bool {
+  0 <= @number < seen.size and identical(seen[@number].held, @held)
+}
+
 // A guard is a lock that was held exclusively in every occurrence. The witnesses are the first
 // occurrence, and each later one that ruled out a guard, so they alone say which guards are left.
-pub data Arrow { count: Int, witnesses: List<Sighting> } where witnesses.size > 0
+pub data Arrow { count: Int, witnesses: List<Sighting>, latest: Snapshot } where witnesses.size > 0
 
 pub fn Arrow.first(self) -> read Sighting { @witnesses[0] }
 
 pub fn Arrow.has_guard(self, guard: Lock) -> Bool { @witnesses.all(each => each.is_under(guard)) }
 
-fn Arrow.add(edit self, sighting: Sighting) {
+// The locks that were held exclusively in the sighting numbered `since`, and aren't now. An arrow
+// that last occurred then can lose no other guards. A take's arrows mostly last occurred together,
+// so they share this list, or a task that holds n locks would need n * n steps for each take.
+data Dropped { since: Int = -1, locks: List<Lock> = [] }
+
+spec fn Dropped.is_complete(self, seen: [Sighting], sighting: Sighting) -> Bool {
+  earlier = seen.get(@since) else return true
+  every lock: Lock {
+    if earlier.is_under(lock) and not sighting.is_under(lock) { @locks.has(lock) }
+  }
+}
+
+fn Dropped.between(earlier: Snapshot, sighting: Sighting) -> Dropped {
+  claim result.since == earlier.number and every lock: Lock {
+    result.locks.has(lock)
+      == (earlier.held.has_in_mode(lock, :exclusive) and not sighting.is_under(lock))
+  }
+
+  var locks = List<Lock>()
+  for lock, hold in earlier.held.holds {
+    if hold.since.mode is :exclusive and not sighting.is_under(lock) { locks.push(lock) }
+  }
+
+  Dropped { since: earlier.number, locks }
+}
+
+fn Arrow.add(edit self, sighting: Sighting, number: Int, dropped: [Lock]) {
+  proved require every guard: Lock {
+    if @has_guard(guard) and not sighting.is_under(guard) { dropped.has(guard) }
+  }
+
+  claim identical(@latest, Snapshot { number, held: sighting.held })
   claim every guard: Lock {
     @has_guard(guard) == ((old self).has_guard(guard) and sighting.is_under(guard))
   }
@@ -28,9 +66,8 @@ fn Arrow.add(edit self, sighting: Sighting) {
   claim identical(@witnesses, old @witnesses) or identical(@witnesses, old @witnesses + [sighting])
 
   @count += 1
-  if @first().held.holds.any((lock, _) => not sighting.is_under(lock) and @has_guard(lock)) {
-    @witnesses.push(sighting)
-  }
+  @latest = Snapshot { number, held: sighting.held }
+  if dropped.any(lock => @has_guard(lock)) { @witnesses.push(sighting) }
 }
 
 // The two ends of an arrow: the lock that was held, and the lock that was taken.
@@ -40,12 +77,23 @@ pub type Ends = (Lock, Lock)
 pub type Arrows {
   pub readonly by_ends: Map<Ends, Arrow> = Map(),
   pub readonly seen: ProofOnly<List<Sighting>> = proof_only([]),
+  seen_count: Int = 0,
 }
   // What an arrow cites was recorded, and is an occurrence of that arrow.
   claim cites_only(@by_ends, @seen)
 
   // No occurrence is left out, and none lacks one of its arrow's guards.
   claim every sighting in @seen { is_covered(@by_ends, sighting) }
+
+  claim @seen_count == @seen.size and has_true_snapshots(@by_ends, @seen)
+
+spec fn has_true_snapshots(by_ends: Map<Ends, Arrow>, seen: [Sighting]) -> Bool {
+  every _, arrow in by_ends {
+    arrow.latest.is_from(seen) and every guard: Lock {
+      if arrow.has_guard(guard) { arrow.latest.held.has_in_mode(guard, :exclusive) }
+    }
+  }
+}
 
 spec fn cites_only(by_ends: Map<Ends, Arrow>, seen: [Sighting]) -> Bool {
   every ends, arrow in by_ends {
@@ -73,11 +121,17 @@ fn add_one(
   edit by_ends: Map<Ends, Arrow>,
   from: Lock,
   sighting: Sighting,
+  number: Int,
+  edit dropped: Dropped,
   earlier: ProofOnly<List<Sighting>>,
 ) {
   proved require sighting.shows(from, sighting.taken.lock)
   proved require cites_only(by_ends, earlier + [sighting])
   proved require every other in earlier { is_covered(by_ends, other) }
+  proved require number == earlier.size and has_true_snapshots(by_ends, earlier + [sighting])
+  proved require dropped.is_complete(earlier + [sighting], sighting)
+  claim has_true_snapshots(by_ends, earlier + [sighting])
+  claim dropped.is_complete(earlier + [sighting], sighting)
   claim cites_only(by_ends, earlier + [sighting])
   claim every other in earlier { is_covered(by_ends, other) }
   claim covers(by_ends, from, sighting)
@@ -87,24 +141,30 @@ fn add_one(
 
   ends = (from, sighting.taken.lock)
   if edit by_ends.get(ends) is some(arrow) {
-    arrow.add(sighting)
+    if dropped.since != arrow.latest.number { dropped = Dropped.between(arrow.latest, sighting) }
+    arrow.add(sighting, number, dropped.locks)
   } else {
-    by_ends[ends] = Arrow { count: 1, witnesses: [sighting] }
+    latest = Snapshot { number, held: sighting.held }
+    by_ends[ends] = Arrow { count: 1, witnesses: [sighting], latest }
   }
 }
 
 pub fn Arrows.record(edit self, sighting: Sighting) {
   claim identical(@seen, old @seen + [sighting])
 
+  var dropped = Dropped {}
   if sighting.held.has(sighting.taken.lock) {
-    add_one(edit @by_ends, sighting.taken.lock, sighting, @seen)
+    add_one(edit @by_ends, sighting.taken.lock, sighting, @seen_count, edit dropped, @seen)
   } else {
     for from, _ in sighting.held.holds {
       invariant cites_only(@by_ends, @seen + [sighting])
+      invariant has_true_snapshots(@by_ends, @seen + [sighting])
+      invariant dropped.is_complete(@seen + [sighting], sighting)
 
-      add_one(edit @by_ends, from, sighting, @seen)
+      add_one(edit @by_ends, from, sighting, @seen_count, edit dropped, @seen)
     }
   }
 
   @seen = proof_only(@seen + [sighting])
+  @seen_count += 1
 }
