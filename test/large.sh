@@ -11,6 +11,7 @@ check() {
       for (i = 1; i <= count; i++) print "[1.0] task take", locks[i]
       for (i = 1; i <= count; i++) print "[1.0] task release", locks[i]
     }
+    function roll(sides) { seed = (seed * 16807 + 1) % 2147483647; return seed % sides }
     BEGIN { '"$2"' }' | timeout 30 "$PROGRAM" > picture.svg || { echo "exit code $? for $2"; exit 1; }
   grep -qF "<title>Lock order: $1</title>" picture.svg || { echo "expected $1"; exit 1; }
 }
@@ -45,3 +46,7 @@ check '0 dangerous circles, 0 protected' \
 check '0 dangerous circles, 0 protected' \
   'for (n = 0; n < 1000; n++) { print "task take", n; nest("disk"); print "irq release", n }
    for (n = 0; n < 30000; n++) nest("disk")'
+
+# Renames lock random pairs of 5,000 inodes, in either order, under one outer lock.
+check '0 dangerous circles of up to 4 locks, 2,795 protected' \
+  'for (n = 0; n < 50000; n++) { a = roll(5000); nest("rename " a " " (a + 1 + roll(4999)) % 5000) }'
