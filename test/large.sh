@@ -14,6 +14,7 @@ check() {
     function roll(sides) { seed = (seed * 16807 + 1) % 2147483647; return seed % sides }
     BEGIN { '"$2"' }' | timeout 30 "$PROGRAM" > picture.svg || { echo "exit code $? for $2"; exit 1; }
   grep -qF "<title>Lock order: $1</title>" picture.svg || { echo "expected $1"; exit 1; }
+  [ "$(wc -c < picture.svg)" -lt 15000000 ] || { echo "the picture is too large for $2"; exit 1; }
 }
 
 # After three million protected lines, a single occurrence lacks the outer lock.
@@ -50,3 +51,13 @@ check '0 dangerous circles, 0 protected' \
 # Renames lock random pairs of 5,000 inodes, in either order, under one outer lock.
 check '0 dangerous circles of up to 4 locks, 2,795 protected' \
   'for (n = 0; n < 50000; n++) { a = roll(5000); nest("rename " a " " (a + 1 + roll(4999)) % 5000) }'
+
+# Other ways to get many arrows that each pass many ranks: pairs that are taken in order, a list
+# whose nodes each have an owner, and a hundred enlarged circles that span a long list.
+check '0 dangerous circles, 0 protected' \
+  'for (n = 0; n < 100000; n++) { a = roll(5000); nest(a " " a + 1 + roll(5000 - a)) }'
+check '0 dangerous circles, 0 protected' \
+  'for (n = 0; n < 1000; n++) { nest(n " " n + 1); nest("owner" n " " n) }'
+check '100 dangerous circles of up to 4 locks, 0 protected' \
+  'for (n = 0; n < 3000; n++) nest(n " " n + 1)
+   for (n = 0; n < 500; n += 5) { nest(n " " n + 2500); nest(n + 2500 " " n) }'
