@@ -44,6 +44,8 @@
   then close a circle points upward. A lock with no arrows has no rank.
 - The hierarchy leaves out an arrow that a chain of others implies, or that points upward on a
   short circle, unless it's on an enlarged circle. It says how many it left out.
+- The hierarchy's arrows pass at most 20,000 ranks in all. Those of enlarged circles get that room
+  first, and then the shortest. If any don't fit, it says so, and how many arrows aren't drawn.
 - Circles are listed dangerous first. Then come those with no shorter circle among their locks
   that's as bad, and then the shortest.
 - An arrow has the color of the worst short circle that it's on, or amber if it's only on longer

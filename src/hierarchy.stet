@@ -29,6 +29,26 @@ pub fn arrows_to_draw(study: Study) -> List<Ends> {
   chosen.into_list()
 }
 
+// An arrow has slots in each rank that it passes, so thousands of tangled locks would need
+// millions. This keeps the arrows that pass `max_passed` ranks in all, or fewer: first those of the
+// enlarged circles, and then the shortest.
+pub fn arrows_that_fit(study: Study, arrows: [Ends], max_passed: Size) -> List<Ends> {
+  enlarged = Set.of(study.findings.worst.flat_map(circle => copy circle.arrows))
+  var kept = Set<Ends>(), room = max_passed
+  for ends in arrows.sorted_by(ends => (not enlarged.has(ends), ranks_passed(study, ends))) {
+    passed = ranks_passed(study, ends)
+    if passed > room { continue }
+    room -= passed
+    kept.add(ends)
+  }
+
+  arrows.filter(ends => kept.has(ends))
+}
+
+fn ranks_passed(study: Study, ends: Ends) -> Size {
+  max((study.ranking.ranks[ends.0] - study.ranking.ranks[ends.1]).abs() - 1, 0)
+}
+
 pub fn points_down(study: Study, ends: Ends) -> Bool {
   study.ranking.ranks[ends.0] < study.ranking.ranks[ends.1]
 }

@@ -15,6 +15,17 @@ test "a circle that was too long to search is still closed" {
   expect drawn(["a b", "b c", "c a"], 9) == ["ab", "bc", "ca"]
 }
 
+test "room goes to an enlarged circle first, and then to the shortest arrows" {
+  study = Study.new(replay(nested(["a b", "b c", "c d", "x d", "y c", "p q r s", "s p"])), 2, 9)
+  wanted = arrows_to_draw(study)
+  for (max_passed, expected) in [(7, ""), (5, "xd"), (4, "xd yc"), (1, "ps sp xd")] {
+    kept = arrows_that_fit(study, wanted, max_passed)
+    missing = wanted.filter(ends => not kept.has(ends))
+    expect missing.map(((from, to)) => study.name(from) + study.name(to)).sorted().join(" ")
+      == expected
+  }
+}
+
 test "a path runs from the held lock to the taken one, whichever is higher" {
   route = Route { ends: (0, 1), slots: [0, 2, 1], tag: 2 }
   points = [0.0, 100.0, 50.0].map(y => Point { x: 0.0, y })

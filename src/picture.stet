@@ -10,6 +10,7 @@ import ./svg { Drawing, LockSize, Point }
 const margin = 28.0
 const padding = 20.0
 const usual_width = 1120.0
+const usual_max_passed = 20_000  // Arrows that pass this many ranks add about 3 MB.
 const key = "An arrow leads from a held lock to one that was then taken. Its number is the log line where that first happened."
 
 fn add_header(edit page: Drawing, study: Study) {
@@ -74,25 +75,33 @@ fn add_lone_locks(edit body: Drawing, study: Study, locks: [Lock]) {
   body.height += pitch
 }
 
-fn add_omissions(edit body: Drawing, study: Study, drawn: [Ends]) {
+fn describe_omitted(study: Study, omitted: [Ends], is_crowded: Bool) -> Text {
+  // A chain that implies an arrow may have lost one of its own.
+  if is_crowded {
+    return "{counted(omitted.size, "arrow")}, since there's no room for all of the long ones"
+  }
+
+  closing = omitted.count(ends => not hierarchy.points_down(study, ends))
+  implied = "{counted(omitted.size - closing, "arrow")} implied by a chain above"
+  if closing == 0 { return implied }
+  "{implied}, and {closing.with_commas()} on circles that aren't enlarged"
+}
+
+fn add_omissions(edit body: Drawing, study: Study, drawn: [Ends], is_crowded: Bool) {
   is_drawn = Set.of(drawn)
   omitted = study.trace.arrows.by_ends.keys().filter(ends => not is_drawn.has(ends))
   if omitted.is_empty() { return }
 
-  closing = omitted.count(ends => not hierarchy.points_down(study, ends))
-  var sentence = "Not drawn: {counted(omitted.size - closing, "arrow")} implied by a chain above"
-  if closing > 0 {
-    sentence += ", and {closing.with_commas()} on circles that aren't enlarged"
-  }
-
+  sentence = "Not drawn: {describe_omitted(study, omitted, is_crowded)}. --text lists every arrow."
   body.height += 10.0
-  body.add_prose("quiet", 0.0, body.width, "{sentence}. --text lists every arrow.")
+  body.add_prose("quiet", 0.0, body.width, sentence)
 }
 
 // The panel with the hierarchy in it. It's at least `min_width` wide.
-fn draw_order(study: Study, min_width: F64) -> Drawing {
+fn draw_order(study: Study, min_width: F64, max_passed: Size) -> Drawing {
   (nested, lone) = study.nested_and_lone()
-  drawn = hierarchy.arrows_to_draw(study)
+  wanted = hierarchy.arrows_to_draw(study)
+  drawn = hierarchy.arrows_that_fit(study, wanted, max_passed)
   var body = Drawing { width: min_width - 2.0 * padding, height: 48.0 }
   body.add(svg.text("heading", 0.0, 30.0, "Order of acquisition"))
   body.add_prose("quiet", 0.0, body.width, key)
@@ -101,7 +110,7 @@ fn draw_order(study: Study, min_width: F64) -> Drawing {
   ranks = hierarchy.draw(study, nested, drawn, body.width)
   body.place(ranks, 0.0, body.height)
   body.height += ranks.height
-  add_omissions(edit body, study, drawn)
+  add_omissions(edit body, study, drawn, is_crowded: drawn.size < wanted.size)
   add_lone_locks(edit body, study, lone)
 
   var panel = Drawing {
@@ -114,13 +123,13 @@ fn draw_order(study: Study, min_width: F64) -> Drawing {
   panel
 }
 
-pub fn draw(study: Study) -> Text {
+pub fn draw(study: Study, max_passed: Size = usual_max_passed) -> Text {
   circles = cards.draw(study, usual_width)
   var page = Drawing { width: max(usual_width, circles.width) }
   add_header(edit page, study)
   add_caveats(edit page, study.caveats())
 
-  order = draw_order(study, page.width)
+  order = draw_order(study, page.width, max_passed)
   page.place(order, 0.0, page.height + 16.0)
   page.height += 16.0 + order.height
   page.place(circles, 0.0, page.height)

@@ -83,8 +83,6 @@ fn check_hierarchy(panel: Panel, slow: Model) {
     word = if role == "orderly" { "no circle" } else { role[..] }
     expect panel.legend.any(((shown, words)) => shown == role and words.contains(word))
   }
-
-  check_omissions(panel, slow)
 }
 
 // An arrow is only left out if a chain that's drawn implies it, or it's on a short circle.
@@ -186,6 +184,7 @@ fn check_picture(
   slow = Model.new(steps, recursive, max_length)
   check_header(panels[0], slow, max_length, max_enlarged)
   check_hierarchy(panels[1], slow)
+  check_omissions(panels[1], slow)
   check_cards(panels[2..], slow, max_enlarged)
   panels[1].arrows().map(arrow => copy arrow.role)
 }
@@ -208,4 +207,44 @@ test "so do pictures of working and slightly damaged logs, which have every colo
   }
 
   for role in Role.all { expect colors.count(color => color == role.name) >= 10 }
+}
+
+// How many rows of boxes lie between an arrow's ends.
+fn rows_passed(panel: Panel, arrow: DrawnArrow) -> Int {
+  top = min(arrow.from.center.y, arrow.to.center.y)
+  bottom = max(arrow.from.center.y, arrow.to.center.y)
+  levels = panel.boxes.map(box => box.center.y).filter(y => top < y < bottom)
+  Set.of(levels.map(y => y.bits())).size
+}
+
+test "a hierarchy with no room for its long arrows says how many are missing, and is still true" {
+  max_passed = each(0, 2, 5)
+  var crowded = 0
+  for seed in 0..40 {
+    steps = model.working_log(u64(seed))
+    study = Study.new(replay(steps.map(step => step.line()).join("; ")), 3, 2)
+    whole = viewer.panels(draw(study))[1]
+    if whole.arrows().sum(arrow => rows_passed(whole, arrow)) <= max_passed {
+      expect draw(study, max_passed) == draw(study)
+      continue
+    }
+
+    crowded += 1
+    slow = Model.new(steps, [], 3)
+    panels = viewer.panels(draw(study, max_passed))
+    check_header(panels[0], slow, 3, 2)
+    check_hierarchy(panels[1], slow)
+    check_cards(panels[2..], slow, 2)
+
+    drawn = panels[1].arrows()
+    room = max_passed - drawn.sum(arrow => rows_passed(panels[1], arrow))
+    missing = whole.arrows().filter(arrow => not drawn.map(ends_of).has(ends_of(arrow)))
+    expect room >= 0 and missing.all(arrow => rows_passed(whole, arrow) > room)
+
+    prose = panels[1].texts.join(" ")
+    expect prose.contains("Not drawn: {slow.arrows().size - drawn.size} arrow")
+    expect prose.contains("no room") and not prose.contains("implied")
+  }
+
+  expect crowded >= 5
 }
