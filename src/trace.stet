@@ -67,6 +67,11 @@ pub type Trace {
 
 // `recursive` names the locks that their holder may take again.
 pub fn Trace.new(recursive: [Text]) -> Trace {
+  claim result.events.is_empty() and result.line_count == 0 and result.skipped.count == 0
+  claim every name: List<u8> {
+    result.recursive.has(name) == any given in recursive { given.bytes == name }
+  }
+
   Trace { recursive: Set.of(recursive.map(name => copy name.bytes)) }
 }
 
@@ -95,6 +100,7 @@ pub fn Trace.add_line(edit self, line: [u8]) {
   }
 
   claim @tasks.extends(old @tasks) and @locks.extends(old @locks)
+  claim identical(@recursive, old @recursive)
 
   // A line that's neither an event nor a comment is counted as skipped.
   claim @skipped.count == old @skipped.count + Int(log.parse(line) is :other)
