@@ -9,8 +9,17 @@
   otherwise. The picture says how many it left out.
 - **Is a try-lock always logged after it's won?** It's assumed so, since only those that succeed are
   logged. One that's logged while another task holds the lock makes that lock doubted.
-- **Which shorter circles push a longer one down the list?** Only those that one extra arrow cuts
-  from it are looked for, and not a circle of one lock. No count or verdict depends on that.
+- **Should any shorter circle among its locks push a circle down the list?** Only one that a single
+  extra arrow cuts from it does. So a → b → c → d → a keeps its place beside b → d → b, as does a
+  circle beside a → a, since mending the shorter one needn't mend it. No count or verdict depends on
+  that, but it can decide which circles are enlarged.
+- **Can one log span a reboot?** It's assumed not, since nothing in the format marks one. Locks that
+  were held at the freeze would stay held. That mostly gives false alarms and warnings, but a lock
+  that's never taken again could seem to protect a circle.
+- **Can a task's name begin with `#`?** Not at the start of a line. `#3 take a` is a comment, and is
+  ignored without a warning, since it may be an event that was commented out.
+- **What should the hierarchy show of thousands of locks?** It has every lock, and drops long arrows
+  when it runs out of room. It could instead show only the locks near a circle.
 
 ## Rules that must always hold
 1. Every arrow cites a real log line, where a task took one of its locks while it held the other.
@@ -46,8 +55,8 @@
   short circle, unless it's on an enlarged circle. It says how many it left out.
 - The hierarchy's arrows pass at most 20,000 ranks in all. Those of enlarged circles get that room
   first, and then the shortest. If any don't fit, it says so, and how many arrows aren't drawn.
-- Circles are listed dangerous first. Then come those with no shorter circle among their locks
-  that's as bad, and then the shortest.
+- Circles are listed dangerous first. Within a verdict, a circle comes later if one extra arrow cuts
+  a shorter one from it that's as bad and has two or more locks. Otherwise the shortest come first.
 - An arrow has the color of the worst short circle that it's on, or amber if it's only on longer
   ones. If longer circles exist or might, the headline gives the length that was searched.
 - A name that's wider than 24 columns loses its middle in a box, but not in the quoted lines.

@@ -21,8 +21,8 @@ an arrow is a line of the log, and resting the pointer on an arrow in the hierar
 | `--enlarge N` | Show the log lines of the worst N circles (100). The rest are counted. |
 | `--recursive LOCK` | The lock's holder may take it again. Repeat this for each such lock. |
 
-It exits with 0 whatever it finds, with 2 for a bad option or a log that's unreadable or has no
-events, and with 3 if the output can't be written.
+It exits with 0 whatever it finds, with 2 for a bad option, a log that's unreadable or has no events
+or an output that may be the log, and with 3 if the output can't be written.
 
 ## The log
 An event is a line with a task, a verb and a lock. Bracketed prefixes and trailing words are only
@@ -40,11 +40,15 @@ quoted.
 
 Log a take just before or just after the lock is won, and a release just before it's given up. Give
 each lock its own name, such as `run_queue0` and `run_queue1`. Blank lines and `#` comments are
-ignored. Other lines are skipped, and the picture says how many.
+ignored. Other lines are skipped, and the picture says how many. Lines end with LF or CR LF, so pass
+a log that only has CRs through `tr '\r' '\n'`. Give it one boot at a time.
 
 A log is read as a stream: 19 million lines take about 2 seconds and 13 MB. Circles cost more. A
 hundred locks that are taken in every order make 24 million of them, which take 15 seconds, and
 twice the locks make sixteen times as many. For such a tangle, use `--max-length 3`.
+
+It's also slow if tasks hold a hundred locks at once, and a different hundred each time: 200,000
+such lines take 11 seconds. And every lock gets a box, so for tens of thousands of them use `--text`.
 
 ## What's proved, and what's tested
 Proved, for any log. src/history.stet says what its events mean, and the replay is held to that.
@@ -77,9 +81,9 @@ Only tested, on generated logs and against a slow model that shares no code with
 - That the dangerous circles are enlarged first and once each, that an arrow cites its first
   occurrence, how often it was seen, and the exact ranks.
 
-Only tested, on examples: reading and parsing the lines, the options, the text report, the warning
-about skipped lines, the order among circles with the same verdict, that any name gives well-formed
-XML, and that a log on standard input isn't overwritten. Nothing can stop the shell from overwriting
-it, as with `> LOG`.
+Only tested, on examples: reading and parsing the lines, the options, the text report, the warnings
+about skipped and unfinished lines, the order among circles with the same verdict, the time that
+large logs take, that any name gives well-formed XML, and that a log that's piped in or redirected
+isn't overwritten. Nothing can stop the shell from overwriting it, as with `> LOG`.
 
 A trace only shows the orders that happened while it was recorded. NOTES.md has the finer rules.
