@@ -48,7 +48,7 @@ hundred locks that are taken in every order make 24 million of them, which take 
 twice the locks make sixteen times as many. For such a tangle, use `--max-length 3`.
 
 It's also slow if tasks hold a hundred locks at once, and a different hundred each time: 200,000
-such lines take 11 seconds. And every lock gets a box, so for tens of thousands of them use `--text`.
+such lines take 11 seconds. And every lock gets a box, so with tens of thousands, use `--text`.
 
 ## What's proved, and what's tested
 Proved, for any log. src/history.stet says what its events mean, and the replay is held to that.

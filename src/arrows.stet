@@ -85,6 +85,7 @@ pub type Arrows {
   // No occurrence is left out, and none lacks one of its arrow's guards.
   claim every sighting in @seen { is_covered(@by_ends, sighting) }
 
+  // An arrow's snapshot is of a recorded sighting, which was under all of its guards.
   claim @seen_count == @seen.size and has_true_snapshots(@by_ends, @seen)
 
 spec fn has_true_snapshots(by_ends: Map<Ends, Arrow>, seen: [Sighting]) -> Bool {
@@ -157,6 +158,7 @@ pub fn Arrows.record(edit self, sighting: Sighting) {
     add_one(edit @by_ends, sighting.taken.lock, sighting, @seen_count, edit dropped, @seen)
   } else {
     for from, _ in sighting.held.holds {
+      // The arrows count this sighting as recorded, though `seen` only gets it at the end.
       invariant cites_only(@by_ends, @seen + [sighting])
       invariant has_true_snapshots(@by_ends, @seen + [sighting])
       invariant dropped.is_complete(@seen + [sighting], sighting)

@@ -220,7 +220,6 @@ pub fn rank(lock_count: Size, arrows: Arrows) -> Ranking {
 
   var ranking = Ranking { ranks: List.filled(lock_count, 0), inner: List.filled(lock_count, []) }
   commonest = arrows.by_ends.keys().sorted_by(ends => -arrows.by_ends[ends].count)
-  prove every ends in commonest { arrows.by_ends.has(ends) }
   prove every ends, _ in arrows.by_ends { commonest.has(ends) }
   for at, (from, to) in commonest {
     invariant every ends in commonest[..at] {

@@ -39,6 +39,7 @@ pub fn distances_to(goal: Lock, backward: Links, is_done: [Bool], limit: Int) ->
   var distances = Map<Lock, Int>(), next = 0
   distances[goal] = 0
   while next < distances.size and distances.value_at(next) < limit {
+    // The map is also the queue, and `next` is its front.
     invariant 0 <= next <= distances.size and is_queue(distances, goal)
 
     invariant every at in 0..next {

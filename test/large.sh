@@ -12,7 +12,8 @@ check() {
       for (i = 1; i <= count; i++) print "[1.0] task release", locks[i]
     }
     function roll(sides) { seed = (seed * 16807 + 1) % 2147483647; return seed % sides }
-    BEGIN { '"$2"' }' | timeout 30 "$PROGRAM" > picture.svg || { echo "exit code $? for $2"; exit 1; }
+    BEGIN { '"$2"' }' | timeout 30 "$PROGRAM" > picture.svg ||
+    { echo "exit code $? for $2"; exit 1; }
   grep -qF "<title>Lock order: $1</title>" picture.svg || { echo "expected $1"; exit 1; }
   [ "$(wc -c < picture.svg)" -lt 15000000 ] || { echo "the picture is too large for $2"; exit 1; }
 }
@@ -36,7 +37,7 @@ buckets='for (n = 0; n < 1024; n++) all = all " " n'
 check '0 dangerous circles, 0 protected' "$buckets"'; for (n = 0; n < 50; n++) nest(all)'
 
 # A take costs about as much as its arrows, however the large held set came about: under changing
-# outer locks, in tasks that take turns, a lock at a time, or because another task does the releases.
+# outer locks, in tasks that take turns, a lock at a time, or as another task does the releases.
 check '0 dangerous circles, 0 protected' \
   "$buckets"'; for (n = 0; n < 50; n++) nest("outer" n % 5 all)'
 check '0 dangerous circles, 0 protected' \
@@ -50,7 +51,9 @@ check '0 dangerous circles, 0 protected' \
 
 # Renames lock random pairs of 5,000 inodes, in either order, under one outer lock.
 check '0 dangerous circles of up to 4 locks, 2,795 protected' \
-  'for (n = 0; n < 50000; n++) { a = roll(5000); nest("rename " a " " (a + 1 + roll(4999)) % 5000) }'
+  'for (n = 0; n < 50000; n++) {
+     a = roll(5000); nest("rename " a " " (a + 1 + roll(4999)) % 5000)
+   }'
 
 # Other ways to get many arrows that each pass many ranks: pairs that are taken in order, a list
 # whose nodes each have an owner, and a hundred enlarged circles that span a long list.
