@@ -155,6 +155,11 @@ pub fn Model.unheld_releases(self) -> Int {
   count
 }
 
+// Whether the take on this line would stop being an occurrence if --recursive named its lock.
+pub fn Model.is_excusable(self, line: Int) -> Bool {
+  occurrences(@steps, [@steps[line - 1].lock]).all(seen => seen.line != line)
+}
+
 pub fn Model.protectors(self, circle: [Int]) -> List<Int> {
   if circle.size == 1 { return [] }
   own = @occurrences.filter(seen => is_on(circle, seen.from, seen.to))

@@ -1,4 +1,4 @@
-import ./model { Model, ModelLength, Recursive, Step }
+import ./model { Model, ModelLength, Recursive, Step, Verb }
 import ./samples { nested, replay }
 import ./viewer { DrawnArrow, Label, Panel }
 
@@ -120,6 +120,15 @@ fn follow_ring(card: Panel) -> List<Text> {
   names
 }
 
+// --recursive is advised just if it would excuse the take that's quoted.
+fn check_advice(card: Panel, slow: Model) {
+  prose = card.texts.join(" ")
+  is_retake = card.boxes.size == 1
+  would_help = card.quotes.all(quote => not quote.is_tagged or slow.is_excusable(quote.number))
+  expect prose.contains("use --recursive") == (is_retake and would_help)
+  expect prose.contains("in the other mode. --recursive doesn't") == (is_retake and not would_help)
+}
+
 // Returns the card's circle.
 fn check_card(card: Panel, slow: Model) -> List<Int> {
   circle = follow_ring(card).map(name => name.to_int() else panic("the model's locks are numbers"))
@@ -136,6 +145,7 @@ fn check_card(card: Panel, slow: Model) -> List<Int> {
     expect card.quotes.any(quote => quote.number == own[0].held_line and not quote.is_tagged)
   }
 
+  check_advice(card, slow)
   model.lowest_first(circle)
 }
 
@@ -207,6 +217,12 @@ test "so do pictures of working and slightly damaged logs, which have every colo
   }
 
   for role in Role.all { expect colors.count(color => color == role.name) >= 10 }
+}
+
+test "so does the picture of any three events on one lock, whether it's recursive or not" {
+  verbs = [each(Verb.all), each(Verb.all), each(Verb.all)]
+  recursive: Recursive = if each(false, true) { [0] } else { [] }
+  _ = check_picture(verbs.map(verb => Step { task: 0, verb, lock: 0 }), recursive, 1, 1)
 }
 
 // How many rows of boxes lie between an arrow's ends.
