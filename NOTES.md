@@ -30,6 +30,7 @@
 5. An outer lock is ranked above its inner locks, unless they're on a circle together.
 6. The picture never looks safer than the log is: it says what was skipped, doubted or not searched.
 7. Nothing in the log can break the picture, and the picture never overwrites the log.
+8. `--recursive` is never advised for a quoted take that it wouldn't excuse.
 
 ## Other rules
 - A try-lock can't wait, so no arrow leads to it, and it isn't an occurrence of any arrow. Once it's
@@ -39,6 +40,8 @@
 - A `take` or `take-shared` of a lock that the task already holds is a dangerous circle of one lock,
   and makes no other arrow. `--recursive` excuses it only if the mode is the same. The lock is held
   until every take is released, in the mode of the first.
+- A circle of one lock quotes its first occurrence. If those two takes differ in mode, it says that
+  `--recursive` doesn't excuse that, whether or not it was given. Otherwise it advises it.
 - A lock is doubted, and protects nothing anywhere in the log, if two tasks held it at once without
   both sharing it, if its holder took it again without that excuse, or if it was taken and a task
   that didn't hold it later released it. A task counts as waiting, and not as holding, until its

@@ -19,7 +19,7 @@ an arrow is a line of the log, and resting the pointer on an arrow in the hierar
 | `--text` | Write a text report, which lists every arrow, in place of the picture. |
 | `--max-length N` | Look for circles of up to N locks (4). |
 | `--enlarge N` | Show the log lines of the worst N circles (100). The rest are counted. |
-| `--recursive LOCK` | The lock's holder may take it again. Repeat this for each such lock. |
+| `--recursive LOCK` | The lock's holder may take it again in the same mode. Repeat for each lock. |
 
 It exits with 0 whatever it finds, with 2 for a bad option, a log that's unreadable or has no events
 or an output that may be the log, and with 3 if the output can't be written.
@@ -78,6 +78,7 @@ Only tested, on generated logs and against a slow model that shares no code with
 - The picture, which is read back from the SVG. Each arrow, in the hierarchy and in the rings, joins
   the right boxes the right way round, in the right color and with the right line number. The quoted
   lines and the headline are right, and it says what was doubted, left out or not searched.
+- That `--recursive` is advised just if it would excuse the take that's quoted.
 - That the dangerous circles are enlarged first and once each, that an arrow cites its first
   occurrence, how often it was seen, and the exact ranks.
 

@@ -102,15 +102,22 @@ fn Study.near_misses(self, circle: Circle) -> List<Lock> {
   verdict.apparent_protectors(@trace.arrows, circle.arrows)
 }
 
+// What to say of a take of a lock that its task already held.
+fn advice(retake: Sighting) -> Text {
+  if retake.held.has_in_mode(retake.taken.lock, retake.taken.mode) {
+    "A task asked for a lock that it already held. If that's allowed, use --recursive."
+  } else {
+    "A task asked for a lock that it already held in the other mode. --recursive doesn't excuse that."
+  }
+}
+
 // Why the circle got its verdict.
 pub fn Study.reasons(self, circle: Circle) -> List<Text> {
   var reasons = List<Text>()
   if circle.protector is some(lock) {
     reasons.push("{@name(lock)} was held exclusively in every occurrence of every arrow.")
   } else if circle.arrows.size == 1 {
-    reasons.push(
-      "A task asked for a lock that it already held. If that's allowed, use --recursive."
-    )
+    reasons.push(advice(@arrow(circle.arrows[0]).first()))
   } else {
     reasons.push("No one exclusive lock is known to cover every occurrence of these arrows.")
   }
