@@ -1,4 +1,5 @@
 // These tests run the real main on a simulated machine.
+import shlex
 import server/scenarios {
   CommandResult, check_all_or_nothing, read_file, read_file_bytes, run_command, write_file,
 }
@@ -270,5 +271,22 @@ test "without --recursive too, it's only advised for a take in the same mode" wi
 
       """
     expect run_command("--text", input: input) == CommandResult { stdout: expected }
+  })
+}
+
+test "whatever bytes are in a lock's name, --recursive is only advised if it can be followed" (
+  odd: List<u8>,
+) with scenarios {
+  with_tool(() => {
+    name = concat([[each(u8('x'), '-', 0xff, 0)], odd.filter(byte => not byte.is_space())])
+    input = concat(["t take ", name, "\nt take ", name, "\n"])
+
+    // No argument can hold a NUL.
+    can_be_named = not name.has(0)
+    expect run_command("--text", input: input).stdout.contains("use --recursive.") == can_be_named
+    if can_be_named {
+      options = shlex.join(["--text", "--recursive={system.decode_file_name(name)}"])
+      expect run_command(options, input: input).stdout.starts_with("0 dangerous circles")
+    }
   })
 }
