@@ -41,7 +41,8 @@
   and makes no other arrow. `--recursive` excuses it only if the mode is the same. The lock is held
   until every take is released, in the mode of the first.
 - A circle of one lock quotes its first occurrence. If those two takes differ in mode, it says that
-  `--recursive` doesn't excuse that, whether or not it was given. Otherwise it advises it.
+  `--recursive` doesn't excuse that, whether or not it was given. Otherwise it advises it, unless
+  the lock's name has a NUL, which no argument can hold.
 - A lock is doubted, and protects nothing anywhere in the log, if two tasks held it at once without
   both sharing it, if its holder took it again without that excuse, or if it was taken and a task
   that didn't hold it later released it. A task counts as waiting, and not as holding, until its

@@ -73,7 +73,7 @@ fn open_log(log: Path?, out: Path?) -> io.Reader {
 }
 
 // Unlike `each_line`, a LineReader shows whether the last line had its end.
-fn replay(take reader: io.Reader, recursive: [Text]) -> Trace {
+fn replay(take reader: io.Reader, recursive: [List<u8>]) -> Trace {
   var replayed = Trace.new(recursive), lines = streams.LineReader.new(system.no_limit)
   while lines.next(() => reader.next()) {
     var line = lines.line()
@@ -92,7 +92,7 @@ fn read_trace(options: Options) -> Trace {
   reader = open_log(options.log?.path(), out)
   is_stream = reader.size() is none
   if is_stream { check_expendable(out) }
-  replayed = replay(reader, options.recursive)
+  replayed = replay(reader, options.recursive.map(name => system.raw_name_bytes(name)))
 
   // The file may have filled up since, as in `tee log | lockpic -o log`.
   if is_stream { check_expendable(out) }

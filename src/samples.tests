@@ -3,7 +3,7 @@ import ./trace { Trace }
 
 // Replays a log whose lines are separated by "; ".
 pub fn replay(lines: Str, recursive: [Text] = []) -> Trace {
-  var result = Trace.new(recursive)
+  var result = Trace.new(recursive.map(name => copy name.bytes))
   for line in lines.split_text("; ") { result.add_line(line) }
   result
 }

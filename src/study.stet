@@ -103,11 +103,14 @@ fn Study.near_misses(self, circle: Circle) -> List<Lock> {
 }
 
 // What to say of a take of a lock that its task already held.
-fn advice(retake: Sighting) -> Text {
-  if retake.held.has_in_mode(retake.taken.lock, retake.taken.mode) {
-    "A task asked for a lock that it already held. If that's allowed, use --recursive."
+fn Study.advice(self, retake: Sighting) -> Text {
+  trouble = "A task asked for a lock that it already held"
+  if not retake.held.has_in_mode(retake.taken.lock, retake.taken.mode) {
+    "{trouble} in the other mode. --recursive doesn't excuse that."
+  } else if @name(retake.taken.lock).has(0) {
+    "{trouble}."  // No argument can hold a NUL, so --recursive can't name this lock.
   } else {
-    "A task asked for a lock that it already held in the other mode. --recursive doesn't excuse that."
+    "{trouble}. If that's allowed, use --recursive."
   }
 }
 
@@ -117,7 +120,7 @@ pub fn Study.reasons(self, circle: Circle) -> List<Text> {
   if circle.protector is some(lock) {
     reasons.push("{@name(lock)} was held exclusively in every occurrence of every arrow.")
   } else if circle.arrows.size == 1 {
-    reasons.push(advice(@arrow(circle.arrows[0]).first()))
+    reasons.push(@advice(@arrow(circle.arrows[0]).first()))
   } else {
     reasons.push("No one exclusive lock is known to cover every occurrence of these arrows.")
   }

@@ -66,13 +66,11 @@ pub type Trace {
   claim @audit.matches(@events)
 
 // `recursive` names the locks that their holder may take again.
-pub fn Trace.new(recursive: [Text]) -> Trace {
+pub fn Trace.new(recursive: [List<u8>]) -> Trace {
   claim result.events.is_empty() and result.line_count == 0 and result.skipped.count == 0
-  claim every name: List<u8> {
-    result.recursive.has(name) == any given in recursive { given.bytes == name }
-  }
+  claim every name: List<u8> { result.recursive.has(name) == recursive.has(name) }
 
-  Trace { recursive: Set.of(recursive.map(name => copy name.bytes)) }
+  Trace { recursive: Set.of(recursive) }
 }
 
 fn cite(number: Int, line: [u8]) -> Citation { Citation { number, text: line.trim().utf8_lossy() } }
