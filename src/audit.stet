@@ -25,10 +25,12 @@ pub fn Doubt.explanation(self) -> Text {
   }
 }
 
+// `inherited` has the doubts that earlier boots raised.
 pub type Audit {
   pub readonly doubts: Map<Lock, Doubt> = Map(),  // The first doubt about each lock.
+  pub readonly inherited: ProofOnly<Map<Lock, Doubt>> = proof_only(Map()),
   waiting: Map<Task, Frozen<Take>> = Map(),
-  holders: Map<Lock, Map<Task, Frozen<Take>>> = Map(),  // It has every lock that was ever taken.
+  holders: Map<Lock, Map<Task, Frozen<Take>>> = Map(),  // It has every lock taken in this boot.
 }
   claim every lock: Lock {
     every task: Task {
@@ -73,10 +75,12 @@ spec fn Audit.agrees_on(self, events: [Entry], active: Task?, task: Task, lock: 
   }
 }
 
-// Whether it's up to date with these events, and doubts just the locks that they give reason to.
+// Whether it's up to date with this boot's events, and has added just the doubts that they raise.
 pub spec fn Audit.matches(self, events: [Entry]) -> Bool {
   opaque
-  @agrees_with(events, none) and every lock: Lock { @doubts.has(lock) == is_doubtful(events, lock) }
+  @agrees_with(events, none) and every lock: Lock {
+    @doubts.has(lock) == (@inherited.has(lock) or is_doubtful(events, lock))
+  }
 }
 
 // Whether it knows that the turn's task has gone on, but not yet what it did.
@@ -85,7 +89,8 @@ pub spec fn Audit.has_begun(self, turn: Turn) -> Bool {
   task = turn.event.task
   not @waiting.has(task) and @agrees_with(turn.earlier, task) and every lock: Lock {
     @doubts.has(lock)
-      == (is_doubtful(turn.earlier, lock)
+      == (@inherited.has(lock)
+        or is_doubtful(turn.earlier, lock)
         or (holding(turn.earlier, task, lock) is not none
           and shows_overlap(turn.earlier, turn.event, lock)))
   }
@@ -97,9 +102,18 @@ proof fn rivals_match_log(audit: Audit, events: [Entry], task: Task, lock: Lock,
 }
 
 pub fn Audit.new() -> Audit {
-  claim result.matches([])
+  claim result.matches([]) and result.inherited.is_empty()
 
   Audit {}
+}
+
+// Only the doubts outlast a boot. A task that was still waiting never won its lock.
+pub fn Audit.reboot(edit self) {
+  claim @matches([]) and identical(@inherited, old @doubts)
+
+  @inherited = proof_only(@doubts)
+  @waiting = Map()
+  @holders = Map()
 }
 
 fn Audit.doubt(edit self, lock: Lock, line: Citation, reason: Reason) {
@@ -218,7 +232,7 @@ pub fn Audit.lets_go(edit self, task: Task, lock: Lock, turn: ProofOnly<Turn>) {
   }
 }
 
-// Before a lock's first take, this only means that the log began while it was held.
+// Before a lock's first take, this only means that the boot's log began while it was held.
 pub fn Audit.releases_unheld(edit self, lock: Lock, line: Citation, turn: ProofOnly<Turn>) {
   proved require @has_begun(turn) and turn.event.lock == lock
   proved require turn.event.action is :release and not turn.was_held()

@@ -1,7 +1,8 @@
 import ./samples { replay }
 
 fn doubts(lines: Str, recursive: [Text] = []) -> List<(Int, Reason)> {
-  replay(lines, recursive).audit.doubts.map((_, doubt) => (doubt.line.number, doubt.reason))
+  replay(lines, recursive, boot: "boot").audit.doubts
+    .map((_, doubt) => (doubt.line.number, doubt.reason))
 }
 
 test "a task that waits its turn raises no doubt" {
@@ -32,4 +33,16 @@ test "taking a lock again is doubted, unless it's recursive and the mode is the 
 test "a release by another task is doubted, but not one that the log begins with" {
   expect doubts("t take g; u release g") == [(2, :stray_release)]
   expect doubts("u release g; t take g") == []
+}
+
+test "a boot starts with no lock held, awaited or taken yet" {
+  expect doubts("t take g; t take a; boot; u take g; u take b") == []
+  expect doubts("t take g; boot; u try-take g; t take a") == []
+  expect doubts("t take g; t take a; u take g; boot; u take b") == []
+  expect doubts("t take g; boot; t take g") == []
+  expect doubts("t take g; t release g; boot; u release g") == []
+}
+
+test "a lock's first doubt outlasts its boot" {
+  expect doubts("t take g; u release g; boot; t take g; t take g") == [(2, :stray_release)]
 }

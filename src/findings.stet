@@ -63,7 +63,7 @@ fn in_log_order(arrows: Arrows, circle: [Ends]) -> List<Ends> {
 }
 
 spec fn is_dangerous(trace: Trace, circle: [Ends]) -> Bool {
-  every lock: Lock { not protects(trace.events, circle, lock) }
+  every lock: Lock { not protects(trace.boots(), circle, lock) }
 }
 
 // Whether both counts are right for these circles, and each arrow of a dangerous one is marked so.
@@ -105,7 +105,7 @@ fn Findings.tally(edit self, trace: Trace, circle: [Ends]) -> Lock? {
 
 spec fn is_verdict(trace: Trace, circle: [Ends], protector: Lock?) -> Bool {
   if protector is some(lock) {
-    protects(trace.events, circle, lock)
+    protects(trace.boots(), circle, lock)
   } else {
     is_dangerous(trace, circle)
   }

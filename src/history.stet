@@ -1,5 +1,6 @@
 // What a log's events mean, said slowly and plainly. The replay is proved against these
-// definitions, and none of them runs.
+// definitions, and none of them runs. A list of events is always from a single boot, and is read as
+// if it were the whole log.
 import ./arrows { Ends, Sighting }
 import ./held { Held, Lock, Take, Task }
 import ./log { Action, Mode }
@@ -13,6 +14,8 @@ pub spec data Entry {
   number: Int,
   line: List<u8>,
 }
+
+pub type Boot = List<Entry>
 
 // Whether this record is of that event, and cites its line by number and text.
 pub spec fn is_take_of(taken: Take, event: Entry) -> Bool {
@@ -85,15 +88,22 @@ pub spec fn is_sighting_of(sighting: Sighting, earlier: [Entry], event: Entry) -
     and is_held_set(sighting.held.value, earlier, event.task)
 }
 
-// Whether there's one sighting for each take that can wait, in order, and no other.
-pub spec fn are_sightings_of(seen: [Sighting], events: [Entry]) -> Bool {
-  latest = events.last() else return seen.is_empty()
+// Whether there's one sighting for each take that can wait, in order, and no other. Those of the
+// past boots come first, and then those of the latest one's events.
+pub spec fn are_sightings_of(seen: [Sighting], past: [Boot], events: [Entry]) -> Bool {
+  decreases (past.size, events.size)
+
+  latest = events.last() else {
+    previous = past.last() else return seen.is_empty()
+    return are_sightings_of(seen, past[..past.size - 1], previous)
+  }
+
   earlier = events[..events.size - 1]
-  if not can_wait(earlier, latest) { return are_sightings_of(seen, earlier) }
+  if not can_wait(earlier, latest) { return are_sightings_of(seen, past, earlier) }
 
   seen.last() is some(sighting)
     and is_sighting_of(sighting, earlier, latest)
-    and are_sightings_of(seen[..seen.size - 1], earlier)
+    and are_sightings_of(seen[..seen.size - 1], past, earlier)
 }
 
 // The lock that the task's latest event asked for, if it may still be waiting for that.
@@ -152,6 +162,10 @@ pub spec fn is_doubtful(events: [Entry], lock: Lock) -> Bool {
     or (latest.lock == lock and is_misuse(earlier, latest))
 }
 
+pub spec fn is_ever_doubtful(boots: [Boot], lock: Lock) -> Bool {
+  any events in boots { is_doubtful(events, lock) }
+}
+
 // The event that's being replayed, and those that came before it.
 pub spec data Turn { earlier: List<Entry>, event: Entry }
 
@@ -184,25 +198,48 @@ pub proof fn turn_is_local(turn: Turn) {
   }
 }
 
-pub proof fn sighting_has_take(seen: [Sighting], events: [Entry], index: Int) {
-  require are_sightings_of(seen, events), 0 <= index < seen.size
-  claim any at, event in events { is_sighting_of(seen[index], events[..at], event) }
+pub spec fn has_take(events: [Entry], sighting: Sighting) -> Bool {
+  any at, event in events { is_sighting_of(sighting, events[..at], event) }
+}
+
+pub proof fn sighting_has_take(seen: [Sighting], past: [Boot], events: [Entry], index: Int) {
+  require are_sightings_of(seen, past, events), 0 <= index < seen.size
+  claim has_take(events, seen[index]) or any boot in past { has_take(boot, seen[index]) }
+  decreases (past.size, events.size)
 
   last = events.size - 1
-  if not can_wait(events[..last], events[last]) {
-    sighting_has_take(seen, events[..last], index)
+  if events.is_empty() {
+    sighting_has_take(seen, past[..past.size - 1], past[past.size - 1], index)
+  } else if not can_wait(events[..last], events[last]) {
+    sighting_has_take(seen, past, events[..last], index)
   } else if index < seen.size - 1 {
-    sighting_has_take(seen[..seen.size - 1], events[..last], index)
+    sighting_has_take(seen[..seen.size - 1], past, events[..last], index)
   }
 }
 
-pub proof fn take_has_sighting(seen: [Sighting], events: [Entry], at: Int) {
-  require are_sightings_of(seen, events), 0 <= at < events.size, can_wait(events[..at], events[at])
-  claim any sighting in seen { is_sighting_of(sighting, events[..at], events[at]) }
+// The take is event number `at` of boot number `boot`.
+pub proof fn take_has_sighting(
+  seen: [Sighting],
+  past: [Boot],
+  events: [Entry],
+  boot: Int,
+  at: Int,
+) {
+  require are_sightings_of(seen, past, events), 0 <= boot <= past.size
+
+  spec own = if boot < past.size { past[boot][..] } else { events }
+
+  require 0 <= at < own.size, can_wait(own[..at], own[at])
+
+  claim any sighting in seen { is_sighting_of(sighting, own[..at], own[at]) }
+
+  decreases (past.size, events.size)
 
   last = events.size - 1
-  if at < last {
+  if events.is_empty() {
+    take_has_sighting(seen, past[..past.size - 1], past[past.size - 1], boot, at)
+  } else if boot < past.size or at < last {
     kept = if can_wait(events[..last], events[last]) { seen[..seen.size - 1] } else { seen }
-    take_has_sighting(kept, events[..last], at)
+    take_has_sighting(kept, past, events[..last], boot, at)
   }
 }

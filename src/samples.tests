@@ -2,8 +2,8 @@
 import ./trace { Trace }
 
 // Replays a log whose lines are separated by "; ".
-pub fn replay(lines: Str, recursive: [Text] = []) -> Trace {
-  var result = Trace.new(recursive.map(name => copy name.bytes))
+pub fn replay(lines: Str, recursive: [Text] = [], boot: Str? = none) -> Trace {
+  var result = Trace.new(recursive.map(name => copy name.bytes), boot.map(text => copy text.bytes))
   for line in lines.split_text("; ") { result.add_line(line) }
   result
 }

@@ -2,7 +2,10 @@
 import ./arrows { Arrows, Ends, Sighting }
 import ./audit { Audit }
 import ./held { Citation, Held, Lock, Take, Task }
-import ./history { Entry, Turn, holding, holds_in_mode, is_held_set, is_occurrence, is_sighting_of }
+import ./history {
+  Boot, Entry, Turn, holding, holds_in_mode, is_ever_doubtful, is_held_set, is_occurrence,
+  is_sighting_of,
+}
 import ./log { Event }
 
 // Numbers each name as it first appears.
@@ -35,7 +38,7 @@ fn Tally.add(edit self, number: Int, line: [u8]) {
   if @first is none { @first = cite(number, line) }
 }
 
-// `events` has all of the log's events so far.
+// `events` has the latest boot's events so far, and `past` has those of each boot before it.
 pub type Trace {
   pub readonly locks: Names = Names {},
   pub readonly tasks: Names = Names {},
@@ -47,10 +50,12 @@ pub type Trace {
   pub readonly line_count: Int = 0,
   pub readonly event_count: Int = 0,
   pub readonly events: ProofOnly<List<Entry>> = proof_only([]),
+  pub readonly past: ProofOnly<List<Boot>> = proof_only([]),
+  pub readonly boot_text: List<u8>?,
   held_by_task: Map<Task, Frozen<Held>> = Map(),
   recursive: Set<List<u8>>,
 }
-  // Each task's held set is exactly what its own takes and releases have left it.
+  // Each task's held set is exactly what its own takes and releases in this boot have left it.
   claim every task: Task {
     if @held_by_task.get(task) is some(held) {
       is_held_set(held.value, @events, task)
@@ -60,17 +65,22 @@ pub type Trace {
   }
 
   // Every take that can wait is recorded, with its own line and its own task's held set.
-  claim history.are_sightings_of(@arrows.seen, @events)
+  claim history.are_sightings_of(@arrows.seen, @past, @events)
 
-  // A lock is doubted just if the log gives a reason to doubt it.
+  // A lock is doubted just if some boot gives a reason to doubt it.
   claim @audit.matches(@events)
+  claim every lock: Lock { @audit.inherited.has(lock) == is_ever_doubtful(@past, lock) }
 
-// `recursive` names the locks that their holder may take again.
-pub fn Trace.new(recursive: [List<u8>]) -> Trace {
+pub spec fn Trace.boots(self) -> [Boot] { @past + [@events] }
+
+// `recursive` names the locks that their holder may take again. A line that contains `boot_text`
+// marks a new boot.
+pub fn Trace.new(recursive: [List<u8>], take boot_text: List<u8>? = none) -> Trace {
   claim result.events.is_empty() and result.line_count == 0 and result.skipped.count == 0
+  claim result.past.is_empty() and result.boot_text == boot_text
   claim every name: List<u8> { result.recursive.has(name) == recursive.has(name) }
 
-  Trace { recursive: Set.of(recursive) }
+  Trace { recursive: Set.of(recursive), boot_text }
 }
 
 fn cite(number: Int, line: [u8]) -> Citation { Citation { number, text: line.trim().utf8_lossy() } }
@@ -88,27 +98,45 @@ spec fn Trace.has_added(self, earlier: [Entry], event: Event, line: [u8]) -> Boo
 }
 
 pub fn Trace.add_line(edit self, line: [u8]) {
-  // Every line is counted, and becomes an event just if it's parsed as one. Names keep their
-  // numbers.
+  spec is_mark = (old @boot_text) is some(text) and line.contains(text)
+
+  // Every line is counted. A mark ends the boot, and any other line becomes an event just if it's
+  // parsed as one. Names keep their numbers.
   claim @line_count == old @line_count + 1
-  claim if log.parse(line) is :event(event) {
-    @has_added(old @events, event, line)
+  claim if is_mark {
+    @past == (old self).boots() and @events.is_empty()
+  } else if log.parse(line) is :event(event) {
+    @past == old @past and @has_added(old @events, event, line)
   } else {
-    @events == old @events
+    @past == old @past and @events == old @events
   }
 
   claim @tasks.extends(old @tasks) and @locks.extends(old @locks)
-  claim identical(@recursive, old @recursive)
+  claim identical(@recursive, old @recursive) and @boot_text == old @boot_text
 
   // A line that's neither an event nor a comment is counted as skipped.
-  claim @skipped.count == old @skipped.count + Int(log.parse(line) is :other)
+  claim @skipped.count
+    == old @skipped.count
+      + Int(log.parse(line) is :other or (is_mark and log.parse(line) is :event(_)))
 
   @line_count += 1
+  is_new_boot = @boot_text is some(text) and line.contains(text)
+  if is_new_boot { @reboot() }
   match log.parse(line) {
-    :event(event) => @add_event(event, line)
-    :other => @skipped.add(@line_count, line)
+    // A freeze may cut an event short, and leave the next boot's banner on the same line.
+    :event(event) if not is_new_boot => @add_event(event, line)
+    :event(_) | :other => @skipped.add(@line_count, line)
     :comment => {}
   }
+}
+
+fn Trace.reboot(edit self) {
+  claim @past == (old self).boots() and @events.is_empty()
+
+  @past = proof_only(@boots())
+  @events = proof_only([])
+  @held_by_task = Map()
+  @audit.reboot()
 }
 
 // The latest line had no line end. A freeze may have cut it inside the name of a lock.
@@ -158,31 +186,37 @@ fn Trace.add_event(edit self, event: Event, line: [u8]) {
 }
 
 // Whatever an arrow cites is a real line, where a task took its second lock while it held the
-// first.
+// first, and it took both in one boot.
 pub proof fn arrows_cite_real_lines(trace: Trace, ends: Ends) {
   require trace.arrows.by_ends.has(ends)
   claim every witness in trace.arrows.by_ends[ends].witnesses {
-    any at, event in trace.events {
-      is_occurrence(trace.events[..at], event, ends)
-        and is_sighting_of(witness, trace.events[..at], event)
+    any events in trace.boots() {
+      any at, event in events {
+        is_occurrence(events[..at], event, ends) and is_sighting_of(witness, events[..at], event)
+      }
     }
   }
 
   prove every index, sighting in trace.arrows.seen {
-    any at, event in trace.events { is_sighting_of(sighting, trace.events[..at], event) }
+    any events in trace.boots() { history.has_take(events, sighting) }
   } by {
-    history.sighting_has_take(trace.arrows.seen, trace.events, index)
+    history.sighting_has_take(trace.arrows.seen, trace.past, trace.events, index)
   }
 }
 
-// Each occurrence in the log has its arrow, and its task held all of that arrow's guards.
-pub proof fn no_occurrence_is_missed(trace: Trace, ends: Ends, at: Int) {
-  require 0 <= at < trace.events.size, is_occurrence(trace.events[..at], trace.events[at], ends)
+// Each occurrence in each boot has its arrow, and its task held all of that arrow's guards.
+pub proof fn no_occurrence_is_missed(trace: Trace, ends: Ends, boot: Int, at: Int) {
+  require 0 <= boot < trace.boots().size
+
+  spec events = trace.boots()[boot]
+
+  require 0 <= at < events.size, is_occurrence(events[..at], events[at], ends)
+
   claim trace.arrows.by_ends.get(ends) is some(arrow) and every guard: Lock {
     if arrow.has_guard(guard) {
-      holds_in_mode(trace.events[..at], trace.events[at].task, guard, :exclusive)
+      holds_in_mode(events[..at], events[at].task, guard, :exclusive)
     }
   }
 
-  history.take_has_sighting(trace.arrows.seen, trace.events, at)
+  history.take_has_sighting(trace.arrows.seen, trace.past, trace.events, boot, at)
 }

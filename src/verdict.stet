@@ -2,7 +2,7 @@
 import ./arrows { Arrows, Ends, Sighting }
 import ./audit { Doubt }
 import ./held { Lock }
-import ./history { Entry, holds_in_mode, is_doubtful, is_occurrence }
+import ./history { Boot, holds_in_mode, is_ever_doubtful, is_occurrence }
 import ./trace { Trace, arrows_cite_real_lines, no_occurrence_is_missed }
 
 // The lock that lets only one task into the circle at a time, if there is one.
@@ -41,11 +41,14 @@ pub fn guards_all(arrows: Arrows, circle: [Ends], lock: Lock) -> Bool {
   circle.all(ends => arrows.by_ends.get(ends) is some(arrow) and arrow.has_guard(lock))
 }
 
-// Whether the lock was held exclusively in each of the log's occurrences of the arrow.
-pub spec fn is_always_held(events: [Entry], ends: Ends, lock: Lock) -> Bool {
-  every at, event in events {
-    if is_occurrence(events[..at], event, ends) {
-      holds_in_mode(events[..at], event.task, lock, :exclusive)
+// Whether the lock was held exclusively in each occurrence of the arrow, by a take in that same
+// boot.
+pub spec fn is_always_held(boots: [Boot], ends: Ends, lock: Lock) -> Bool {
+  every events in boots {
+    every at, event in events {
+      if is_occurrence(events[..at], event, ends) {
+        holds_in_mode(events[..at], event.task, lock, :exclusive)
+      }
     }
   }
 }
@@ -53,41 +56,43 @@ pub spec fn is_always_held(events: [Entry], ends: Ends, lock: Lock) -> Bool {
 // The few witnesses that an arrow keeps give the same answer as the whole log would.
 pub proof fn guards_match_log(trace: Trace, ends: Ends, lock: Lock) {
   require trace.arrows.by_ends.has(ends)
-  claim trace.arrows.by_ends[ends].has_guard(lock) == is_always_held(trace.events, ends, lock)
+  claim trace.arrows.by_ends[ends].has_guard(lock) == is_always_held(trace.boots(), ends, lock)
 
   if trace.arrows.by_ends[ends].has_guard(lock) {
-    prove every at, event in trace.events {
-      if is_occurrence(trace.events[..at], event, ends) {
-        holds_in_mode(trace.events[..at], event.task, lock, :exclusive)
+    prove every boot, events in trace.boots() {
+      every at, event in events {
+        if is_occurrence(events[..at], event, ends) {
+          holds_in_mode(events[..at], event.task, lock, :exclusive)
+        }
       }
     } by {
-      no_occurrence_is_missed(trace, ends, at)
+      no_occurrence_is_missed(trace, ends, boot, at)
     }
   } else {
     arrows_cite_real_lines(trace, ends)
   }
 }
 
-pub spec fn protects(events: [Entry], circle: [Ends], lock: Lock) -> Bool {
+pub spec fn protects(boots: [Boot], circle: [Ends], lock: Lock) -> Bool {
   circle.size > 1
-    and not is_doubtful(events, lock)
-    and every ends in circle { is_always_held(events, ends, lock) }
+    and not is_ever_doubtful(boots, lock)
+    and every ends in circle { is_always_held(boots, ends, lock) }
 }
 
 // The verdict on one of a trace's circles. It's right both ways, going by the log's own events.
 pub fn judge(trace: Trace, circle: [Ends]) -> Lock? {
-  claim if result is some(lock) { protects(trace.events, circle, lock) }
+  claim if result is some(lock) { protects(trace.boots(), circle, lock) }
   claim if result is none {
-    every lock: Lock { not protects(trace.events, circle, lock) }
+    every lock: Lock { not protects(trace.boots(), circle, lock) }
   }
 
   prove every lock: Lock {
-    trace.audit.doubts.has(lock) == is_doubtful(trace.events, lock)
+    trace.audit.doubts.has(lock) == is_ever_doubtful(trace.boots(), lock)
   }
 
   prove every ends, arrow in trace.arrows.by_ends {
     every lock: Lock {
-      arrow.has_guard(lock) == is_always_held(trace.events, ends, lock)
+      arrow.has_guard(lock) == is_always_held(trace.boots(), ends, lock)
     }
   } by {
     guards_match_log(trace, ends, lock)
