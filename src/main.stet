@@ -26,10 +26,11 @@ data Options {
   max_length: Length = 4,  // look for circles of up to N locks
   enlarge: Size = 100,     // show the log lines of the worst N circles
   recursive: List<Text>,   // a lock that its holder may take again
-}
+  boot: cli.AnyText?,      // a line that contains TEXT marks a new boot
+} where boot?.text() != "", "--boot can't be empty"
 
 Options is cli.Cli {
-  log as "LOG", out as "-o --out FILE", recursive as "--recursive LOCK"
+  log as "LOG", out as "-o --out FILE", recursive as "--recursive LOCK", boot as "--boot TEXT"
 }
 
 table OutIsLog | message: LogLine {
@@ -73,15 +74,17 @@ fn open_log(log: Path?, out: Path?) -> io.Reader {
 }
 
 // Unlike `each_line`, a LineReader shows whether the last line had its end.
-fn replay(take reader: io.Reader, recursive: [List<u8>]) -> Trace {
-  var replayed = Trace.new(recursive), lines = streams.LineReader.new(system.no_limit)
+fn replay(take reader: io.Reader, options: Options) -> Trace {
+  recursive = options.recursive.map(name => system.raw_name_bytes(name))
+  boot_text = options.boot.map(given => system.raw_name_bytes(given.text()))
+  var replayed = Trace.new(recursive, boot_text), lines = streams.LineReader.new(system.no_limit)
   while lines.next(() => reader.next()) {
-    var line = lines.line()
+    // A CR stays, since the --boot text may have been copied from the log with it.
+    ended = lines.line_with_ending().strip_suffix("\n")
+    var line = ended else lines.line_with_ending()
     if lines.number == 1 { line = line.strip_prefix(byte_order_mark) else line }
     replayed.add_line(line)
-    if not lines.line_with_ending().ends_with("\n") and not line.trim().is_empty() {
-      replayed.note_cut()
-    }
+    if ended is none and not line.trim().is_empty() { replayed.note_cut() }
   }
 
   replayed
@@ -92,7 +95,7 @@ fn read_trace(options: Options) -> Trace {
   reader = open_log(options.log?.path(), out)
   is_stream = reader.size() is none
   if is_stream { check_expendable(out) }
-  replayed = replay(reader, options.recursive.map(name => system.raw_name_bytes(name)))
+  replayed = replay(reader, options)
 
   // The file may have filled up since, as in `tee log | lockpic -o log`.
   if is_stream { check_expendable(out) }

@@ -45,19 +45,24 @@ pub fn Study.headline(self) -> Text {
 }
 
 pub fn Study.totals(self) -> Text {
-  parts = [
+  var parts: List<Text> = [
     counted(@trace.event_count, "event"),
     counted(@trace.tasks.count(), "task"),
     counted(@trace.locks.count(), "lock"),
     counted(@trace.arrows.by_ends.size, "arrow"),
   ]
 
+  if @trace.boot_text is not none { parts.push(counted(@trace.boot_count(), "boot")) }
   parts.join(", ")
 }
 
 // Each way in which the findings may be incomplete.
 pub fn Study.caveats(self) -> List<Text> {
   var notes = List<Text>()
+  if @trace.boot_text is not none and not @trace.has_rebooted {
+    notes.push("No line has the --boot text, so the log is read as one boot.")
+  }
+
   longer = "circles of more than {counted(@findings.max_length, "lock")}"
   match @findings.longer {
     :no => {}

@@ -52,7 +52,9 @@ pub type Trace {
   pub readonly events: ProofOnly<List<Entry>> = proof_only([]),
   pub readonly past: ProofOnly<List<Boot>> = proof_only([]),
   pub readonly boot_text: List<u8>?,
-  held_by_task: Map<Task, Frozen<Held>> = Map(),
+  pub readonly has_rebooted: Bool = false,
+  past_boot_count: Int = 0,
+  held_by_task: Map<Task, Frozen<Held>> = Map(),  // It has each task with an event in this boot.
   recursive: Set<List<u8>>,
 }
   // Each task's held set is exactly what its own takes and releases in this boot have left it.
@@ -133,11 +135,16 @@ pub fn Trace.add_line(edit self, line: [u8]) {
 fn Trace.reboot(edit self) {
   claim @past == (old self).boots() and @events.is_empty()
 
+  @has_rebooted = true
+  @past_boot_count = @boot_count()
   @past = proof_only(@boots())
   @events = proof_only([])
   @held_by_task = Map()
   @audit.reboot()
 }
+
+// How many boots have an event.
+pub fn Trace.boot_count(self) -> Int { @past_boot_count + Int(not @held_by_task.is_empty()) }
 
 // The latest line had no line end. A freeze may have cut it inside the name of a lock.
 pub fn Trace.note_cut(edit self) { @cut_line = @line_count }
