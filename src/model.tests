@@ -68,6 +68,36 @@ fn occurrences(steps: [Step], recursive: Recursive) -> List<Occurrence> {
   found
 }
 
+// The steps of each boot. A marking line lies between each boot and the next.
+pub type Boots = List<List<Step>>
+
+pub const boot_text = "up"
+const marks: List<Text> = ["t0 take 1up", "# up", "[0.0] starting up"]
+
+pub fn lines_of(boots: Boots) -> List<Text> {
+  var lines = List<Text>()
+  for at, steps in boots {
+    if at > 0 { lines.push(marks[(at - 1) % marks.size]) }
+    lines.append(steps.map(step => step.line()))
+  }
+
+  lines
+}
+
+// Each boot's own occurrences, with the line numbers of the whole log.
+fn pooled_occurrences(boots: Boots, recursive: Recursive) -> List<Occurrence> {
+  var found = List<Occurrence>(), above = 0
+  for steps in boots {
+    for seen in occurrences(steps, recursive) {
+      found.push(Occurrence { ..seen, held_line: above + seen.held_line, line: above + seen.line })
+    }
+
+    above += steps.size + 1
+  }
+
+  found
+}
+
 // The take by which the task is known to hold the lock when step `at` is logged, and not just to be
 // waiting for it.
 fn won(steps: [Step], at: Int, task: Int, lock: Int) -> Step? {
@@ -93,6 +123,10 @@ fn raises_doubt(steps: [Step], at: Int, lock: Int, recursive: Recursive) -> Bool
   not was_held and steps[..at].any(earlier => earlier.lock == lock and earlier.verb is not :unlock)
 }
 
+fn is_doubted(steps: [Step], lock: Int, recursive: Recursive) -> Bool {
+  List.filled_by(steps.size, at => at).any(at => raises_doubt(steps, at, lock, recursive))
+}
+
 pub fn is_on(circle: [Int], from: Int, to: Int) -> Bool {
   circle.find(from) is some(at) and circle[(at + 1) % circle.size] == to
 }
@@ -116,24 +150,25 @@ fn circles_from(path: [Int], all: [Occurrence]) -> List<List<Int>> {
 }
 
 pub data Model {
-  steps: List<Step>,
+  boots: Boots,
+  lines: List<Text>,
   occurrences: List<Occurrence>,
   circles: List<List<Int>>,
   short_circles: List<List<Int>>,
   doubted: List<Int>,
 }
 
-pub fn Model.new(steps: [Step], recursive: Recursive, max_length: Int) -> Model {
-  all = occurrences(steps, recursive)
+pub fn Model.new(boots: Boots, recursive: Recursive, max_length: Int) -> Model {
+  all = pooled_occurrences(boots, recursive)
   locks = List.filled_by(model_locks, lock => lock)
-  positions = List.filled_by(steps.size, at => at)
   circles = locks.flat_map(lock => circles_from([lock], all))
   Model {
-    steps,
+    boots,
+    lines: lines_of(boots),
     occurrences: all,
     short_circles: circles.filter(circle => circle.size <= max_length),
     circles,
-    doubted: locks.filter(lock => positions.any(at => raises_doubt(steps, at, lock, recursive))),
+    doubted: locks.filter(lock => boots.any(steps => is_doubted(steps, lock, recursive))),
   }
 }
 
@@ -148,16 +183,19 @@ pub fn Model.occurrences_of(self, from: Int, to: Int) -> List<Occurrence> {
 
 pub fn Model.unheld_releases(self) -> Int {
   var count = 0
-  for at, step in @steps {
-    if step.verb is :unlock and holding(@steps[..at], step.task, step.lock) is none { count += 1 }
+  for steps in @boots {
+    for at, step in steps {
+      if step.verb is :unlock and holding(steps[..at], step.task, step.lock) is none { count += 1 }
+    }
   }
 
   count
 }
 
-// Whether the take on this line would stop being an occurrence if --recursive named its lock.
+// Whether the take on this line would stop being an occurrence if --recursive named every lock.
 pub fn Model.is_excusable(self, line: Int) -> Bool {
-  occurrences(@steps, [@steps[line - 1].lock]).all(seen => seen.line != line)
+  every_lock = List.filled_by(model_locks, lock => ModelLock(lock))
+  pooled_occurrences(@boots, every_lock).all(seen => seen.line != line)
 }
 
 pub fn Model.protectors(self, circle: [Int]) -> List<Int> {
@@ -235,4 +273,14 @@ pub fn damaged_log(seed: u64) -> List<Step> {
 // The same log, with each take and release of a recursive lock made twice.
 pub fn reentering(steps: [Step], recursive: Recursive) -> List<Step> {
   steps.flat_map(step => List.filled(if recursive.has(step.lock) { 2 } else { 1 }, step))
+}
+
+// Two to four boots of a working kernel, each of which froze at a random step.
+pub fn frozen_boots(seed: u64) -> Boots {
+  var rng = random.new(seed), boots: Boots = []
+  for _ in 0..2 + rng.below(3) {
+    boots.push(copy working_log(u64(rng.below(1_000_000))).first_items(rng.below(50)))
+  }
+
+  boots
 }

@@ -1,5 +1,5 @@
-import ./model { Model, ModelLength, Recursive, Step, Verb }
-import ./samples { nested, replay }
+import ./model { Boots, Model, ModelLength, Recursive, Step, Verb }
+import ./samples { nested, replay, replay_boots }
 import ./viewer { DrawnArrow, Label, Panel }
 
 fn picture_of(lines: Str) -> Text { draw(Study.new(replay(lines), 4, 100)) }
@@ -64,7 +64,7 @@ fn ends_of(arrow: DrawnArrow) -> (Int, Int) { (lock_in(arrow.from), lock_in(arro
 
 fn check_hierarchy(panel: Panel, slow: Model) {
   expect panel.boxes.map(lock_in).sorted()
-    == Set.of(slow.steps.map(step => step.lock)).keys().sorted()
+    == Set.of(slow.boots.join([]).map(step => step.lock)).keys().sorted()
   for box in panel.boxes {
     expect box.role == slow.worst_role(circle => circle.has(lock_in(box)))
   }
@@ -75,7 +75,7 @@ fn check_hierarchy(panel: Panel, slow: Model) {
     expect not own.is_empty() and arrow.tag.words == "{own[0].line}"
     expect arrow.hint[0].starts_with("{from} → {to}, seen {own.size} time")
     expect arrow.hint[1..]
-      == [own[0].held_line, own[0].line].map(number => "{number}: {slow.steps[number - 1].line()}")
+      == [own[0].held_line, own[0].line].map(number => "{number}: {slow.lines[number - 1]}")
 
     role = slow.worst_role(circle => model.is_on(circle, from, to))
     expect arrow.role == role and arrow.tag.role == role
@@ -137,7 +137,7 @@ fn check_card(card: Panel, slow: Model) -> List<Int> {
   expect (card.boxes + card.tags).all(label => label.role == verdict)
   expect card.is_fenced == slow.protectors(circle).any(lock => card.texts.has("under {lock}"))
 
-  for quote in card.quotes { expect quote.text == slow.steps[quote.number - 1].line() }
+  for quote in card.quotes { expect quote.text == slow.lines[quote.number - 1] }
   for arrow in card.arrows() {
     own = slow.occurrences_of(lock_in(arrow.from), lock_in(arrow.to))
     expect not own.is_empty() and arrow.tag.words == "{own[0].line}" and arrow.role == verdict
@@ -166,6 +166,10 @@ fn check_header(header: Panel, slow: Model, max_length: Int, max_enlarged: Size)
   expect headline.starts_with("{dangerous} dangerous circle")
   expect headline.ends_with(", {count - dangerous} protected")
 
+  boot_count = slow.boots.count(steps => not steps.is_empty())
+  expect header.texts[1].ends_with(", {boot_count.with_noun("boot", "boots")}")
+    == (slow.boots.size > 1)
+
   prose = header.texts.join(" ")
   if slow.circles.size > count {
     expect headline.contains("of up to {max_length} lock")
@@ -184,14 +188,14 @@ fn check_header(header: Panel, slow: Model, max_length: Int, max_enlarged: Size)
 
 // Returns the colors of the hierarchy's arrows.
 fn check_picture(
-  steps: [Step],
+  boots: Boots,
   recursive: Recursive,
   max_length: ModelLength,
   max_enlarged: Size,
 ) -> List<Text> {
-  replayed = replay(steps.map(step => step.line()).join("; "), recursive.map(lock => "{lock}"))
+  replayed = replay_boots(boots, recursive)
   panels = viewer.panels(draw(Study.new(replayed, max_length, max_enlarged)))
-  slow = Model.new(steps, recursive, max_length)
+  slow = Model.new(boots, recursive, max_length)
   check_header(panels[0], slow, max_length, max_enlarged)
   check_hierarchy(panels[1], slow)
   check_omissions(panels[1], slow)
@@ -205,7 +209,7 @@ test "the picture of any log shows what the model finds" (
   max_length: ModelLength,
   max_enlarged: u8,
 ) {
-  _ = check_picture(steps, recursive, max_length, max_enlarged)
+  _ = check_picture([steps], recursive, max_length, max_enlarged)
 }
 
 test "so do pictures of working and slightly damaged logs, which have every color" {
@@ -213,7 +217,7 @@ test "so do pictures of working and slightly damaged logs, which have every colo
   var colors = List<Text>()
   for seed in 0..40 {
     steps = if is_damaged { model.damaged_log(u64(seed)) } else { model.working_log(u64(seed)) }
-    colors.append(check_picture(steps, [3], 2 + seed % 3, if seed % 4 == 0 { 1 } else { 100 }))
+    colors.append(check_picture([steps], [3], 2 + seed % 3, if seed % 4 == 0 { 1 } else { 100 }))
   }
 
   for role in Role.all { expect colors.count(color => color == role.name) >= 10 }
@@ -222,7 +226,16 @@ test "so do pictures of working and slightly damaged logs, which have every colo
 test "so does the picture of any three events on one lock, whether it's recursive or not" {
   verbs = [each(Verb.all), each(Verb.all), each(Verb.all)]
   recursive: Recursive = if each(false, true) { [0] } else { [] }
-  _ = check_picture(verbs.map(verb => Step { task: 0, verb, lock: 0 }), recursive, 1, 1)
+  _ = check_picture([verbs.map(verb => Step { task: 0, verb, lock: 0 })], recursive, 1, 1)
+}
+
+test "so does the picture of any log of several boots" (
+  boots: [List<Step>; 3],
+  recursive: Recursive,
+  seed: u64,
+) {
+  _ = check_picture(copy boots[..], recursive, 4, 100)
+  _ = check_picture(model.frozen_boots(seed), recursive, 4, 100)
 }
 
 // How many rows of boxes lie between an arrow's ends.
@@ -246,7 +259,7 @@ test "a hierarchy with no room for its long arrows says how many are missing, an
     }
 
     crowded += 1
-    slow = Model.new(steps, [], 3)
+    slow = Model.new([steps], [], 3)
     panels = viewer.panels(draw(study, max_passed))
     check_header(panels[0], slow, 3, 2)
     check_hierarchy(panels[1], slow)

@@ -1,4 +1,5 @@
 // Short ways to write logs in tests.
+import ./model { Boots, Recursive }
 import ./trace { Trace }
 
 // Replays a log whose lines are separated by "; ".
@@ -6,6 +7,12 @@ pub fn replay(lines: Str, recursive: [Text] = [], boot: Str? = none) -> Trace {
   var result = Trace.new(recursive.map(name => copy name.bytes), boot.map(text => copy text.bytes))
   for line in lines.split_text("; ") { result.add_line(line) }
   result
+}
+
+// Replays one of the model's logs. A single boot is read without --boot.
+pub fn replay_boots(boots: Boots, recursive: Recursive) -> Trace {
+  boot: Str? = if boots.size == 1 { none } else { model.boot_text }
+  replay(model.lines_of(boots).join("; "), recursive.map(lock => "{lock}"), boot)
 }
 
 // Each path, such as "g a b", is a task of its own that takes those locks and then releases them.

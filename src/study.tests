@@ -1,6 +1,6 @@
 // Compares whole studies with the slow model.
-import ./model { Model, ModelLength, Recursive, Step }
-import ./samples { replay }
+import ./model { Boots, Model, ModelLength, Recursive, Step }
+import ./samples { replay_boots }
 
 fn Study.model_lock(self, lock: Lock) -> Int { @name(lock).to_int() else panic("it's a number") }
 
@@ -37,9 +37,7 @@ fn check_ranks(study: Study, slow: Model) {
 fn check_quotes(study: Study, circle: Circle, slow: Model) {
   for ends in circle.arrows {
     for exhibit in study.exhibits(circle, ends) {
-      for quote in exhibit.quotes {
-        expect quote.line.text == slow.steps[quote.line.number - 1].line()
-      }
+      for quote in exhibit.quotes { expect quote.line.text == slow.lines[quote.line.number - 1] }
 
       expect slow.occurrences_of(study.model_lock(ends.0), study.model_lock(ends.1)).any(
         seen => exhibit.quotes.any(
@@ -71,10 +69,9 @@ fn check_circles(study: Study, slow: Model) {
     or (study.findings.longer is :yes) == (short != slow.circles)
 }
 
-fn check_study(steps: [Step], recursive: Recursive, max_length: Length) -> Study {
-  replayed = replay(steps.map(step => step.line()).join("; "), recursive.map(lock => "{lock}"))
-  study = Study.new(replayed, max_length, 1000)
-  slow = Model.new(steps, recursive, max_length)
+fn check_study(boots: Boots, recursive: Recursive, max_length: Length) -> Study {
+  study = Study.new(replay_boots(boots, recursive), max_length, 1000)
+  slow = Model.new(boots, recursive, max_length)
   expect study.trace.audit.doubts.map((lock, _) => study.model_lock(lock)).sorted() == slow.doubted
   check_arrows(study, slow)
   check_ranks(study, slow)
@@ -87,15 +84,15 @@ test "any log, however damaged, agrees with the model" (
   recursive: Recursive,
   max_length: ModelLength,
 ) {
-  _ = check_study(steps, [], max_length)
-  _ = check_study(steps, recursive, max_length)
+  _ = check_study([steps], [], max_length)
+  _ = check_study([steps], recursive, max_length)
 }
 
 test "logs of working locks agree with the model, and raise no doubt" {
   recursive: Recursive = if each(false, true) { [0, 3] } else { [] }
   var dangerous = 0, protected = 0
   for seed in 0..200 {
-    study = check_study(model.reentering(model.working_log(u64(seed)), recursive), recursive, 4)
+    study = check_study([model.reentering(model.working_log(u64(seed)), recursive)], recursive, 4)
     expect study.trace.audit.doubts.is_empty()
     dangerous += study.findings.dangerous_count
     protected += study.findings.protected_count
@@ -108,7 +105,7 @@ test "slightly damaged logs agree with the model, and raise each kind of doubt" 
   recursive: Recursive = if each(false, true) { [0, 3] } else { [] }
   var overlaps = 0, retakes = 0, strays = 0, protected = 0
   for seed in 0..300 {
-    study = check_study(model.damaged_log(u64(seed)), recursive, 2 + seed % 3)
+    study = check_study([model.damaged_log(u64(seed))], recursive, 2 + seed % 3)
     doubts = study.trace.audit.doubts
     overlaps += doubts.count((_, doubt) => doubt.reason is :overlap(_))
     retakes += doubts.count((_, doubt) => doubt.reason is :retaken)
@@ -117,4 +114,26 @@ test "slightly damaged logs agree with the model, and raise each kind of doubt" 
   }
 
   expect overlaps > 30 and retakes > 30 and strays > 30 and protected > 30
+}
+
+test "any log of several boots gives what the model finds in them one by one" (
+  boots: [List<Step>; 3],
+  recursive: Recursive,
+  max_length: ModelLength,
+) {
+  _ = check_study(copy boots[..], recursive, max_length)
+}
+
+test "boots that froze agree with the model, and raise no doubt unless they're read as one" {
+  var dangerous = 0, protected = 0, misread = 0
+  for seed in 0..200 {
+    boots = model.frozen_boots(u64(seed))
+    study = check_study(boots, [], 4)
+    expect study.trace.audit.doubts.is_empty() and study.trace.unheld_releases.count == 0
+    dangerous += study.findings.dangerous_count
+    protected += study.findings.protected_count
+    if not replay_boots([boots.join([])], []).audit.doubts.is_empty() { misread += 1 }
+  }
+
+  expect dangerous > 50 and protected > 50 and misread > 50
 }
