@@ -73,6 +73,11 @@ pub type Trace {
   claim @audit.matches(@events)
   claim every lock: Lock { @audit.inherited.has(lock) == is_ever_doubtful(@past, lock) }
 
+  // Only the boots that have an event are counted.
+  claim @past_boot_count == @past.count(events => not events.is_empty())
+  claim @held_by_task.is_empty() == @events.is_empty()
+  claim @has_rebooted == not @past.is_empty()
+
 pub spec fn Trace.boots(self) -> [Boot] { @past + [@events] }
 
 // `recursive` names the locks that their holder may take again. A line that contains `boot_text`
@@ -135,16 +140,20 @@ pub fn Trace.add_line(edit self, line: [u8]) {
 fn Trace.reboot(edit self) {
   claim @past == (old self).boots() and @events.is_empty()
 
-  @has_rebooted = true
   @past_boot_count = @boot_count()
-  @past = proof_only(@boots())
+  @has_rebooted = true
+  @past = proof_only(@past + [@events])
   @events = proof_only([])
   @held_by_task = Map()
   @audit.reboot()
 }
 
 // How many boots have an event.
-pub fn Trace.boot_count(self) -> Int { @past_boot_count + Int(not @held_by_task.is_empty()) }
+pub fn Trace.boot_count(self) -> Int {
+  claim result == @boots().count(events => not events.is_empty())
+
+  @past_boot_count + Int(not @held_by_task.is_empty())
+}
 
 // The latest line had no line end. A freeze may have cut it inside the name of a lock.
 pub fn Trace.note_cut(edit self) { @cut_line = @line_count }
