@@ -3,7 +3,8 @@
 set -eu
 
 # Makes a log by the awk statements in $2, where nest("a b") takes those locks and releases them,
-# and checks that its picture has the headline $1. Each should only take a few seconds.
+# and checks that its picture has the headline $1. Any $3 is an option for the program. Each should
+# only take a few seconds.
 check() {
   awk '
     function nest(path,  locks, count, i) {
@@ -12,7 +13,7 @@ check() {
       for (i = 1; i <= count; i++) print "[1.0] task release", locks[i]
     }
     function roll(sides) { seed = (seed * 16807 + 1) % 2147483647; return seed % sides }
-    BEGIN { '"$2"' }' | timeout 30 "$PROGRAM" > picture.svg ||
+    BEGIN { '"$2"' }' | timeout 30 "$PROGRAM" ${3-} > picture.svg ||
     { echo "exit code $? for $2"; exit 1; }
   grep -qF "<title>Lock order: $1</title>" picture.svg || { echo "expected $1"; exit 1; }
   [ "$(wc -c < picture.svg)" -lt 15000000 ] || { echo "the picture is too large for $2"; exit 1; }
@@ -64,3 +65,12 @@ check '0 dangerous circles, 0 protected' \
 check '100 dangerous circles of up to 4 locks, 0 protected' \
   'for (n = 0; n < 3000; n++) nest(n " " n + 1)
    for (n = 0; n < 500; n += 5) { nest(n " " n + 2500); nest(n + 2500 " " n) }'
+
+# Half a million boots each freeze with locks held, and the last one closes a circle. They cost no
+# more for following a boot with many tasks.
+check '1 dangerous circle, 0 protected' \
+  'for (n = 0; n < 200000; n++) print "t" n, "take-shared g\nt" n, "take-shared a"
+   for (n = 0; n < 500000; n++) print "booting\ntask take a\ntask take b"
+   print "booting"; nest("b a")' \
+  --boot=booting
+grep -qF '500,002 boots' picture.svg
