@@ -20,6 +20,7 @@ an arrow is a line of the log, and resting the pointer on an arrow in the hierar
 | `--max-length N` | Look for circles of up to N locks (4). |
 | `--enlarge N` | Show the log lines of the worst N circles (100). The rest are counted. |
 | `--recursive LOCK` | The lock's holder may take it again in the same mode. Repeat for each lock. |
+| `--boot TEXT` | Each line that contains TEXT marks a new boot. |
 
 It exits with 0 whatever it finds, with 2 for a bad option, a log that's unreadable or has no events
 or an output that may be the log, and with 3 if the output can't be written.
@@ -41,7 +42,7 @@ quoted.
 Log a take just before or just after the lock is won, and a release just before it's given up. Give
 each lock its own name, such as `run_queue0` and `run_queue1`. Blank lines and `#` comments are
 ignored. Other lines are skipped, and the picture says how many. Lines end with LF or CR LF, so pass
-a log that only has CRs through `tr '\r' '\n'`. Give it one boot at a time.
+a log that only has CRs through `tr '\r' '\n'`.
 
 A log is read as a stream: 19 million lines take about 2 seconds and 13 MB. Circles cost more. A
 hundred locks that are taken in every order make 24 million of them, which take 15 seconds, and
@@ -50,15 +51,42 @@ twice the locks make sixteen times as many. For such a tangle, use `--max-length
 It's also slow if tasks hold a hundred locks at once, and a different hundred each time: 200,000
 such lines take 11 seconds. And every lock gets a box, so with tens of thousands, use `--text`.
 
+## Several boots
+If the log goes on after a reset, give `--boot` some text that the kernel prints only as it starts.
+Otherwise the locks that were held at the freeze stay held, which can invent a circle, or make a
+real one look protected. In examples/two_boots.log, the kernel froze in the middle of line 4:
+
+    [0.0] kernel is booting
+    [4.1] shell take inode
+    [4.2] shell take dir_cache
+    [4.3] shell take hea[0.0] kernel is booting
+    [2.5] shell take dir_cache
+    [2.6] shell take inode
+
+Each boot starts with nothing held, and a marking line is never an event. The arrows of all the
+boots are judged together, so this finds a circle that neither boot has alone:
+
+    $ tmp/main examples/two_boots.log --text --boot 'is booting'
+    1 dangerous circle, 0 protected
+    4 events, 1 task, 2 locks, 2 arrows, 2 boots
+    Skipped 2 lines with no lock event, starting at line 1.
+    …
+    Circle 1, dangerous: inode → dir_cache → inode
+
+Without `--boot`, it misses that circle, and says that `shell` took each lock twice.
+
 ## What's proved, and what's tested
 Proved, for any log. src/history.stet says what its events mean, and the replay is held to that.
-- Each line that's parsed as an event is replayed once, under its own line number. A task's held set
-  is exactly what its own takes and releases have left it, whatever order it releases locks in, and
-  whatever other tasks do.
+- A line starts a new boot just if it contains the `--boot` text, and the boots that have an event
+  are counted. Each boot is read as if it were the whole log, so nothing that was held in one makes
+  an arrow, raises a doubt or protects a circle in another.
+- Each other line that's parsed as an event is replayed once, under its own line number. A task's
+  held set is exactly what its own takes and releases in that boot have left it, whatever order it
+  releases locks in, and whatever other tasks do.
 - Each occurrence that an arrow keeps to cite is a real line, by number and text, where a task could
   have waited for the second lock while it held the first. Every such take has its arrows. (A task
   that asks again for its own lock only waits for itself, unless `--recursive` excuses it.)
-- A lock is doubted exactly when the log gives one of the reasons in NOTES.md.
+- A lock is doubted exactly when some boot gives one of the reasons in NOTES.md.
 - A circle is judged protected exactly when it has two or more locks, and one undoubted lock was
   held exclusively in every occurrence of all its arrows. The protector that's named is such a lock.
 - Every short circle is counted exactly once, under its true verdict, and nothing else is. So the
@@ -68,8 +96,8 @@ Proved, for any log. src/history.stet says what its events mean, and the replay 
 - No file is written but the output. If the log is named on the command line, the system has first
   said that the two aren't the same file.
 
-The proofs start at the parser's answer for each line, and stop at the counts, verdicts and ranks,
-before anything is drawn or printed. They don't show that a run finishes, or never panics.
+The proofs start at each line and the parser's answer for it, and stop at the counts, verdicts and
+ranks, before anything is drawn or printed. They don't show that a run finishes, or never panics.
 
 Checked on every run: the search leaves out the arrows that a library says are on no circle. If that
 could lose a circle, the program panics.
@@ -83,8 +111,9 @@ Only tested, on generated logs and against a slow model that shares no code with
   occurrence, how often it was seen, and the exact ranks.
 
 Only tested, on examples: reading and parsing the lines, the options, the text report, the warnings
-about skipped and unfinished lines, the order among circles with the same verdict, the time that
-large logs take, that any name gives well-formed XML, and that a log that's piped in or redirected
-isn't overwritten. Nothing can stop the shell from overwriting it, as with `> LOG`.
+about skipped and unfinished lines and a missing `--boot` text, the order among circles with the
+same verdict, the time that large logs take, that any name gives well-formed XML, and that a log
+that's piped in or redirected isn't overwritten. Nothing can stop the shell from overwriting it, as
+with `> LOG`.
 
 A trace only shows the orders that happened while it was recorded. NOTES.md has the finer rules.

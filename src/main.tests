@@ -14,6 +14,7 @@ const crossed = """
   """
 
 const example: [u8] = embed "../examples/kernel.log"
+const two_boots: [u8] = embed "../examples/two_boots.log"
 
 fn with_tool(scene: fn()) {
   scenarios.run(main, autostart: false, files: [("log", crossed)], scene)
@@ -203,6 +204,19 @@ test "the example has the circles that README.md describes" with scenarios {
       Circle 2, dangerous: address_space → page_cache → inode → address_space
       Circle 3, protected: socket → route_table → socket
       """
+  })
+}
+
+test "so does the example of two boots, but only with --boot" with scenarios {
+  with_tool(() => {
+    circle = "Circle 1, dangerous: inode → dir_cache → inode"
+    lines = run_command("--text --boot 'is booting'", input: two_boots).stdout
+    expect lines.contains(circle) and lines.starts_with("""
+      1 dangerous circle, 0 protected
+      4 events, 1 task, 2 locks, 2 arrows, 2 boots
+      Skipped 2 lines with no lock event, starting at line 1.
+      """)
+    expect not run_command("--text", input: two_boots).stdout.contains("inode → dir_cache → inode")
   })
 }
 
