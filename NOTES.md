@@ -14,7 +14,8 @@ None.
 7. Nothing in the log can break the picture, and the picture never overwrites the log.
 8. `--recursive` is never advised for a quoted take that it wouldn't excuse.
 9. With `--boot`, the arrows' occurrences and the doubted locks are exactly those that the boots
-   give one by one. Nothing that was held in one boot makes an arrow or protects a circle in another.
+   give one by one. Nothing that was held in one boot makes an arrow or protects a circle in
+   another.
 
 ## Other rules
 - A try-lock can't wait, so no arrow leads to it, and it isn't an occurrence of any arrow. Once it's
