@@ -5,17 +5,22 @@ None.
 
 ## Rules that must always hold
 1. Every arrow cites a real log line, where a task took one of its locks while it held the other.
+   Where an end is a class, that's one of the class's locks.
 2. A circle is marked protected only when one exclusive lock was held in every occurrence of all
    its arrows.
 3. Releasing locks out of order never corrupts the held set.
 4. No short circle is missed, invented or counted twice.
-5. An outer lock is ranked above its inner locks, unless they're on a circle together.
+5. An outer lock is ranked above its inner locks, unless they're on a circle together. A class is
+   ranked as one lock.
 6. The picture never looks safer than the log is: it says what was skipped, doubted or not searched.
 7. Nothing in the log can break the picture, and the picture never overwrites the log.
 8. `--recursive` is never advised for a quoted take that it wouldn't excuse.
 9. With `--boot`, the arrows' occurrences and the doubted locks are exactly those that the boots
    give one by one. Nothing that was held in one boot makes an arrow or protects a circle in
    another.
+10. Classes never hide a circle. Each one that's found without `--class` is still found: unchanged
+    if it lies inside one class, and otherwise as a circle among the classes and locks that it
+    passes through. If it was dangerous and has no two locks of one class, it's still dangerous.
 
 ## Other rules
 - A try-lock can't wait, so no arrow leads to it, and it isn't an occurrence of any arrow. Once it's
@@ -28,7 +33,7 @@ None.
   until every take is released, in the mode of the first.
 - A circle of one lock quotes its first occurrence. If those two takes differ in mode, it says that
   `--recursive` doesn't excuse that, whether or not it was given. Otherwise it advises it, unless
-  the lock's name has a NUL, which no argument can hold.
+  the lock's name has a NUL, which no argument can hold. That goes for a lock in a class too.
 - A lock is doubted, and protects nothing anywhere in the log, if two tasks held it at once without
   both sharing it, if its holder took it again without that excuse, or if it was taken and a task
   that didn't hold it later released it. A task counts as waiting, and not as holding, until its
@@ -51,9 +56,29 @@ None.
   one task or one lock.
 - With `--boot`, the totals end with the number of stretches that have an event, including the one
   before the first mark. If no line has the text, the first warning says so.
+- A lock whose name starts with a `--class` PREFIX, byte for byte, is in the class `PREFIX*`, and
+  the longest PREFIX wins. A lock whose whole name is a PREFIX is in no class. An empty PREFIX is a
+  bad option, and one that starts with a dash is written `--class=-x`, as for `--recursive`.
+- Under the totals, each class is given once, in the order of the options, with its number of locks,
+  even if that's 0. Holding, releasing, doubts and the total of locks go lock by lock.
+- `--recursive 'PREFIX*'` names each lock of that class, and so none that a longer PREFIX won. A
+  lock that's really called `PREFIX*` is named by it too, but is never confused with the class.
+- An arrow between two locks of one class is inside it, and keeps their names, as a lock's arrow to
+  itself does. In any other arrow, a class stands in for its locks, and the occurrences are pooled.
+  A take is one occurrence, however many of the class's locks were held, and cites the one that has
+  been held longest. The report lists both kinds of arrow, and the totals count both.
+- A circle inside one class is treated as it is without `--class`. In any other, a class counts as
+  one lock, and only a lock in no class can protect it, even if no class is on it. Both kinds are
+  counted, ordered and limited together.
+- A lock that seems to protect a dangerous circle is given the first reason that applies: an
+  occurrence lacks it, it's doubted, or it's in a class. No occurrence quotes a line twice.
 - The ranking honors the commonest arrows first, and the earliest among equals. An arrow that would
   then close a circle points upward. A lock with no arrows has no rank.
-- Every lock gets a box, however many there are.
+- Every lock in no class gets a box, however many there are, and so does each class that has a lock.
+  Within a row, the report lists a class where the log first names one of its locks.
+- Arrows inside a class don't move it, and a class that has only those is ranked first. The
+  hierarchy never draws them, and counts them apart from the others that it leaves out. A class's
+  box has the color of the worst circle that's through it or inside it.
 - The hierarchy leaves out an arrow that a chain of others implies, or that points upward on a
   short circle, unless it's on an enlarged circle. It says how many it left out.
 - The hierarchy's arrows pass at most 20,000 ranks in all. Those of enlarged circles get that room
