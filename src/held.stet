@@ -1,7 +1,8 @@
 // The locks that one task holds.
 import ./log { Mode }
 
-// Locks and tasks are numbered from 0, in the order that the log first names them.
+// Locks and tasks are numbered from 0, in the order that the log first names them. A class of locks
+// has a number among the locks.
 pub type Lock = Size
 pub type Task = Size
 

@@ -6,6 +6,7 @@ import ./history {
   Boot, Entry, Turn, holding, holds_in_mode, is_ever_doubtful, is_held_set, is_occurrence,
   is_sighting_of,
 }
+import ./locks { Locks }
 import ./log { Event }
 
 // Numbers each name as it first appears.
@@ -40,7 +41,7 @@ fn Tally.add(edit self, number: Int, line: [u8]) {
 
 // `events` has the latest boot's events so far, and `past` has those of each boot before it.
 pub type Trace {
-  pub readonly locks: Names = Names {},
+  pub readonly locks: Locks,
   pub readonly tasks: Names = Names {},
   pub readonly arrows: Arrows = Arrows.new(),
   pub readonly audit: Audit = Audit.new(),
@@ -81,13 +82,18 @@ pub type Trace {
 pub spec fn Trace.boots(self) -> [Boot] { @past + [@events] }
 
 // `recursive` names the locks that their holder may take again. A line that contains `boot_text`
-// marks a new boot.
-pub fn Trace.new(recursive: [List<u8>], take boot_text: List<u8>? = none) -> Trace {
+// marks a new boot. Each prefix makes a class.
+pub fn Trace.new(
+  recursive: [List<u8>],
+  take boot_text: List<u8>? = none,
+  take prefixes: List<List<u8>> = [],
+) -> Trace {
   claim result.events.is_empty() and result.line_count == 0 and result.skipped.count == 0
   claim result.past.is_empty() and result.boot_text == boot_text
+  claim result.locks.prefixes == prefixes
   claim every name: List<u8> { result.recursive.has(name) == recursive.has(name) }
 
-  Trace { recursive: Set.of(recursive), boot_text }
+  Trace { locks: Locks.new(prefixes), recursive: Set.of(recursive), boot_text }
 }
 
 fn cite(number: Int, line: [u8]) -> Citation { Citation { number, text: line.trim().utf8_lossy() } }

@@ -1,0 +1,85 @@
+// Numbers the locks, and sorts them into classes.
+//
+// A class can stand in for its locks, so it's numbered among them, just before its first one. A
+// lock's group is its class, or the lock itself if it's in none. A class is its own group.
+import ./held { Lock }
+
+// The prefix of the class that a lock with this name is in.
+fn prefix_of(prefixes: [List<u8>], name: [u8]) -> List<u8>? {
+  claim (result is none)
+    == (prefixes.has(name) or every prefix in prefixes { not name.starts_with(prefix) })
+  claim if result is some(longest) {
+    prefixes.has(longest) and name.starts_with(longest) and every prefix in prefixes {
+      if name.starts_with(prefix) { prefix.size <= longest.size }
+    }
+  }
+
+  if prefixes.has(name) { return none }
+  try prefixes.filter(prefix => name.starts_with(prefix)).max_by(prefix => prefix.size)
+}
+
+fn class_name(prefix: [u8]) -> List<u8> { prefix + ['*'] }
+
+// A lock may have the same name as a class, so they're looked up apart.
+pub type Locks {
+  pub readonly prefixes: List<List<u8>>,
+  pub readonly groups: List<Lock> = [],
+  names: List<List<u8>> = [],
+  by_name: Map<List<u8>, Lock> = Map(),
+  by_prefix: Map<List<u8>, Lock> = Map(),  // It has the classes that have a lock.
+}
+
+pub fn Locks.new(take prefixes: List<List<u8>>) -> Locks { Locks { prefixes } }
+
+pub spec fn Locks.numbers(self, name: [u8], lock: Lock) -> Bool { @by_name.get(name) == lock }
+
+// Whether every lock and class that `earlier` has is still the same.
+pub spec fn Locks.extends(self, earlier: Locks) -> Bool {
+  @prefixes == earlier.prefixes
+    and (every name, lock in earlier.by_name { @numbers(name, lock) })
+    and (every prefix, class in earlier.by_prefix { @by_prefix.get(prefix) == class })
+    and every lock, group in earlier.groups { @groups.get(lock) == group }
+}
+
+fn Locks.class_number(edit self, prefix: [u8]) -> Lock {
+  if @by_prefix.get(prefix) is some(known) { return known }
+  class = @groups.size
+  @by_prefix[prefix] = class
+  @names.push(class_name(prefix))
+  @groups.push(class)
+  class
+}
+
+pub fn Locks.number(edit self, name: [u8]) -> Lock {
+  claim @numbers(name, result) and @extends(old self)
+
+  if @by_name.get(name) is some(known) { return known }
+  group = if prefix_of(@prefixes, name) is some(prefix) {
+    @class_number(prefix)
+  } else {
+    @groups.size
+  }
+
+  lock = @groups.size
+  @by_name[name] = lock
+  @names.push(name)
+  @groups.push(group)
+  lock
+}
+
+// How many locks there are, without the classes.
+pub fn Locks.count(self) -> Size { @by_name.size }
+
+pub fn Locks.name(self, lock: Lock) -> Text { @names[lock].utf8_lossy() }
+
+pub fn Locks.is_in_class(self, lock: Lock) -> Bool { @groups[lock] != lock }
+
+// Each class once, in the order given, with how many locks it has.
+pub fn Locks.classes(self) -> List<(Text, Int)> {
+  var sizes = List.filled(@groups.size, 0)
+  for _, lock in @by_name { sizes[@groups[lock]] += 1 }
+  Set.of(@prefixes).map(prefix => {
+    size = if @by_prefix.get(prefix) is some(class) { sizes[class] } else { 0 }
+    (class_name(prefix).utf8_lossy(), size)
+  })
+}
