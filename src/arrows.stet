@@ -1,13 +1,26 @@
 // An arrow from one lock to another says that a task held the first while it waited for the second.
+// A class stands in for its locks, except in an arrow between two of them.
 import ./held { Held, Lock, Take }
 
 // A take that could have waited, with what its task held just before. Sightings share their Held.
 pub data Sighting { taken: Frozen<Take>, held: Frozen<Held> }
 
-// Whether this is an occurrence of the arrow. A task that asks again for a lock of its own is
-// waiting for itself, whatever else it holds, so that's only an arrow from the lock to itself.
-pub spec fn Sighting.shows(self, from: Lock, to: Lock) -> Bool {
-  @taken.lock == to and @held.holds.has(from) and (from == to or not @held.holds.has(to))
+// The arrow that this take makes from one held lock, if any. A task that asks again for a lock of
+// its own is waiting for itself, whatever else it holds, so that's only an arrow to itself.
+pub spec fn Sighting.arrow_from(self, lock: Lock) -> Ends? {
+  hold = try @held.holds.get(lock)
+  if lock == @taken.lock { return (lock, lock) }
+  if @held.holds.has(@taken.lock) { return none }
+  if hold.since.group == @taken.group {
+    (lock, @taken.lock)
+  } else {
+    (hold.since.group, @taken.group)
+  }
+}
+
+// Whether this is an occurrence of the arrow.
+pub spec fn Sighting.shows(self, ends: Ends) -> Bool {
+  any lock: Lock { @arrow_from(lock) == ends }
 }
 
 pub fn Sighting.is_under(self, guard: Lock) -> Bool { @held.has_in_mode(guard, :exclusive) }
@@ -70,7 +83,7 @@ fn Arrow.add(edit self, sighting: Sighting, number: Int, dropped: [Lock]) {
   if dropped.any(lock => @has_guard(lock)) { @witnesses.push(sighting) }
 }
 
-// The two ends of an arrow: the lock that was held, and the lock that was taken.
+// The two ends of an arrow: the lock or class that was held, and the one that was taken.
 pub type Ends = (Lock, Lock)
 
 // The arrows, in the order that they first occurred. `seen` is every sighting that was recorded.
@@ -99,19 +112,19 @@ spec fn has_true_snapshots(by_ends: Map<Ends, Arrow>, seen: [Sighting]) -> Bool 
 spec fn cites_only(by_ends: Map<Ends, Arrow>, seen: [Sighting]) -> Bool {
   every ends, arrow in by_ends {
     every witness in arrow.witnesses {
-      witness.shows(ends.0, ends.1) and any sighting in seen { identical(sighting, witness) }
+      witness.shows(ends) and any sighting in seen { identical(sighting, witness) }
     }
   }
 }
 
 spec fn is_covered(by_ends: Map<Ends, Arrow>, sighting: Sighting) -> Bool {
   every from: Lock {
-    if sighting.shows(from, sighting.taken.lock) { covers(by_ends, from, sighting) }
+    if sighting.arrow_from(from) is some(ends) { covers(by_ends, ends, sighting) }
   }
 }
 
-spec fn covers(by_ends: Map<Ends, Arrow>, from: Lock, sighting: Sighting) -> Bool {
-  by_ends.get((from, sighting.taken.lock)) is some(arrow) and every guard: Lock {
+spec fn covers(by_ends: Map<Ends, Arrow>, ends: Ends, sighting: Sighting) -> Bool {
+  by_ends.get(ends) is some(arrow) and every guard: Lock {
     if arrow.has_guard(guard) { sighting.is_under(guard) }
   }
 }
@@ -120,13 +133,13 @@ pub fn Arrows.new() -> Arrows { Arrows {} }
 
 fn add_one(
   edit by_ends: Map<Ends, Arrow>,
-  from: Lock,
+  ends: Ends,
   sighting: Sighting,
   number: Int,
   edit dropped: Dropped,
   earlier: ProofOnly<List<Sighting>>,
 ) {
-  proved require sighting.shows(from, sighting.taken.lock)
+  proved require sighting.shows(ends)
   proved require cites_only(by_ends, earlier + [sighting])
   proved require every other in earlier { is_covered(by_ends, other) }
   proved require number == earlier.size and has_true_snapshots(by_ends, earlier + [sighting])
@@ -135,13 +148,14 @@ fn add_one(
   claim dropped.is_complete(earlier + [sighting], sighting)
   claim cites_only(by_ends, earlier + [sighting])
   claim every other in earlier { is_covered(by_ends, other) }
-  claim covers(by_ends, from, sighting)
-  claim every other: Lock {
+  claim covers(by_ends, ends, sighting)
+  claim every other: Ends {
     if covers(old by_ends, other, sighting) { covers(by_ends, other, sighting) }
   }
 
-  ends = (from, sighting.taken.lock)
   if edit by_ends.get(ends) is some(arrow) {
+    // A take is one occurrence, however many locks of a class were held.
+    if arrow.latest.number == number { return }
     if dropped.since != arrow.latest.number { dropped = Dropped.between(arrow.latest, sighting) }
     arrow.add(sighting, number, dropped.locks)
   } else {
@@ -153,17 +167,25 @@ fn add_one(
 pub fn Arrows.record(edit self, sighting: Sighting) {
   claim identical(@seen, old @seen + [sighting])
 
-  var dropped = Dropped {}
-  if sighting.held.has(sighting.taken.lock) {
-    add_one(edit @by_ends, sighting.taken.lock, sighting, @seen_count, edit dropped, @seen)
+  // The arrows inside a class last occurred when this lock was taken, and the others when any of
+  // its class was, so each kind shares a list of its own.
+  var inside = Dropped {}, across = Dropped {}
+  (to, group) = (sighting.taken.lock, sighting.taken.group)
+  if sighting.held.has(to) {
+    add_one(edit @by_ends, (to, to), sighting, @seen_count, edit inside, @seen)
   } else {
-    for from, _ in sighting.held.holds {
+    for from, hold in sighting.held.holds {
       // The arrows count this sighting as recorded, though `seen` only gets it at the end.
       invariant cites_only(@by_ends, @seen + [sighting])
       invariant has_true_snapshots(@by_ends, @seen + [sighting])
-      invariant dropped.is_complete(@seen + [sighting], sighting)
+      invariant inside.is_complete(@seen + [sighting], sighting)
+      invariant across.is_complete(@seen + [sighting], sighting)
 
-      add_one(edit @by_ends, from, sighting, @seen_count, edit dropped, @seen)
+      if hold.since.group == group {
+        add_one(edit @by_ends, (from, to), sighting, @seen_count, edit inside, @seen)
+      } else {
+        add_one(edit @by_ends, (hold.since.group, group), sighting, @seen_count, edit across, @seen)
+      }
     }
   }
 

@@ -9,7 +9,8 @@ pub type Task = Size
 // A line of the log. The first line is number 1.
 pub data Citation { number: Int, text: Text }
 
-pub data Take { task: Task, lock: Lock, mode: Mode, line: Citation }
+// `group` is the lock's class, or the lock itself if it's in none.
+pub data Take { task: Task, lock: Lock, group: Lock, mode: Mode, line: Citation }
 
 // `depth` counts the takes that haven't been released, of which `since` was the first.
 pub data Hold { since: Frozen<Take>, depth: Int } where depth >= 1
@@ -24,6 +25,22 @@ pub fn Held.has(self, lock: Lock) -> Bool { @holds.has(lock) }
 
 pub fn Held.has_in_mode(self, lock: Lock, mode: Mode) -> Bool {
   @holds.get(lock) is some(hold) and hold.since.mode == mode
+}
+
+// The take by which it holds this lock, or the lock of this class that it has held longest.
+pub fn Held.longest(self, end: Lock) -> Frozen<Take> {
+  claim @holds.get(result.lock)?.since == result
+  claim if @has(end) {
+    result.lock == end
+  } else {
+    result.group == end and every _, hold in @holds {
+      if hold.since.group == end { result.line.number <= hold.since.line.number }
+    }
+  }
+
+  if @holds.get(end) is some(hold) { return hold.since }
+  members = @holds.values().filter(hold => hold.since.group == end)
+  members.min_by(hold => hold.since.line.number)?.since else panic("it holds one of the class")
 }
 
 spec fn Held.depth(self, lock: Lock) -> Int { @holds.get(lock)?.depth else 0 }

@@ -3,7 +3,7 @@ fn holding(locks: [Lock]) -> Held {
   var held = Held.new()
   for at, lock in locks {
     line = Citation { number: at + 1, text: "" }
-    held.add(Frozen.of(Take { task: 0, lock, mode: :exclusive, line }))
+    held.add(Frozen.of(Take { task: 0, lock, group: lock, mode: :exclusive, line }))
   }
 
   held

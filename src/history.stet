@@ -10,6 +10,7 @@ pub spec data Entry {
   task: Task,
   action: Action,
   lock: Lock,
+  group: Lock,         // The lock's class, or the lock itself if it's in none.
   is_recursive: Bool,  // --recursive names the lock.
   number: Int,
   line: List<u8>,
@@ -22,6 +23,7 @@ pub spec fn is_take_of(taken: Take, event: Entry) -> Bool {
   event.action is :acquire(mode, _)
     and taken.task == event.task
     and taken.lock == event.lock
+    and taken.group == event.group
     and taken.mode == mode
     and taken.line.number == event.number
     and taken.line.text == event.line.trim().utf8_lossy()
@@ -33,7 +35,7 @@ pub spec data Holding { since: Entry, depth: Int }
 // How the task holds the lock after these events. Only its own takes and releases of that one lock
 // matter, so it makes no difference in which order it releases others, or what other tasks do.
 pub spec fn holding(events: [Entry], task: Task, lock: Lock) -> Holding? {
-  claim if result is some(hold) { hold.depth > 0 }
+  claim if result is some(hold) { hold.depth > 0 and hold.since.lock == lock }
 
   latest = try events.last()
   earlier = holding(events[..events.size - 1], task, lock)
@@ -73,13 +75,30 @@ pub spec fn can_wait(earlier: [Entry], event: Entry) -> Bool {
   event.action is :acquire(_, true) and not is_reentry(earlier, event)
 }
 
-// Whether the event's task could wait for the arrow's second lock, while it held the first. One
-// that already holds the second is only waiting for itself.
-pub spec fn is_occurrence(earlier: [Entry], event: Entry, ends: Ends) -> Bool {
+// Whether the event's task could wait for the second lock, while it held the first. One that
+// already holds the second is only waiting for itself. Classes make no difference to this.
+pub spec fn is_nesting(earlier: [Entry], event: Entry, ends: Ends) -> Bool {
   can_wait(earlier, event)
     and event.lock == ends.1
     and holding(earlier, event.task, ends.0) is not none
     and (ends.0 == ends.1 or holding(earlier, event.task, ends.1) is none)
+}
+
+// The arrow that's made by taking one lock under another. Two locks of one class keep their own
+// names, as does a lock under itself. Otherwise a class stands in for each of its locks.
+pub spec fn arrow_between(outer: Entry, inner: Entry) -> Ends {
+  is_inside = outer.group == inner.group or outer.lock == inner.lock
+  if is_inside { (outer.lock, inner.lock) } else { (outer.group, inner.group) }
+}
+
+// The arrow that the event makes from one lock, if it's nested in that lock.
+pub spec fn arrow_from(earlier: [Entry], event: Entry, lock: Lock) -> Ends? {
+  if not is_nesting(earlier, event, (lock, event.lock)) { return none }
+  arrow_between((try holding(earlier, event.task, lock)).since, event)
+}
+
+pub spec fn is_occurrence(earlier: [Entry], event: Entry, ends: Ends) -> Bool {
+  any lock: Lock { arrow_from(earlier, event, lock) == ends }
 }
 
 pub spec fn is_sighting_of(sighting: Sighting, earlier: [Entry], event: Entry) -> Bool {

@@ -3,8 +3,17 @@ import ./model { Boots, Recursive }
 import ./trace { Trace }
 
 // Replays a log whose lines are separated by "; ".
-pub fn replay(lines: Str, recursive: [Text] = [], boot: Str? = none) -> Trace {
-  var result = Trace.new(recursive.map(name => copy name.bytes), boot.map(text => copy text.bytes))
+pub fn replay(
+  lines: Str,
+  recursive: [Text] = [],
+  boot: Str? = none,
+  classes: [Text] = [],
+) -> Trace {
+  var result = Trace.new(
+    recursive.map(name => copy name.bytes),
+    boot.map(text => copy text.bytes),
+    classes.map(prefix => copy prefix.bytes),
+  )
   for line in lines.split_text("; ") { result.add_line(line) }
   result
 }

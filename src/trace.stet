@@ -104,6 +104,7 @@ spec fn Trace.has_added(self, earlier: [Entry], event: Event, line: [u8]) -> Boo
     and @events == earlier + [entry]
     and @tasks.numbers(event.task, entry.task)
     and @locks.numbers(event.lock, entry.lock)
+    and @locks.groups.get(entry.lock) == entry.group
     and entry.action == event.action
     and entry.is_recursive == @recursive.has(event.lock)
     and entry.number == @line_count
@@ -172,8 +173,18 @@ fn Trace.add_event(edit self, event: Event, line: [u8]) {
   @event_count += 1
   task = @tasks.number(event.task)
   lock = @locks.number(event.lock)
+  group = @locks.groups[lock]
   spec is_recursive = @recursive.has(event.lock)
-  spec entry = Entry { task, action: event.action, lock, is_recursive, number: @line_count, line }
+  spec entry = Entry {
+    task,
+    action: event.action,
+    lock,
+    group,
+    is_recursive,
+    number: @line_count,
+    line,
+  }
+
   turn: ProofOnly<Turn> = proof_only(Turn { earlier: @events, event: entry })
   @events = proof_only(@events + [entry])
 
@@ -183,7 +194,7 @@ fn Trace.add_event(edit self, event: Event, line: [u8]) {
 
   match event.action {
     :acquire(mode, can_wait) => {
-      taken = Frozen.of(Take { task, lock, mode, line: cite(@line_count, line) })
+      taken = Frozen.of(Take { task, lock, group, mode, line: cite(@line_count, line) })
       is_reentry = held.has_in_mode(lock, mode) and @recursive.has(event.lock)
       if not is_reentry {
         if can_wait { @arrows.record(Sighting { taken, held }) }
@@ -207,8 +218,8 @@ fn Trace.add_event(edit self, event: Event, line: [u8]) {
   }
 }
 
-// Whatever an arrow cites is a real line, where a task took its second lock while it held the
-// first, and it took both in one boot.
+// Whatever an arrow cites is a real line, where a task took a lock of its second end while it held
+// a lock of the first, and it took both in one boot.
 pub proof fn arrows_cite_real_lines(trace: Trace, ends: Ends) {
   require trace.arrows.by_ends.has(ends)
   claim every witness in trace.arrows.by_ends[ends].witnesses {

@@ -63,3 +63,30 @@ test "a marking line is never an event, and is skipped unless it's a comment or 
     expect trace.summary() == "" and trace.event_count == 2 and trace.skipped.count == skipped
   }
 }
+
+test "a class stands in for its locks, and their occurrences are pooled" {
+  lines = nested(["i1 b1", "i2 b2", "b1 x", "x i3"])
+  expect replay(lines, classes: ["i", "b"]).summary()
+    == "b*>x x1 [10], i*>b* x2 [2, 6], x>i* x1 [14]"
+}
+
+test "an arrow inside a class keeps its locks' names, as does one from a lock to itself" {
+  lines = "t take i1; t take i2; t take i1"
+  expect replay(lines, classes: ["i"]).summary() == "i1>i1 x1 [3], i1>i2 x1 [2]"
+}
+
+test "a take is one occurrence, and cites the lock of the class that was held longest" {
+  // Releasing x moves i3 to the front of the held set.
+  lines = "t take x; t try-take i2; t try-take i1; t try-take i3; t release x; t take y"
+  trace = replay(lines, classes: ["i"])
+  expect trace.summary() == "i*>y x1 [6]"
+  for (from, _), arrow in trace.arrows.by_ends {
+    expect arrow.first().held.longest(from).line.number == 2
+  }
+}
+
+test "a class's locks are held, released and doubted one by one" {
+  trace = replay("t take i1; u take i2; t release i2; u take x; t take y", classes: ["i"])
+  expect trace.summary() == "i*>x x1 [4], i*>y x1 [5]" and trace.locks.count() == 4
+  expect trace.audit.doubts.map((lock, _) => trace.locks.name(lock)) == ["i2"]
+}

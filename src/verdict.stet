@@ -14,7 +14,7 @@ pub fn protector(arrows: Arrows, doubts: Map<Lock, Doubt>, circle: [Ends]) -> Lo
   claim if result is some(guard) {
     every sighting in arrows.seen {
       every ends in circle {
-        if sighting.shows(ends.0, ends.1) {
+        if sighting.shows(ends) {
           sighting.held.holds.get(guard) is some(hold) and hold.since.mode is :exclusive
         }
       }
