@@ -63,7 +63,7 @@ fn in_log_order(arrows: Arrows, circle: [Ends]) -> List<Ends> {
 }
 
 spec fn is_dangerous(trace: Trace, circle: [Ends]) -> Bool {
-  every lock: Lock { not protects(trace.boots(), circle, lock) }
+  every lock: Lock { not protects(trace, circle, lock) }
 }
 
 // Whether both counts are right for these circles, and each arrow of a dangerous one is marked so.
@@ -104,11 +104,7 @@ fn Findings.tally(edit self, trace: Trace, circle: [Ends]) -> Lock? {
 }
 
 spec fn is_verdict(trace: Trace, circle: [Ends], protector: Lock?) -> Bool {
-  if protector is some(lock) {
-    protects(trace.boots(), circle, lock)
-  } else {
-    is_dangerous(trace, circle)
-  }
+  if protector is some(lock) { protects(trace, circle, lock) } else { is_dangerous(trace, circle) }
 }
 
 spec fn is_short_circle(trace: Trace, max_length: Int, circle: [Ends]) -> Bool {
@@ -169,7 +165,7 @@ pub fn find(trace: Trace, max_length: Length, max_kept: Size) -> Findings {
 
   var findings = Findings { max_length }
   all_ends = trace.arrows.by_ends.keys()
-  (knotted, largest_knot) = cycles.knots(trace.locks.count(), all_ends)
+  (knotted, largest_knot) = cycles.knots(trace.locks.end_count(), all_ends)
   for ends in knotted { findings.roles[ends] = :long }
   prove every ends: Ends { all_ends.has(ends) == trace.arrows.by_ends.has(ends) }
   prove every circle: List<Ends> {
@@ -178,7 +174,7 @@ pub fn find(trace: Trace, max_length: Length, max_kept: Size) -> Findings {
   }
 
   var by_severity: BySeverity = Map()
-  var search = Search.new(trace.locks.count(), knotted, max_length)
+  var search = Search.new(trace.locks.end_count(), knotted, max_length)
   while search.advance() {
     invariant search.edges == knotted and search.walk.max_length == max_length
     invariant findings.counted == search.found and findings.tallies(trace, findings.counted)

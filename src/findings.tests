@@ -1,8 +1,8 @@
 import ./samples { nested, replay }
 
 // Each kept circle's locks, followed by its protector and by a * if it's a detour.
-fn worst(paths: [Str], max_kept: Size = 100) -> List<Text> {
-  trace = replay(nested(paths))
+fn worst(paths: [Str], max_kept: Size = 100, classes: [Text] = []) -> List<Text> {
+  trace = replay(nested(paths), classes: classes)
   find(trace, 4, max_kept).worst.map(circle => {
     var text = circle.arrows.map(ends => trace.locks.name(ends.0)).join("")
     if circle.protector is some(lock) { text += "/{trace.locks.name(lock)}" }
@@ -38,4 +38,26 @@ test "it says when longer circles exist, or might" {
   pairs = replay(nested(["f a b", "f b a", "g b c", "g c b", "h c a", "h a c"]))
   expect find(pairs, 2, 9).dangerous_count == 0 and find(pairs, 2, 9).longer is :maybe
   expect find(pairs, 3, 9).dangerous_count == 2
+}
+
+test "classes make a circle that their locks don't, but an arrow inside one is no circle" {
+  expect worst(["i1 b1", "b2 i2"]) == []
+  expect worst(["i1 b1", "b2 i2"], classes: ["i", "b"]) == ["i*b*"]
+  expect worst(["i1 i2", "i2 i3"], classes: ["i"]) == []
+}
+
+test "a lock in a class only protects a circle that's inside a class" {
+  classes: List<Text> = ["d", "i"]
+  expect worst(["d1 i1 i2", "d1 i2 i1"], classes: classes) == ["i1i2/d1"]
+  expect worst(["d1 x y", "d1 y x"], classes: classes) == ["xy"]
+  expect worst(["d1 i1 x", "d1 x i1"], classes: classes) == ["i*x"]
+  expect worst(["d1 g i1 x", "d1 g x i2"], classes: classes) == ["i*x/g"]
+}
+
+test "circles inside classes and among them are ordered and limited together" {
+  paths = [
+    "g i1 i2", "g i2 i1", "g b1 x", "g x b2", "i3 y", "y z", "z i4", "i5 i6", "i6 i5", "b3 b3",
+  ]
+  expect worst(paths, 4, ["i", "b"]).first_items(3) == ["b3", "i5i6", "i*yz"]
+  expect worst(paths, 4, ["i", "b"]).size == 4 and worst(paths, 9, ["i", "b"]).size == 5
 }

@@ -207,7 +207,7 @@ fn route_path(
 fn cited_arrow(study: Study, ends: Ends, path: Str, tag: Point) -> Html {
   arrow = study.arrow(ends)
   role = study.findings.role(ends)
-  cited = [arrow.first().held.holds[ends.0].since.line, arrow.first().taken.line]
+  cited = [arrow.first().held.longest(ends.0).line, arrow.first().taken.line]
   heading = "{study.name(ends.0)} → {study.name(ends.1)}, seen {counted(arrow.count, "time")}"
   quotes = cited.map(line => "\n{line.number}: {svg.printable(line.text)}").join("")
   shapes = [svg.arrow(role, path), svg.tag(role, tag, cited_line(study, ends))]

@@ -2,6 +2,7 @@
 //
 // A class can stand in for its locks, so it's numbered among them, just before its first one. A
 // lock's group is its class, or the lock itself if it's in none. A class is its own group.
+import ./arrows { Ends }
 import ./held { Lock }
 
 // The prefix of the class that a lock with this name is in.
@@ -70,9 +71,17 @@ pub fn Locks.number(edit self, name: [u8]) -> Lock {
 // How many locks there are, without the classes.
 pub fn Locks.count(self) -> Size { @by_name.size }
 
+// How many locks and classes have a number.
+pub fn Locks.end_count(self) -> Size { @groups.size }
+
 pub fn Locks.name(self, lock: Lock) -> Text { @names[lock].utf8_lossy() }
 
-pub fn Locks.is_in_class(self, lock: Lock) -> Bool { @groups[lock] != lock }
+pub fn Locks.is_in_class(self, lock: Lock) -> Bool {
+  @groups.get(lock) is some(group) and group != lock
+}
+
+// Only an arrow inside a class has one of that class's own locks as an end.
+pub fn Locks.is_inside(self, ends: Ends) -> Bool { @is_in_class(ends.0) }
 
 // Each class once, in the order given, with how many locks it has.
 pub fn Locks.classes(self) -> List<(Text, Int)> {

@@ -32,8 +32,7 @@ fn add_arrows(edit lines: List<Text>, study: Study) {
   lines.extend(["", "Arrows"])
   for (from, to), arrow in study.trace.arrows.by_ends {
     first = arrow.first()
-    cited =
-      "line {first.taken.line.number}, held since line {first.held.holds[from].since.line.number}"
+    cited = "line {first.taken.line.number}, held since line {first.held.longest(from).line.number}"
     lines.push(
       "  {study.name(from)} → {study.name(to)}: {cited}, seen {counted(arrow.count, "time")}"
     )

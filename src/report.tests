@@ -1,6 +1,8 @@
 import ./samples { nested, replay }
 
-fn report_of(lines: Str) -> Text { write(Study.new(replay(lines), 4, 100)) }
+fn report_of(lines: Str, classes: [Text] = []) -> Text {
+  write(Study.new(replay(lines, classes: classes), 4, 100))
+}
 
 test "a circle that's under its outer lock only at first" {
   expect report_of(nested(["g a b", "g b a", "b a", "x"])) == """
@@ -64,4 +66,24 @@ test "each doubt names its line" {
 
 test "control characters aren't passed on" {
   expect not report_of(nested(["a\u{1b}[2J b", "b a\u{1b}[2J"])).contains("\u{1b}")
+}
+
+test "a lock's class is only given as the reason if nothing else stops it" {
+  circle = nested(["d1 a b", "d1 b a"])
+  for (lines, reason) in [
+    (copy circle, "d1 seems to, but it's in the class d*."),
+    (
+      "{circle}; u release d1",
+      "d1 seems to, but a task that didn't hold it released it on line 13.",
+    ),
+    ("{circle}; u take b; u take a", "d1 covers some, but wasn't held exclusively at line 14."),
+  ] {
+    expect report_of(lines, ["d"]).lines().filter(line => line.starts_with("  d1 "))
+      == ["  {reason}"]
+  }
+}
+
+test "an occurrence quotes a line once, even if it's of the cited lock and of a near miss" {
+  expect report_of("t take i1; t take i2; t take x; t take i3", ["i"])
+    .contains("first in task t\n    1: t take i1\n    2: t take i2\n    3: t take x\n  x → i*")
 }

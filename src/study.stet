@@ -12,12 +12,15 @@ pub data Study { trace: Trace, findings: Findings, ranking: Ranking }
 pub fn Study.new(take replayed: Trace, max_length: Length, max_enlarged: Size) -> Study {
   Study {
     findings: findings.find(replayed, max_length, max_enlarged),
-    ranking: ranking.rank(replayed.locks.count(), replayed.arrows),
+    ranking: ranking.rank(replayed.locks.end_count(), replayed.arrows),
     trace: replayed,
   }
 }
 
 pub fn Study.name(self, lock: Lock) -> Text { @trace.locks.name(lock) }
+
+// A lock's class, or the lock itself if it's in none.
+pub fn Study.group(self, lock: Lock) -> Lock { @trace.locks.groups[lock] }
 
 pub fn Study.arrow(self, ends: Ends) -> read Arrow { @trace.arrows.by_ends[ends] }
 
@@ -137,8 +140,10 @@ pub fn Study.reasons(self, circle: Circle) -> List<Text> {
     reasons.push(
       if lines.min() is some(number) {
         "{@name(lock)} covers some, but wasn't held exclusively at line {number}."
+      } else if @trace.audit.doubts.get(lock) is some(doubt) {
+        "{@name(lock)} seems to, but {doubt.explanation()}."
       } else {
-        "{@name(lock)} seems to, but {@trace.audit.doubts[lock].explanation()}."
+        "{@name(lock)} seems to, but it's in the class {@name(@group(lock))}."
       }
     )
   }
@@ -166,9 +171,13 @@ fn Study.exhibit(
   take without: List<Lock>,
 ) -> Exhibit {
   holds = sighting.held.holds
+  cited = sighting.held.longest(from)
+
+  // If the arrow leads from a class, the lock that it cites may be one of the outer ones.
+  others = outer.filter(lock => lock != cited.lock)
   var quotes =
-    outer.filter_map(lock => Quote { part: :outer, line: (try holds.get(lock)).since.line })
-  quotes.push(Quote { part: :holding, line: holds[from].since.line })
+    others.filter_map(lock => Quote { part: :outer, line: (try holds.get(lock)).since.line })
+  quotes.push(Quote { part: :holding, line: cited.line })
   quotes.push(Quote { part: :taking, line: sighting.taken.line })
   quotes.sort_by(quote => quote.line.number)
   Exhibit { task: @trace.tasks.name(sighting.taken.task), quotes, without }

@@ -3,10 +3,17 @@ import ./arrows { Arrows, Ends, Sighting }
 import ./audit { Doubt }
 import ./held { Lock }
 import ./history { Boot, holds_in_mode, is_ever_doubtful, is_occurrence }
+import ./locks { Locks }
 import ./trace { Trace, arrows_cite_real_lines, no_occurrence_is_missed }
 
+// A lock in a class can only protect a circle that's inside a class. Any other circle stands for
+// many, and next time another lock of the class may be held.
+fn is_eligible(locks: Locks, circle: [Ends], lock: Lock) -> Bool {
+  not locks.is_in_class(lock) or circle.all(ends => locks.is_inside(ends))
+}
+
 // The lock that lets only one task into the circle at a time, if there is one.
-pub fn protector(arrows: Arrows, doubts: Map<Lock, Doubt>, circle: [Ends]) -> Lock? {
+pub fn protector(locks: Locks, arrows: Arrows, doubts: Map<Lock, Doubt>, circle: [Ends]) -> Lock? {
   require circle.size > 0
   require every ends in circle { arrows.by_ends.has(ends) }
 
@@ -23,15 +30,24 @@ pub fn protector(arrows: Arrows, doubts: Map<Lock, Doubt>, circle: [Ends]) -> Lo
 
   // Nobody is reassured by a lock that may not be exclusive, or about a task that waits for itself.
   claim if result is some(guard) { not doubts.has(guard) and circle.size > 1 }
+  claim if result is some(guard) { is_eligible(locks, circle, guard) }
 
   // No protector is overlooked.
   claim if result is none and circle.size > 1 {
-    every lock: Lock { doubts.has(lock) or not guards_all(arrows, circle, lock) }
+    every lock: Lock {
+      doubts.has(lock)
+        or not guards_all(arrows, circle, lock)
+        or not is_eligible(locks, circle, lock)
+    }
   }
 
   if circle.size == 1 { return none }
   for lock, _ in arrows.by_ends[circle[0]].first().held.holds {
-    if guards_all(arrows, circle, lock) and not doubts.has(lock) { return lock }
+    if guards_all(arrows, circle, lock)
+        and not doubts.has(lock)
+        and is_eligible(locks, circle, lock) {
+      return lock
+    }
   }
 
   none
@@ -73,17 +89,18 @@ pub proof fn guards_match_log(trace: Trace, ends: Ends, lock: Lock) {
   }
 }
 
-pub spec fn protects(boots: [Boot], circle: [Ends], lock: Lock) -> Bool {
+pub spec fn protects(trace: Trace, circle: [Ends], lock: Lock) -> Bool {
   circle.size > 1
-    and not is_ever_doubtful(boots, lock)
-    and every ends in circle { is_always_held(boots, ends, lock) }
+    and not is_ever_doubtful(trace.boots(), lock)
+    and (not trace.locks.is_in_class(lock) or every ends in circle { trace.locks.is_inside(ends) })
+    and every ends in circle { is_always_held(trace.boots(), ends, lock) }
 }
 
 // The verdict on one of a trace's circles. It's right both ways, going by the log's own events.
 pub fn judge(trace: Trace, circle: [Ends]) -> Lock? {
-  claim if result is some(lock) { protects(trace.boots(), circle, lock) }
+  claim if result is some(lock) { protects(trace, circle, lock) }
   claim if result is none {
-    every lock: Lock { not protects(trace.boots(), circle, lock) }
+    every lock: Lock { not protects(trace, circle, lock) }
   }
 
   prove every lock: Lock {
@@ -98,7 +115,7 @@ pub fn judge(trace: Trace, circle: [Ends]) -> Lock? {
     guards_match_log(trace, ends, lock)
   }
 
-  protector(trace.arrows, trace.audit.doubts, circle)
+  protector(trace.locks, trace.arrows, trace.audit.doubts, circle)
 }
 
 // The locks that the first occurrence of each arrow was under, outermost first. If the circle is

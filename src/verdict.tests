@@ -5,7 +5,7 @@ const there_and_back: List<Ends> = [(1, 2), (2, 1)]
 
 fn protector_in(lines: Str) -> Text? {
   trace = replay(lines)
-  trace.locks.name(try protector(trace.arrows, trace.audit.doubts, there_and_back))
+  trace.locks.name(try protector(trace.locks, trace.arrows, trace.audit.doubts, there_and_back))
 }
 
 test "one outer lock protects a circle" { expect protector_in(nested(["g a b", "g b a"])) == "g" }
