@@ -92,7 +92,12 @@ fn add_omissions(edit body: Drawing, study: Study, drawn: [Ends], is_crowded: Bo
   omitted = study.trace.arrows.by_ends.keys().filter(ends => not is_drawn.has(ends))
   if omitted.is_empty() { return }
 
-  sentence = "Not drawn: {describe_omitted(study, omitted, is_crowded)}. --text lists every arrow."
+  others = omitted.filter(ends => not study.trace.locks.is_inside(ends))
+  inside = omitted.size - others.size
+  var parts = List<Text>()
+  if not others.is_empty() { parts.push(describe_omitted(study, others, is_crowded)) }
+  if inside > 0 { parts.push("{counted(inside, "arrow")} inside a class") }
+  sentence = "Not drawn: {parts.join("; ")}. --text lists every arrow."
   body.height += 10.0
   body.add_prose("quiet", 0.0, body.width, sentence)
 }

@@ -2,7 +2,9 @@ import ./model { Boots, Model, ModelLength, Recursive, Step, Verb }
 import ./samples { nested, replay, replay_boots }
 import ./viewer { DrawnArrow, Label, Panel }
 
-fn picture_of(lines: Str) -> Text { draw(Study.new(replay(lines), 4, 100)) }
+fn picture_of(lines: Str, classes: [Text] = []) -> Text {
+  draw(Study.new(replay(lines, classes: classes), 4, 100))
+}
 
 test "a dangerous circle is drawn with its lines, and the one that lacks the outer lock" {
   file = picture_of(nested(["g a b", "g b a", "b a"]))
@@ -47,6 +49,26 @@ test "it says which arrows aren't drawn" {
   expect picture_of(nested(["a b c"])).contains("Not drawn: 1 arrow implied by a chain above.")
   expect draw(Study.new(replay(nested(["a b c", "c a"])), 4, 0))
     .contains("Not drawn: 1 arrow implied by a chain above, and 1 on circles that aren")
+}
+
+test "arrows inside a class aren't drawn, and are counted apart" {
+  expect picture_of(nested(["i1 i2 i1"]), ["i"])
+    .contains("Not drawn: 2 arrows inside a class. --text")
+  expect picture_of(nested(["a b i1 i2"]), ["i"])
+    .contains("Not drawn: 1 arrow implied by a chain above; 1 arrow inside a class. --text")
+
+  study = Study.new(replay(nested(["a b", "b i1", "x i2", "i1 i2"]), classes: ["i"]), 4, 100)
+  expect draw(study, max_passed: 0).contains(
+    "Not drawn: 1 arrow, since there&#39;s no room for all of the long ones; 1 arrow inside"
+  )
+}
+
+test "a class has one box, in the color of the worst circle through it or inside it" {
+  paths = ["g i1 x", "g x i2", "i3 i4", "i4 i3", "g b1 b2", "g b2 b1", "c1", "c2"]
+  panels = viewer.panels(picture_of(nested(paths), ["i", "b", "c", "d"]))
+  expect panels[1].boxes.map(box => "{box.words} {box.role}")
+    == ["g orderly", "i* dangerous", "x protected", "b* protected", "c* orderly"]
+  expect panels[2..].map(card => follow_ring(card).join(" ")).sorted() == ["b1 b2", "i* x", "i3 i4"]
 }
 
 test "every lock is drawn once, whatever the log" (paths: List<(u8, u8, u8)>, enlarged: u8) {

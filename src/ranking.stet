@@ -4,6 +4,7 @@
 // the one that's left pointing upward is the rarest, which is usually the mistake.
 import ./arrows { Arrows }
 import ./held { Lock }
+import ./locks { Locks }
 
 // `inner` has the arrows that were honored, and each of them leads to a greater rank.
 pub type Ranking { pub readonly ranks: List<Int>, pub readonly inner: List<List<Lock>> }
@@ -209,18 +210,23 @@ proof fn chains_lead_down(ranking: Ranking, from: Lock, to: Lock) {
   }
 }
 
-pub fn rank(lock_count: Size, arrows: Arrows) -> Ranking {
+// A class is ranked as one lock, so the arrows inside it move nothing.
+pub fn rank(locks: Locks, arrows: Arrows) -> Ranking {
   // An outer lock is ranked above its inner locks, unless they're on a circle together.
   claim every ends, _ in arrows.by_ends {
-    is_on_circle(arrows, ends.0, ends.1) or result.ranks[ends.0] < result.ranks[ends.1]
+    locks.is_inside(ends)
+      or is_on_circle(arrows, ends.0, ends.1)
+      or result.ranks[ends.0] < result.ranks[ends.1]
   }
 
   // No arrow is made up.
   claim result.honors_only(arrows)
 
-  var ranking = Ranking { ranks: List.filled(lock_count, 0), inner: List.filled(lock_count, []) }
-  commonest = arrows.by_ends.keys().sorted_by(ends => -arrows.by_ends[ends].count)
-  prove every ends, _ in arrows.by_ends { commonest.has(ends) }
+  count = locks.end_count()
+  var ranking = Ranking { ranks: List.filled(count, 0), inner: List.filled(count, []) }
+  ranked = arrows.by_ends.keys().filter(ends => not locks.is_inside(ends))
+  commonest = ranked.sorted_by(ends => -arrows.by_ends[ends].count)
+  prove every ends, _ in arrows.by_ends { locks.is_inside(ends) or commonest.has(ends) }
   for at, (from, to) in commonest {
     invariant every ends in commonest[..at] {
       ranking.honors(ends.0, ends.1) or is_on_circle(arrows, ends.0, ends.1)

@@ -87,3 +87,9 @@ test "an occurrence quotes a line once, even if it's of the cited lock and of a 
   expect report_of("t take i1; t take i2; t take x; t take i3", ["i"])
     .contains("first in task t\n    1: t take i1\n    2: t take i2\n    3: t take x\n  x → i*")
 }
+
+test "a class is listed where the log first names one of its locks, and ranked as one lock" {
+  paths = ["a z", "i1", "c1", "b z", "i2 i3 i4", "q", "e1 z", "c2"]
+  expect report_of(nested(paths), ["e", "c", "i", "d"])
+    .contains("outermost first\n  1: a i* b e*\n  2: z\n  no arrows: c* q\n\n")
+}

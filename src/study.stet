@@ -12,7 +12,7 @@ pub data Study { trace: Trace, findings: Findings, ranking: Ranking }
 pub fn Study.new(take replayed: Trace, max_length: Length, max_enlarged: Size) -> Study {
   Study {
     findings: findings.find(replayed, max_length, max_enlarged),
-    ranking: ranking.rank(replayed.locks.end_count(), replayed.arrows),
+    ranking: ranking.rank(replayed.locks, replayed.arrows),
     trace: replayed,
   }
 }
@@ -24,11 +24,13 @@ pub fn Study.group(self, lock: Lock) -> Lock { @trace.locks.groups[lock] }
 
 pub fn Study.arrow(self, ends: Ends) -> read Arrow { @trace.arrows.by_ends[ends] }
 
-// The locks that have an arrow, and those that have none.
+// The locks that have an arrow, and those that have none. A class stands in for its locks.
 pub fn Study.nested_and_lone(self) -> (List<Lock>, List<Lock>) {
   var nested = Set<Lock>()
-  for (from, to), _ in @trace.arrows.by_ends { nested.extend([from, to]) }
-  locks = List.filled_by(@trace.locks.count(), lock => Lock(lock))
+  for (from, to), _ in @trace.arrows.by_ends { nested.extend([@group(from), @group(to)]) }
+  locks = List
+    .filled_by(@trace.locks.end_count(), lock => Lock(lock))
+    .filter(lock => not @trace.locks.is_in_class(lock))
   (locks.filter(lock => nested.has(lock)), locks.filter(lock => not nested.has(lock)))
 }
 
