@@ -18,6 +18,8 @@ claim never uses files except [files.read, io.save_or_print]
 
 const byte_order_mark = "\u{feff}"
 
+type Prefix = Text where not it.is_empty(), "can't be empty"
+
 // Draws the order in which a kernel's tasks take their locks, and the circles in that order.
 data Options {
   log: cli.FileOrDash?,    // lines of `TASK take|release LOCK` (default: standard input)
@@ -27,10 +29,15 @@ data Options {
   enlarge: Size = 100,     // show the log lines of the worst N circles
   recursive: List<Text>,   // a lock that its holder may take again
   boot: cli.AnyText?,      // a line that contains TEXT marks a new boot
+  class: List<Prefix>,     // group the locks that start with PREFIX into the class PREFIX*
 } where boot?.text() != "", "--boot can't be empty"
 
 Options is cli.Cli {
-  log as "LOG", out as "-o --out FILE", recursive as "--recursive LOCK", boot as "--boot TEXT"
+  log as "LOG",
+  out as "-o --out FILE",
+  recursive as "--recursive LOCK",
+  boot as "--boot TEXT",
+  class as "--class PREFIX"
 }
 
 table OutIsLog | message: LogLine {
@@ -77,7 +84,9 @@ fn open_log(log: Path?, out: Path?) -> io.Reader {
 fn replay(take reader: io.Reader, options: Options) -> Trace {
   recursive = options.recursive.map(name => system.raw_name_bytes(name))
   boot_text = options.boot.map(given => system.raw_name_bytes(given.text()))
-  var replayed = Trace.new(recursive, boot_text), lines = streams.LineReader.new(system.no_limit)
+  prefixes = options.class.map(prefix => system.raw_name_bytes(prefix))
+  var replayed = Trace.new(recursive, boot_text, prefixes)
+  var lines = streams.LineReader.new(system.no_limit)
   while lines.next(() => reader.next()) {
     // A CR stays, since the --boot text may have been copied from the log with it.
     ended = lines.line_with_ending().strip_suffix("\n")

@@ -18,6 +18,7 @@ fn add_header(edit page: Drawing, study: Study) {
   page.add(svg.text("title {ink}", 0.0, 20.0, study.headline()))
   page.height = 40.0
   page.add_prose("quiet", 0.0, page.width, study.totals())
+  if study.classes() is some(line) { page.add_prose("quiet", 0.0, page.width, line) }
 }
 
 fn add_caveats(edit page: Drawing, caveats: [Text]) {

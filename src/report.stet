@@ -41,6 +41,7 @@ fn add_arrows(edit lines: List<Text>, study: Study) {
 
 pub fn write(study: Study) -> Text {
   var lines: List<Text> = [study.headline(), study.totals()]
+  if study.classes() is some(line) { lines.push(line) }
   lines.extend(study.caveats())
   add_ranks(edit lines, study)
   add_circles(edit lines, study)

@@ -61,6 +61,13 @@ pub fn Study.totals(self) -> Text {
   parts.join(", ")
 }
 
+// The line that goes under the totals, if any classes were given.
+pub fn Study.classes(self) -> Text? {
+  if @trace.locks.prefixes.is_empty() { return none }
+  sizes = @trace.locks.classes().map(((name, size)) => "{name} ({counted(size, "lock")})")
+  "Classes: {sizes.join(", ")}"
+}
+
 // Each way in which the findings may be incomplete.
 pub fn Study.caveats(self) -> List<Text> {
   var notes = List<Text>()
