@@ -11,7 +11,7 @@ pub spec data Entry {
   action: Action,
   lock: Lock,
   group: Lock,         // The lock's class, or the lock itself if it's in none.
-  is_recursive: Bool,  // --recursive names the lock.
+  is_recursive: Bool,  // --recursive names the lock, or its class.
   number: Int,
   line: List<u8>,
 }

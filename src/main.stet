@@ -27,7 +27,7 @@ data Options {
   text: Bool,              // write a text report, and not an SVG picture
   max_length: Length = 4,  // look for circles of up to N locks
   enlarge: Size = 100,     // show the log lines of the worst N circles
-  recursive: List<Text>,   // a lock that its holder may take again
+  recursive: List<Text>,   // a lock or class that its holder may take again
   boot: cli.AnyText?,      // a line that contains TEXT marks a new boot
   class: List<Prefix>,     // group the locks that start with PREFIX into the class PREFIX*
 } where boot?.text() != "", "--boot can't be empty"

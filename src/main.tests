@@ -837,3 +837,38 @@ test "a prefix may be any bytes of a name" (odd: List<u8>) with scenarios {
     expect lines[0] == "1 dangerous circle, 0 protected" and lines[2].ends_with("* (2 locks)")
   })
 }
+
+test "--recursive can name a class" with scenarios {
+  with_tool(() => {
+    input = """
+      a take inode1
+      a take inode1
+      a take buf1
+      a take buf1
+
+      """
+    expected = """
+      1 dangerous circle, 0 protected
+      4 events, 1 task, 2 locks, 2 arrows
+      Classes: buf* (1 lock), inode* (1 lock)
+      buf1 isn't trusted to protect a circle: its holder took it again on line 4.
+
+      Locks, outermost first
+        1: inode*
+        2: buf*
+
+      Circle 1, dangerous: buf1 → buf1
+        A task asked for a lock that it already held. If that's allowed, use --recursive.
+        buf1 → buf1, seen 1 time, first in task a
+          3: a take buf1
+          4: a take buf1
+
+      Arrows
+        inode* → buf*: line 3, held since line 1, seen 1 time
+        buf1 → buf1: line 4, held since line 3, seen 1 time
+
+      """
+    options = "--text --class buf --class inode --recursive 'inode*'"
+    expect run_command(options, input: input) == CommandResult { stdout: expected }
+  })
+}

@@ -81,8 +81,8 @@ pub type Trace {
 
 pub spec fn Trace.boots(self) -> [Boot] { @past + [@events] }
 
-// `recursive` names the locks that their holder may take again. A line that contains `boot_text`
-// marks a new boot. Each prefix makes a class.
+// `recursive` names the locks that their holder may take again, or their classes. A line that
+// contains `boot_text` marks a new boot. Each prefix makes a class.
 pub fn Trace.new(
   recursive: [List<u8>],
   take boot_text: List<u8>? = none,
@@ -106,7 +106,8 @@ spec fn Trace.has_added(self, earlier: [Entry], event: Event, line: [u8]) -> Boo
     and @locks.numbers(event.lock, entry.lock)
     and @locks.groups.get(entry.lock) == entry.group
     and entry.action == event.action
-    and entry.is_recursive == @recursive.has(event.lock)
+    and entry.is_recursive
+      == (@recursive.has(event.lock) or @recursive.has(@locks.group_name(entry.lock)))
     and entry.number == @line_count
     and entry.line == line
 }
@@ -174,7 +175,7 @@ fn Trace.add_event(edit self, event: Event, line: [u8]) {
   task = @tasks.number(event.task)
   lock = @locks.number(event.lock)
   group = @locks.groups[lock]
-  spec is_recursive = @recursive.has(event.lock)
+  spec is_recursive = @recursive.has(event.lock) or @recursive.has(@locks.group_name(lock))
   spec entry = Entry {
     task,
     action: event.action,
@@ -195,7 +196,8 @@ fn Trace.add_event(edit self, event: Event, line: [u8]) {
   match event.action {
     :acquire(mode, can_wait) => {
       taken = Frozen.of(Take { task, lock, group, mode, line: cite(@line_count, line) })
-      is_reentry = held.has_in_mode(lock, mode) and @recursive.has(event.lock)
+      is_reentry = held.has_in_mode(lock, mode)
+        and (@recursive.has(event.lock) or @recursive.has(@locks.group_name(lock)))
       if not is_reentry {
         if can_wait { @arrows.record(Sighting { taken, held }) }
         if held.has(lock) {

@@ -90,3 +90,12 @@ test "a class's locks are held, released and doubted one by one" {
   expect trace.summary() == "i*>x x1 [4], i*>y x1 [5]" and trace.locks.count() == 4
   expect trace.audit.doubts.map((lock, _) => trace.locks.name(lock)) == ["i2"]
 }
+
+test "naming a class as recursive excuses just its own locks" {
+  names = ["i1", "i2", "i", "i_t1", "i*"]
+  lines = names.map(name => "t{name} take {name}; t{name} take {name}").join("; ")
+  expect replay(lines, ["i*"], classes: ["i", "i_t"]).summary() == "i>i x1 [6], i_t1>i_t1 x1 [8]"
+  expect replay(lines, ["i1"], classes: ["i"]).arrows.by_ends.size == 4
+  expect replay(lines, ["i*"]).arrows.by_ends.size == 4
+  expect replay("t take-shared i1; t take i1", ["i*"], classes: ["i"]).summary() == "i1>i1 x1 [2]"
+}
