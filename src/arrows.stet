@@ -131,7 +131,8 @@ spec fn covers(by_ends: Map<Ends, Arrow>, ends: Ends, sighting: Sighting) -> Boo
 
 pub fn Arrows.new() -> Arrows { Arrows {} }
 
-fn add_one(
+// This runs for each lock that's held at each take.
+inline fn add_one(
   edit by_ends: Map<Ends, Arrow>,
   ends: Ends,
   sighting: Sighting,
@@ -181,11 +182,10 @@ pub fn Arrows.record(edit self, sighting: Sighting) {
       invariant inside.is_complete(@seen + [sighting], sighting)
       invariant across.is_complete(@seen + [sighting], sighting)
 
-      if hold.since.group == group {
-        add_one(edit @by_ends, (from, to), sighting, @seen_count, edit inside, @seen)
-      } else {
-        add_one(edit @by_ends, (hold.since.group, group), sighting, @seen_count, edit across, @seen)
-      }
+      is_inside = hold.since.group == group
+      ends = if is_inside { (from, to) } else { (hold.since.group, group) }
+      edit dropped = if is_inside { inside } else { across }
+      add_one(edit @by_ends, ends, sighting, @seen_count, edit dropped, @seen)
     }
   }
 

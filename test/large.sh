@@ -3,7 +3,7 @@
 set -eu
 
 # Makes a log by the awk statements in $2, where nest("a b") takes those locks and releases them,
-# and checks that its picture has the headline $1. Any $3 is an option for the program. Each should
+# and checks that its picture has the headline $1. Any $3 has options for the program. Each should
 # only take a few seconds.
 check() {
   awk '
@@ -74,3 +74,17 @@ check '1 dangerous circle, 0 protected' \
    print "booting"; nest("b a")' \
   --boot=booting
 grep -qF '500,002 boots' picture.svg
+
+# In three million lines, 200,000 inodes come before 30 buffers, and one rare path goes the other
+# way. Two inodes are always taken in order.
+check '1 dangerous circle, 0 protected' \
+  'for (n = 0; n < 500000; n++) { a = n % 199999; nest("inode" a " inode" a + 1 " buf" roll(30)) }
+   nest("buf30 inode7")' \
+  '--class inode --class buf'
+grep -qF 'Classes: inode* (200,000 locks), buf* (31 locks)' picture.svg
+grep -qF 'Not drawn: 199,999 arrows inside a class.' picture.svg
+
+# A take still costs about as much as its arrows if every other lock that's held is in its class.
+check '0 dangerous circles of up to 1 lock, 0 protected' \
+  'for (n = 0; n < 512; n++) all = all " bucket" n " " n; for (n = 0; n < 100; n++) nest(all)' \
+  '--class bucket --max-length 1'
