@@ -13,13 +13,45 @@ pub table Verb | word: Str         | is_exclusive: Bool | waits: Bool {
 pub const model_locks = 6
 const model_tasks = 3
 
-pub type ModelLock = Int where 0 <= it < model_locks
 pub type ModelLength = Int where 1 <= it <= model_locks
 
 pub data Step { task: Int, verb: Verb, lock: Int }
   where 0 <= task < model_tasks, 0 <= lock < model_locks
 
-pub fn Step.line(self) -> Text { "t{@task} {@verb.word} {@lock}" }
+// An arrow's ends are the locks, and then these classes. A lock's name is its number, after the
+// prefix of any class that it's in.
+pub const prefixes: List<Text> = ["a", "b"]
+pub const model_ends = model_locks + 2
+
+pub type ModelEnd = Int where 0 <= it < model_ends
+pub type ModelClass = Int where model_locks <= it < model_ends
+
+// Each lock's class.
+pub type Classes = [ModelClass?; model_locks]
+
+pub const no_classes: Classes = [none; model_locks]
+
+pub fn random_classes(seed: u64) -> Classes {
+  var rng = random.new(seed), classes = no_classes
+  for edit class in classes { class = ModelClass.of(model_locks - 2 + rng.below(4)) }
+  classes
+}
+
+fn class_of(classes: Classes, end: Int) -> ModelClass? { try classes.get(end) }
+
+pub fn name_of(classes: Classes, end: Int) -> Text {
+  if end >= model_locks { return "{prefixes[end - model_locks]}*" }
+  if classes[end] is some(class) { "{prefixes[class - model_locks]}{end}" } else { "{end}" }
+}
+
+pub fn end_named(name: Str) -> Int {
+  if prefixes.find_where(prefix => name == "{prefix}*") is some(at) { return model_locks + at }
+  name.last_bytes(1).to_int() else panic("a lock's name ends with its number")
+}
+
+pub fn Step.line(self, classes: Classes = no_classes) -> Text {
+  "t{@task} {@verb.word} {name_of(classes, @lock)}"
+}
 
 // The position of the take by which the task holds the lock after these steps.
 fn holding(steps: [Step], task: Int, lock: Int) -> Int? {
@@ -32,8 +64,8 @@ fn holding(steps: [Step], task: Int, lock: Int) -> Int? {
   try unreleased.first()
 }
 
-// The locks that are named by --recursive.
-pub type Recursive = List<ModelLock>
+// The locks and classes that are named by --recursive.
+pub type Recursive = List<ModelEnd>
 
 fn is_excused(steps: [Step], at: Int, recursive: Recursive) -> Bool {
   step = steps[at]
@@ -74,11 +106,11 @@ pub type Boots = List<List<Step>>
 pub const boot_text = "up"
 const marks: List<Text> = ["t0 take 1up", "# up", "[0.0] starting up"]
 
-pub fn lines_of(boots: Boots) -> List<Text> {
+pub fn lines_of(boots: Boots, classes: Classes) -> List<Text> {
   var lines = List<Text>()
   for at, steps in boots {
     if at > 0 { lines.push(marks[(at - 1) % marks.size]) }
-    lines.append(steps.map(step => step.line()))
+    lines.append(steps.map(step => step.line(classes)))
   }
 
   lines
@@ -96,6 +128,23 @@ fn pooled_occurrences(boots: Boots, recursive: Recursive) -> List<Occurrence> {
   }
 
   found
+}
+
+// Puts a class in the place of each of its locks, except between two of them. Of a take's
+// occurrences of one arrow, only the one whose lock was taken first is left.
+fn with_classes(all: [Occurrence], classes: Classes) -> List<Occurrence> {
+  renamed = all.map(seen => {
+    (outer, inner) = (classes[seen.from], classes[seen.to])
+    if outer == inner { return seen }
+    Occurrence { ..seen, from: outer else seen.from, to: inner else seen.to }
+  })
+
+  renamed.filter(
+    seen => not renamed.any(
+      other => (other.from, other.to, other.line) == (seen.from, seen.to, seen.line)
+        and other.held_line < seen.held_line
+    )
+  )
 }
 
 // The take by which the task is known to hold the lock when step `at` is logged, and not just to be
@@ -140,7 +189,7 @@ pub fn lowest_first(circle: [Int]) -> List<Int> {
 // Every circle that begins with `path`, whose first lock is its lowest.
 fn circles_from(path: [Int], all: [Occurrence]) -> List<List<Int>> {
   var found = List<List<Int>>()
-  for next in path[0]..model_locks {
+  for next in path[0]..model_ends {
     if not all.any(seen => seen.from == path[path.size - 1] and seen.to == next) { continue }
     if next == path[0] { found.push(copy path) }
     if not path.has(next) { found.append(circles_from(path + [next], all)) }
@@ -151,6 +200,7 @@ fn circles_from(path: [Int], all: [Occurrence]) -> List<List<Int>> {
 
 pub data Model {
   boots: Boots,
+  classes: Classes,
   lines: List<Text>,
   occurrences: List<Occurrence>,
   circles: List<List<Int>>,
@@ -158,19 +208,31 @@ pub data Model {
   doubted: List<Int>,
 }
 
-pub fn Model.new(boots: Boots, recursive: Recursive, max_length: Int) -> Model {
-  all = pooled_occurrences(boots, recursive)
-  locks = List.filled_by(model_locks, lock => lock)
-  circles = locks.flat_map(lock => circles_from([lock], all))
+pub fn Model.new(
+  boots: Boots,
+  named: Recursive,
+  max_length: Int,
+  classes: Classes = no_classes,
+) -> Model {
+  locks = List.filled_by(model_locks, lock => ModelEnd(lock))
+  recursive = locks.filter(lock => named.has(lock) or named.has(classes[lock] else lock))
+  all = with_classes(pooled_occurrences(boots, recursive), classes)
+  circles = List.filled_by(model_ends, end => end).flat_map(end => circles_from([end], all))
   Model {
     boots,
-    lines: lines_of(boots),
+    classes,
+    lines: lines_of(boots, classes),
     occurrences: all,
     short_circles: circles.filter(circle => circle.size <= max_length),
     circles,
     doubted: locks.filter(lock => boots.any(steps => is_doubted(steps, lock, recursive))),
   }
 }
+
+pub fn Model.is_in_class(self, end: Int) -> Bool { class_of(@classes, end) is not none }
+
+// The box that stands for a lock or a class in the hierarchy.
+pub fn Model.box_of(self, end: Int) -> Int { class_of(@classes, end) else end }
 
 // Each arrow once, in the order that they first occurred.
 pub fn Model.arrows(self) -> List<(Int, Int)> {
@@ -194,7 +256,7 @@ pub fn Model.unheld_releases(self) -> Int {
 
 // Whether the take on this line would stop being an occurrence if --recursive named every lock.
 pub fn Model.is_excusable(self, line: Int) -> Bool {
-  every_lock = List.filled_by(model_locks, lock => ModelLock(lock))
+  every_lock = List.filled_by(model_locks, lock => ModelEnd(lock))
   pooled_occurrences(@boots, every_lock).all(seen => seen.line != line)
 }
 
@@ -204,6 +266,7 @@ pub fn Model.protectors(self, circle: [Int]) -> List<Int> {
   List
     .filled_by(model_locks, lock => lock)
     .filter(lock => not @doubted.has(lock) and own.all(seen => seen.exclusive.has(lock)))
+    .filter(lock => not @is_in_class(lock) or circle.all(end => @is_in_class(end)))
 }
 
 pub fn Model.verdict(self, circle: [Int]) -> Text {

@@ -1,5 +1,5 @@
 // Short ways to write logs in tests.
-import ./model { Boots, Recursive }
+import ./model { Boots, Classes, Recursive }
 import ./trace { Trace }
 
 // Replays a log whose lines are separated by "; ".
@@ -18,10 +18,17 @@ pub fn replay(
   result
 }
 
-// Replays one of the model's logs. A single boot is read without --boot.
-pub fn replay_boots(boots: Boots, recursive: Recursive) -> Trace {
+// Replays one of the model's logs. A single boot is read without --boot, and a log that has
+// no classes without --class.
+pub fn replay_boots(
+  boots: Boots,
+  recursive: Recursive,
+  classes: Classes = model.no_classes,
+) -> Trace {
   boot: Str? = if boots.size == 1 { none } else { model.boot_text }
-  replay(model.lines_of(boots).join("; "), recursive.map(lock => "{lock}"), boot)
+  prefixes: List<Text> = if classes == model.no_classes { [] } else { copy model.prefixes }
+  names = recursive.map(end => model.name_of(classes, end))
+  replay(model.lines_of(boots, classes).join("; "), names, boot, prefixes)
 }
 
 // Each path, such as "g a b", is a task of its own that takes those locks and then releases them.

@@ -1,8 +1,8 @@
 // Compares whole studies with the slow model.
-import ./model { Boots, Model, ModelLength, Recursive, Step }
+import ./model { Boots, Classes, Model, ModelLength, Recursive, Step }
 import ./samples { replay_boots }
 
-fn Study.model_lock(self, lock: Lock) -> Int { @name(lock).to_int() else panic("it's a number") }
+fn Study.model_lock(self, lock: Lock) -> Int { model.end_named(@name(lock)) }
 
 fn check_arrows(study: Study, slow: Model) {
   expect study.trace.arrows.by_ends.size == slow.arrows().size
@@ -11,19 +11,22 @@ fn check_arrows(study: Study, slow: Model) {
     own = slow.occurrences_of(from, to)
     expect arrow.count == own.size
     expect arrow.first().taken.line.number == own[0].line
-    expect arrow.first().held.holds[ends.0].since.line.number == own[0].held_line
+    expect arrow.first().held.longest(ends.0).line.number == own[0].held_line
 
     role = slow.worst_role(circle => model.is_on(circle, from, to))
     expect study.findings.role(ends).name == role
-    expect role != "orderly" or study.ranking.ranks[ends.0] < study.ranking.ranks[ends.1]
+    expect role != "orderly"
+      or slow.is_in_class(from)
+      or study.ranking.ranks[ends.0] < study.ranking.ranks[ends.1]
   }
 }
 
 // NOTES.md doesn't order the arrows that first occur on one line. They all point at one lock, so no
 // circle has two of them, and their order can't matter.
 fn check_ranks(study: Study, slow: Model) {
-  var honored = List<(Int, Int)>(), ranks = List.filled(model.model_locks, 0)
-  for (from, to) in slow.arrows().sorted_by(ends => -slow.occurrences_of(ends.0, ends.1).size) {
+  var honored = List<(Int, Int)>(), ranks = List.filled(model.model_ends, 0)
+  ranked = slow.arrows().filter(ends => not slow.is_in_class(ends.0))
+  for (from, to) in ranked.sorted_by(ends => -slow.occurrences_of(ends.0, ends.1).size) {
     if not model.has_chain(honored, to, from) { honored.push((from, to)) }
   }
 
@@ -38,6 +41,7 @@ fn check_quotes(study: Study, circle: Circle, slow: Model) {
   for ends in circle.arrows {
     for exhibit in study.exhibits(circle, ends) {
       for quote in exhibit.quotes { expect quote.line.text == slow.lines[quote.line.number - 1] }
+      expect Set.of(exhibit.quotes.map(quote => quote.line.number)).size == exhibit.quotes.size
 
       expect slow.occurrences_of(study.model_lock(ends.0), study.model_lock(ends.1)).any(
         seen => exhibit.quotes.any(
@@ -50,6 +54,20 @@ fn check_quotes(study: Study, circle: Circle, slow: Model) {
   }
 }
 
+// A lock's class is given as the reason just if nothing else stops it from protecting the circle.
+fn check_class_reasons(study: Study, circle: Circle, slow: Model) {
+  ends = circle.arrows.map(arrow => study.model_lock(arrow.0))
+  own = slow.occurrences.filter(seen => model.is_on(ends, seen.from, seen.to))
+  for lock in 0..model.model_locks {
+    (name, class) =
+      (model.name_of(slow.classes, lock), model.name_of(slow.classes, slow.box_of(lock)))
+    would_protect =
+      ends.size > 1 and not slow.doubted.has(lock) and own.all(seen => seen.exclusive.has(lock))
+    expect study.reasons(circle).has("{name} seems to, but it's in the class {class}.")
+      == (would_protect and slow.verdict(ends) == "dangerous")
+  }
+}
+
 fn check_circles(study: Study, slow: Model) {
   var reported = List<List<Int>>()
   for circle in study.findings.worst {
@@ -58,6 +76,7 @@ fn check_circles(study: Study, slow: Model) {
     expect circle.role().name == slow.verdict(locks)
     if circle.protector is some(lock) { expect slow.protectors(locks).has(study.model_lock(lock)) }
     check_quotes(study, circle, slow)
+    check_class_reasons(study, circle, slow)
   }
 
   short = slow.short_circles
@@ -69,9 +88,14 @@ fn check_circles(study: Study, slow: Model) {
     or (study.findings.longer is :yes) == (short != slow.circles)
 }
 
-fn check_study(boots: Boots, recursive: Recursive, max_length: Length) -> Study {
-  study = Study.new(replay_boots(boots, recursive), max_length, 1000)
-  slow = Model.new(boots, recursive, max_length)
+fn check_study(
+  boots: Boots,
+  recursive: Recursive,
+  max_length: Length,
+  classes: Classes = model.no_classes,
+) -> Study {
+  study = Study.new(replay_boots(boots, recursive, classes), max_length, 1000)
+  slow = Model.new(boots, recursive, max_length, classes)
   expect study.trace.audit.doubts.map((lock, _) => study.model_lock(lock)).sorted() == slow.doubted
   check_arrows(study, slow)
   check_ranks(study, slow)
@@ -136,4 +160,27 @@ test "boots that froze agree with the model, and raise no doubt unless they're r
   }
 
   expect dangerous > 50 and protected > 50 and misread > 50
+}
+
+test "any log agrees with the model, whichever classes its locks are in" (
+  boots: [List<Step>; 2],
+  recursive: Recursive,
+  max_length: ModelLength,
+  classes: Classes,
+) {
+  _ = check_study(copy boots[..], recursive, max_length, classes)
+}
+
+test "so do working and damaged logs, which have each verdict inside classes and among them" {
+  is_damaged = each(false, true)
+  var kinds = Map<(Bool, Bool), Int>()
+  for seed in 0..200 {
+    steps = if is_damaged { model.damaged_log(u64(seed)) } else { model.working_log(u64(seed)) }
+    study = check_study([steps], [model.model_locks], 2 + seed % 3, model.random_classes(u64(seed)))
+    for circle in study.findings.worst {
+      kinds.increment((study.trace.locks.is_inside(circle.arrows[0]), circle.protector is none))
+    }
+  }
+
+  expect kinds.size == 4 and kinds.all((_, count) => count > 10)
 }
