@@ -1,4 +1,4 @@
-import ./model { Boots, Model, ModelLength, Recursive, Step, Verb }
+import ./model { Boots, Classes, Model, ModelLength, Recursive, Step, Verb }
 import ./samples { nested, replay, replay_boots }
 import ./viewer { DrawnArrow, Label, Panel }
 
@@ -78,24 +78,23 @@ test "every lock is drawn once, whatever the log" (paths: List<(u8, u8, u8)>, en
   expect file.count("class=\"lock small") == study.trace.locks.count() and not file.contains("NaN")
 }
 
-fn lock_in(box: Label) -> Int {
-  box.words.to_int() else panic("the model's locks are numbers")
-}
+fn lock_in(box: Label) -> Int { model.end_named(box.words) }
 
 fn ends_of(arrow: DrawnArrow) -> (Int, Int) { (lock_in(arrow.from), lock_in(arrow.to)) }
 
 fn check_hierarchy(panel: Panel, slow: Model) {
   expect panel.boxes.map(lock_in).sorted()
-    == Set.of(slow.boots.join([]).map(step => step.lock)).keys().sorted()
+    == Set.of(slow.boots.join([]).map(step => slow.box_of(step.lock))).keys().sorted()
   for box in panel.boxes {
-    expect box.role == slow.worst_role(circle => circle.has(lock_in(box)))
+    expect box.role
+      == slow.worst_role(circle => circle.any(end => slow.box_of(end) == lock_in(box)))
   }
 
   for arrow in panel.arrows() {
     (from, to) = ends_of(arrow)
     own = slow.occurrences_of(from, to)
     expect not own.is_empty() and arrow.tag.words == "{own[0].line}"
-    expect arrow.hint[0].starts_with("{from} → {to}, seen {own.size} time")
+    expect arrow.hint[0].starts_with("{arrow.from.words} → {arrow.to.words}, seen {own.size} time")
     expect arrow.hint[1..]
       == [own[0].held_line, own[0].line].map(number => "{number}: {slow.lines[number - 1]}")
 
@@ -107,13 +106,16 @@ fn check_hierarchy(panel: Panel, slow: Model) {
   }
 }
 
-// An arrow is only left out if a chain that's drawn implies it, or it's on a short circle.
+// An arrow is only left out if a chain that's drawn implies it, it's on a short circle, or it's
+// inside a class.
 fn check_omissions(panel: Panel, slow: Model) {
   drawn = panel.arrows().map(ends_of)
   downward = panel.arrows().filter(arrow => arrow.from.center.y < arrow.to.center.y).map(ends_of)
-  var implied = 0, closing = 0
+  var implied = 0, closing = 0, inside = 0
   for (from, to) in slow.arrows().filter(ends => not drawn.has(ends)) {
-    if from != to and model.has_chain(downward, from, to) {
+    if slow.is_in_class(from) {
+      inside += 1
+    } else if from != to and model.has_chain(downward, from, to) {
       implied += 1
     } else {
       expect slow.short_circles.any(circle => model.is_on(circle, from, to))
@@ -122,8 +124,11 @@ fn check_omissions(panel: Panel, slow: Model) {
   }
 
   prose = panel.texts.join(" ")
-  expect drawn.size + implied + closing == slow.arrows().size
-  expect prose.contains("Not drawn: {implied} arrow") == (implied + closing > 0)
+  expect drawn.size + implied + closing + inside == slow.arrows().size
+  expect prose.contains("Not drawn: ") == (implied + closing + inside > 0)
+  expect prose.contains("Not drawn: {implied.with_noun("arrow", "arrows")} implied")
+    == (implied + closing > 0)
+  expect prose.contains(" {inside.with_noun("arrow", "arrows")} inside a class") == (inside > 0)
   expect prose.contains(", and {closing} on circles") == (closing > 0)
 }
 
@@ -153,11 +158,12 @@ fn check_advice(card: Panel, slow: Model) {
 
 // Returns the card's circle.
 fn check_card(card: Panel, slow: Model) -> List<Int> {
-  circle = follow_ring(card).map(name => name.to_int() else panic("the model's locks are numbers"))
+  circle = follow_ring(card).map(name => model.end_named(name))
   verdict = slow.verdict(circle)
   expect card.texts[0].ends_with(": {verdict}") and card.is_fenced == (verdict == "protected")
   expect (card.boxes + card.tags).all(label => label.role == verdict)
-  expect card.is_fenced == slow.protectors(circle).any(lock => card.texts.has("under {lock}"))
+  expect card.is_fenced == slow.protectors(circle)
+    .any(lock => card.texts.has("under {model.name_of(slow.classes, lock)}"))
 
   for quote in card.quotes { expect quote.text == slow.lines[quote.number - 1] }
   for arrow in card.arrows() {
@@ -193,6 +199,17 @@ fn check_header(header: Panel, slow: Model, max_length: Int, max_enlarged: Size)
     == (slow.boots.size > 1)
 
   prose = header.texts.join(" ")
+  named = Set.of(slow.boots.join([]).map(step => step.lock))
+  sizes = List.filled_by(model.prefixes.size, at => {
+    size = named.count(lock => slow.box_of(lock) == model.model_locks + at)
+    "{model.prefixes[at]}* ({size.with_noun("lock", "locks")})"
+  })
+
+  expect header.texts[1].contains(
+    ", {named.size.with_noun("lock", "locks")}, {slow.arrows().size} arrow"
+  )
+  expect (header.texts.get(2) == "Classes: {sizes.join(", ")}")
+    == (slow.classes != model.no_classes)
   if slow.circles.size > count {
     expect headline.contains("of up to {max_length} lock")
     expect prose.contains("circles of more than {max_length} lock")
@@ -214,10 +231,11 @@ fn check_picture(
   recursive: Recursive,
   max_length: ModelLength,
   max_enlarged: Size,
+  classes: Classes = model.no_classes,
 ) -> List<Text> {
-  replayed = replay_boots(boots, recursive)
+  replayed = replay_boots(boots, recursive, classes)
   panels = viewer.panels(draw(Study.new(replayed, max_length, max_enlarged)))
-  slow = Model.new(boots, recursive, max_length)
+  slow = Model.new(boots, recursive, max_length, classes)
   check_header(panels[0], slow, max_length, max_enlarged)
   check_hierarchy(panels[1], slow)
   check_omissions(panels[1], slow)
@@ -258,6 +276,25 @@ test "so does the picture of any log of several boots" (
 ) {
   _ = check_picture(copy boots[..], recursive, 4, 100)
   _ = check_picture(model.frozen_boots(seed), recursive, 4, 100)
+}
+
+test "so does the picture of any log, whichever classes its locks are in" (
+  steps: List<Step>,
+  recursive: Recursive,
+  max_length: ModelLength,
+  max_enlarged: u8,
+  classes: Classes,
+) {
+  _ = check_picture([steps], recursive, max_length, max_enlarged, classes)
+}
+
+test "so do pictures of working and slightly damaged logs with classes" {
+  is_damaged = each(false, true)
+  for seed in 0..40 {
+    steps = if is_damaged { model.damaged_log(u64(seed)) } else { model.working_log(u64(seed)) }
+    classes = model.random_classes(u64(seed))
+    _ = check_picture([steps], [3], 2 + seed % 3, if seed % 4 == 0 { 1 } else { 100 }, classes)
+  }
 }
 
 // How many rows of boxes lie between an arrow's ends.
