@@ -184,3 +184,36 @@ test "so do working and damaged logs, which have each verdict inside classes and
 
   expect kinds.size == 4 and kinds.all((_, count) => count > 10)
 }
+
+fn Study.model_ends(self, circle: Circle) -> List<Int> {
+  model.lowest_first(circle.arrows.map(ends => @model_lock(ends.0)))
+}
+
+// Compares the program with itself, so the model's idea of a class's arrows plays no part.
+fn check_none_is_hidden(steps: [Step], max_length: Length, classes: Classes) {
+  plain = Study.new(replay_boots([steps], []), max_length, 1000)
+  grouped = Study.new(replay_boots([steps], [], classes), max_length, 1000)
+  found = Map.of(grouped.findings.worst, circle => (grouped.model_ends(circle), circle.role()))
+  for circle in plain.findings.worst {
+    locks = plain.model_ends(circle)
+    groups = locks.map(lock => Int(classes[lock] else lock))
+    if Set.of(groups).size == 1 {
+      expect found.get(locks) == circle.role()
+    } else if Set.of(groups).size == locks.size {
+      expect found.get(model.lowest_first(groups)) is some(role)
+        and (role is :dangerous or circle.role() is :protected)
+    } else {
+      expect found.any((ends, _) => ends.size > 1 and ends.all(end => groups.has(end)))
+    }
+  }
+}
+
+test "classes never hide a circle" (
+  steps: List<Step>,
+  max_length: ModelLength,
+  classes: Classes,
+  seed: u64,
+) {
+  check_none_is_hidden(steps, max_length, classes)
+  check_none_is_hidden(model.damaged_log(seed), max_length, classes)
+}
