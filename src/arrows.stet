@@ -181,9 +181,15 @@ pub fn Arrows.record(edit self, sighting: Sighting) {
       invariant has_true_snapshots(@by_ends, @seen + [sighting])
       invariant inside.is_complete(@seen + [sighting], sighting)
       invariant across.is_complete(@seen + [sighting], sighting)
+      invariant every lock: Lock {
+        if sighting.arrow_from(lock) is some(done) and not _rest.has(lock) {
+          covers(@by_ends, done, sighting)
+        }
+      }
 
       is_inside = hold.since.group == group
       ends = if is_inside { (from, to) } else { (hold.since.group, group) }
+      prove sighting.arrow_from(from) == ends
       edit dropped = if is_inside { inside } else { across }
       add_one(edit @by_ends, ends, sighting, @seen_count, edit dropped, @seen)
     }

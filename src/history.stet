@@ -107,6 +107,20 @@ pub spec fn is_sighting_of(sighting: Sighting, earlier: [Entry], event: Entry) -
     and is_held_set(sighting.held.value, earlier, event.task)
 }
 
+pub proof fn sighting_shows_occurrence(
+  sighting: Sighting,
+  earlier: [Entry],
+  event: Entry,
+  ends: Ends,
+) {
+  require is_sighting_of(sighting, earlier, event)
+  claim sighting.shows(ends) == is_occurrence(earlier, event, ends)
+
+  prove every lock: Lock {
+    sighting.arrow_from(lock) == arrow_from(earlier, event, lock)
+  }
+}
+
 // Whether there's one sighting for each take that can wait, in order, and no other. Those of the
 // past boots come first, and then those of the latest one's events.
 pub spec fn are_sightings_of(seen: [Sighting], past: [Boot], events: [Entry]) -> Bool {

@@ -29,6 +29,23 @@ pub type Locks {
   by_name: Map<List<u8>, Lock> = Map(),
   by_prefix: Map<List<u8>, Lock> = Map(),  // It has the classes that have a lock.
 }
+  // Each lock is in the class that its name puts it in, or else it's its own group.
+  claim every name, lock in @by_name {
+    @names.get(lock) == name and @groups.get(lock) == @group_for(name, lock)
+  }
+
+  // A class has a number that no lock has.
+  claim every prefix, class in @by_prefix {
+    @names.get(class) == prefix + ['*']
+      and @groups.get(class) == class
+      and every _, lock in @by_name { lock != class }
+  }
+
+  claim @names.size == @groups.size and every group in @groups { @groups.get(group) == group }
+
+spec fn Locks.group_for(self, name: [u8], lock: Lock) -> Lock? {
+  if prefix_of(@prefixes, name) is some(prefix) { @by_prefix.get(prefix) } else { lock }
+}
 
 pub fn Locks.new(take prefixes: List<List<u8>>) -> Locks { Locks { prefixes } }
 

@@ -237,6 +237,16 @@ pub proof fn arrows_cite_real_lines(trace: Trace, ends: Ends) {
   } by {
     history.sighting_has_take(trace.arrows.seen, trace.past, trace.events, index)
   }
+
+  prove every witness in trace.arrows.by_ends[ends].witnesses {
+    every events in trace.boots() {
+      every at, event in events {
+        if is_sighting_of(witness, events[..at], event) { is_occurrence(events[..at], event, ends) }
+      }
+    }
+  } by {
+    history.sighting_shows_occurrence(witness, events[..at], event, ends)
+  }
 }
 
 // Each occurrence in each boot has its arrow, and its task held all of that arrow's guards.
