@@ -107,7 +107,7 @@ spec fn is_verdict(trace: Trace, circle: [Ends], protector: Lock?) -> Bool {
   if protector is some(lock) { protects(trace, circle, lock) } else { is_dangerous(trace, circle) }
 }
 
-spec fn is_short_circle(trace: Trace, max_length: Int, circle: [Ends]) -> Bool {
+pub spec fn is_short_circle(trace: Trace, max_length: Int, circle: [Ends]) -> Bool {
   is_closed_path(circle)
     and circle.size <= max_length
     and every ends in circle { trace.arrows.by_ends.has(ends) }

@@ -3,6 +3,7 @@
 // if it were the whole log.
 import ./arrows { Ends, Sighting }
 import ./held { Held, Lock, Take, Task }
+import ./locks { Locks }
 import ./log { Action, Mode }
 
 // An event, with its names numbered, and the line that it's on.
@@ -17,6 +18,13 @@ pub spec data Entry {
 }
 
 pub type Boot = List<Entry>
+
+// Whether each event is of a lock, and has that lock's group.
+pub spec fn are_grouped(events: [Entry], locks: Locks) -> Bool {
+  every event in events {
+    locks.has_lock(event.lock) and locks.groups.get(event.lock) == event.group
+  }
+}
 
 // Whether this record is of that event, and cites its line by number and text.
 pub spec fn is_take_of(taken: Take, event: Entry) -> Bool {

@@ -51,6 +51,10 @@ pub fn Locks.new(take prefixes: List<List<u8>>) -> Locks { Locks { prefixes } }
 
 pub spec fn Locks.numbers(self, name: [u8], lock: Lock) -> Bool { @by_name.get(name) == lock }
 
+pub spec fn Locks.has_lock(self, lock: Lock) -> Bool {
+  any _, known in @by_name { known == lock }
+}
+
 // Whether every lock and class that `earlier` has is still the same.
 pub spec fn Locks.extends(self, earlier: Locks) -> Bool {
   @prefixes == earlier.prefixes

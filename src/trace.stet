@@ -70,6 +70,10 @@ pub type Trace {
   // Every take that can wait is recorded, with its own line and its own task's held set.
   claim history.are_sightings_of(@arrows.seen, @past, @events)
 
+  // A lock is in the same class throughout the log.
+  claim history.are_grouped(@events, @locks)
+    and every events in @past { history.are_grouped(events, @locks) }
+
   // A lock is doubted just if some boot gives a reason to doubt it.
   claim @audit.matches(@events)
   claim every lock: Lock { @audit.inherited.has(lock) == is_ever_doubtful(@past, lock) }
