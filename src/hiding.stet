@@ -68,10 +68,6 @@ pub proof fn inside_circle_is_kept(trace: Trace, circle: [Ends]) {
     pair_has_arrow(trace, pair)
   }
 
-  prove if circle.size > 1 {
-    every pair in circle { pair.0 != pair.1 }
-  }
-
   prove every pair in circle {
     every lock: Lock {
       is_always_held(trace.boots(), pair, lock) == is_always_nested_under(trace.boots(), pair, lock)
@@ -122,8 +118,6 @@ pub proof fn danger_is_kept(trace: Trace, circle: [Ends]) {
 
   prove every at in 0..circle.size {
     if circle.size > 1 { renamed[at] == groups_of(trace.locks, circle[at]) }
-  } by {
-    prove circle[at].1 == circle[if at + 1 < circle.size { at + 1 } else { 0 }].0
   }
 
   prove every at, pair in circle {
@@ -187,13 +181,6 @@ proof fn occurrences_match_nestings(locks: Locks, events: [Entry], at: Int, pair
   claim if occurs and stays_in_group(locks, pair) { is_nested }
 
   nesting_makes_arrow(locks, events, at, pair.0)
-  prove every from: Lock {
-    if history.arrow_from(events[..at], events[at], from) == pair and stays_in_group(locks, pair) {
-      is_nested
-    }
-  } by {
-    nesting_makes_arrow(locks, events, at, from)
-  }
 }
 
 proof fn guards_match_nestings(trace: Trace, pair: Ends, lock: Lock) {
@@ -250,9 +237,5 @@ proof fn tour_has_circle(steps: [Ends]) {
     } else {
       tour_has_circle(rest)
     }
-  }
-
-  prove if is_closed_path(steps) {
-    every ends in steps { ends.0 != ends.1 }
   }
 }

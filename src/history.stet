@@ -123,10 +123,6 @@ pub proof fn sighting_shows_occurrence(
 ) {
   require is_sighting_of(sighting, earlier, event)
   claim sighting.shows(ends) == is_occurrence(earlier, event, ends)
-
-  prove every lock: Lock {
-    sighting.arrow_from(lock) == arrow_from(earlier, event, lock)
-  }
 }
 
 // Whether there's one sighting for each take that can wait, in order, and no other. Those of the
