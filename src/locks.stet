@@ -101,11 +101,20 @@ pub fn Locks.name(self, lock: Lock) -> Text { @names[lock].utf8_lossy() }
 pub fn Locks.group_name(self, lock: Lock) -> [u8] { @names[@groups[lock]] }
 
 pub fn Locks.is_in_class(self, lock: Lock) -> Bool {
+  claim every name, known in @by_name {
+    if known == lock { result == (prefix_of(@prefixes, name) is not none) }
+  }
+
   @groups.get(lock) is some(group) and group != lock
 }
 
 // Only an arrow inside a class has one of that class's own locks as an end.
-pub fn Locks.is_inside(self, ends: Ends) -> Bool { @is_in_class(ends.0) }
+pub fn Locks.is_inside(self, ends: Ends) -> Bool {
+  // Any other arrow leads from a group.
+  claim if @groups.has(ends.0) { not result }
+
+  @is_in_class(ends.0)
+}
 
 // Each class once, in the order given, with how many locks it has.
 pub fn Locks.classes(self) -> List<(Text, Int)> {
