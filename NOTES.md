@@ -70,6 +70,8 @@ None.
 - A circle inside one class is treated as it is without `--class`. In any other, a class counts as
   one lock, and only a lock in no class can protect it, even if no class is on it. Both kinds are
   counted, ordered and limited together.
+- If several locks protect a circle, one of them is named. Which one can depend on the arrows around
+  the circle, so `--class` can change it, even for a circle inside a class.
 - A lock that seems to protect a dangerous circle is given the first reason that applies: an
   occurrence lacks it, it's doubted, or it's in a class. No occurrence quotes a line twice.
 - The ranking honors the commonest arrows first, and the earliest among equals. An arrow that would

@@ -21,6 +21,7 @@ an arrow is a line of the log, and resting the pointer on an arrow in the hierar
 | `--enlarge N` | Show the log lines of the worst N circles (100). The rest are counted. |
 | `--recursive LOCK` | The lock's holder may take it again in the same mode. Repeat for each lock. |
 | `--boot TEXT` | Each line that contains TEXT marks a new boot. |
+| `--class PREFIX` | Group the locks that start with PREFIX as `PREFIX*`. Repeat for each class. |
 
 It exits with 0 whatever it finds, with 2 for a bad option, a log that's unreadable or has no events
 or an output that may be the log, and with 3 if the output can't be written.
@@ -75,6 +76,42 @@ boots are judged together, so this finds a circle that neither boot has alone:
 
 Without `--boot`, it misses that circle, and says that `shell` took each lock twice.
 
+## Classes of locks
+If each inode and each buffer has its own lock, a wrong order only makes a circle when the same
+locks happen to meet both ways round. A short log misses the bug, and a long one shows it thousands
+of times. In examples/inodes.log, `flush` takes a buffer before an inode:
+
+    [1.0] shell take    inode12
+    [1.1] shell take    buf3
+    [1.2] shell release buf3
+    [1.3] shell release inode12
+    [7.0] flush take    buf8
+    [7.1] flush take    inode40
+
+Those four locks make no circle, so only `--class` finds the bug:
+
+    $ tmp/main examples/inodes.log --text --class inode --class buf
+    1 dangerous circle, 0 protected
+    6 events, 2 tasks, 4 locks, 2 arrows
+    Classes: inode* (2 locks), buf* (2 locks)
+    …
+    Circle 1, dangerous: inode* → buf* → inode*
+
+A circle of classes may be one that no actual locks can close. If `flush` only ever takes inodes
+that nobody holds around a buffer, the kernel is safe, but the circle is still shown.
+
+- The longest PREFIX wins, and a lock whose whole name is a PREFIX is in no class. So
+  `--class proc --class proc_table` keeps `proc_table` apart.
+- An arrow between two locks of one class keeps their names, so taking `inode2` under `inode1` is no
+  circle unless they're also taken the other way round. Such arrows aren't drawn in the hierarchy,
+  but their circles are enlarged, and color the class's box.
+- A lock in a class can only protect a circle that's inside a class. Elsewhere, another lock of its
+  class may be held next time.
+- `--recursive 'inode*'` names every lock of the class.
+
+A long log is read about as fast with classes. The exception is tasks that take turns while each
+holds hundreds of locks from many classes: with 26 classes, that can take 20 times as long.
+
 ## What's proved, and what's tested
 Proved, for any log. src/history.stet says what its events mean, and the replay is held to that.
 - A line starts a new boot just if it contains the `--boot` text, and the boots that have an event
@@ -83,16 +120,23 @@ Proved, for any log. src/history.stet says what its events mean, and the replay 
 - Each other line that's parsed as an event is replayed once, under its own line number. A task's
   held set is exactly what its own takes and releases in that boot have left it, whatever order it
   releases locks in, and whatever other tasks do.
+- A lock is in the class of the longest PREFIX that it starts with, unless its whole name is one.
 - Each occurrence that an arrow keeps to cite is a real line, by number and text, where a task could
-  have waited for the second lock while it held the first. Every such take has its arrows. (A task
-  that asks again for its own lock only waits for itself, unless `--recursive` excuses it.)
+  have waited for the second lock while it held the first. Where an end is a class, that's one of
+  its locks. Every such take has its arrows. (A task that asks again for its own lock only waits for
+  itself, unless `--recursive` excuses it.)
 - A lock is doubted exactly when some boot gives one of the reasons in NOTES.md.
 - A circle is judged protected exactly when it has two or more locks, and one undoubted lock was
-  held exclusively in every occurrence of all its arrows. The protector that's named is such a lock.
+  held exclusively in every occurrence of all its arrows. That lock has to be in no class, unless
+  the circle is inside a class. The protector that's named is such a lock.
 - Every short circle is counted exactly once, under its true verdict, and nothing else is. So the
   count of dangerous circles is never 0 while there's a short one. All of a dangerous one's arrows
   are marked dangerous. Each circle that's chosen for enlarging is real, and has its true verdict.
-- An outer lock is ranked above its inner locks, unless they're on a circle together.
+- Classes never hide a circle (src/hiding.stet). One that lies inside a class is still counted, with
+  the same verdict. Any other leaves a circle, no longer than it was, among the classes and locks
+  that it passes. If it was dangerous and has no two locks of one class, it's still dangerous.
+- An outer lock or class is ranked above its inner ones, unless they're on a circle together. The
+  locks of one class aren't ranked among themselves.
 - No file is written but the output. If the log is named on the command line, the system has first
   said that the two aren't the same file.
 
@@ -109,6 +153,8 @@ Only tested, on generated logs and against a slow model that shares no code with
 - That `--recursive` is advised just if it would excuse the take that's quoted.
 - That the dangerous circles are enlarged first and once each, that an arrow cites its first
   occurrence, how often it was seen, and the exact ranks.
+- The sizes, boxes and colors of classes, that `--recursive` can name one, that an arrow from one
+  quotes the lock that was held longest, and when a lock's class is said to keep it from protecting.
 
 Only tested, on examples: reading and parsing the lines, the options, the text report, the warnings
 about skipped and unfinished lines and a missing `--boot` text, the order among circles with the

@@ -16,6 +16,7 @@ const crossed = """
 
 const example: [u8] = embed "../examples/kernel.log"
 const two_boots: [u8] = embed "../examples/two_boots.log"
+const inodes: [u8] = embed "../examples/inodes.log"
 
 fn with_tool(scene: fn()) {
   scenarios.run(main, autostart: false, files: [("log", crossed)], scene)
@@ -218,6 +219,19 @@ test "so does the example of two boots, but only with --boot" with scenarios {
       Skipped 2 lines with no lock event, starting at line 1.
       """)
     expect not run_command("--text", input: two_boots).stdout.contains("inode → dir_cache → inode")
+  })
+}
+
+test "so does the example of inodes, but only with --class" with scenarios {
+  with_tool(() => {
+    lines = run_command("--text --class inode --class buf", input: inodes).stdout
+    expect lines.contains("Circle 1, dangerous: inode* → buf* → inode*") and lines.starts_with("""
+      1 dangerous circle, 0 protected
+      6 events, 2 tasks, 4 locks, 2 arrows
+      Classes: inode* (2 locks), buf* (2 locks)
+      """)
+    expect run_command("--text", input: inodes).stdout
+      .starts_with("0 dangerous circles, 0 protected")
   })
 }
 
