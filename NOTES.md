@@ -1,7 +1,10 @@
 # Notes
 
 ## Open questions
-None.
+- Should `--hide` also take a circle out of view? Its ticket says that what's hidden has no box, and
+  that its arrows are neither drawn nor listed, but it doesn't mention circles. Leaving one out
+  would break rules 4 and 6. So for now a circle through or inside a hidden box is still counted and
+  enlarged whole, with that box and its arrows.
 
 ## Rules that must always hold
 1. Every arrow cites a real log line, where a task took one of its locks while it held the other.
@@ -11,7 +14,7 @@ None.
 3. Releasing locks out of order never corrupts the held set.
 4. No short circle is missed, invented or counted twice.
 5. An outer lock is ranked above its inner locks, unless they're on a circle together. A class is
-   ranked as one lock.
+   ranked as one lock. Hidden boxes and their arrows play no part in this.
 6. The picture never looks safer than the log is: it says what was skipped, doubted or not searched.
 7. Nothing in the log can break the picture, and the picture never overwrites the log.
 8. `--recursive` is never advised for a quoted take that it wouldn't excuse.
@@ -21,6 +24,8 @@ None.
 10. Classes never hide a circle. Each one that's found without `--class` is still found: unchanged
     if it lies inside one class, and otherwise as a circle among the classes and locks that it
     passes through. If it was dangerous and has no two locks of one class, it's still dangerous.
+11. An arrow between two boxes that aren't hidden is listed with the same lines and the same count
+    as without `--hide`.
 
 ## Other rules
 - A try-lock can't wait, so no arrow leads to it, and it isn't an occurrence of any arrow. Once it's
@@ -74,10 +79,21 @@ None.
   the circle, so `--class` can change it, even for a circle inside a class.
 - A lock that seems to protect a dangerous circle is given the first reason that applies: an
   occurrence lacks it, it's doubted, or it's in a class. No occurrence quotes a line twice.
+- `--hide NAME` hides the box with that whole name, byte for byte: a lock in no class, or a class.
+  If a lock in no class has a class's name, it hides both. Any other name hides nothing. An empty
+  NAME is a bad option, and one that starts with a dash is written `--hide=-x`.
+- A hidden box isn't in the hierarchy, the ranks or "no arrows". Its arrows, in, out or inside it,
+  aren't in the hierarchy, its "Not drawn" or the list of arrows. The rest are ranked without them,
+  and a box that's left with none goes under "no arrows".
+- After the totals and the classes, which count everything, each NAME is given once, in the order of
+  the options, with the number of arrows that it hid. An arrow counts once for each NAME that hid it.
+- Circles are found, judged, ordered and quoted as without `--hide`, and the warnings are the same.
+  A box or an arrow that's left keeps its color, even under "no arrows".
 - The ranking honors the commonest arrows first, and the earliest among equals. An arrow that would
   then close a circle points upward. A lock with no arrows has no rank.
-- Every lock in no class gets a box, however many there are, and so does each class that has a lock.
-  Within a row, the report lists a class where the log first names one of its locks.
+- Unless it's hidden, every lock in no class gets a box, however many there are, and so does each
+  class that has a lock. Within a row, the report lists a class where the log first names one of its
+  locks.
 - Arrows inside a class don't move it, and a class that has only those is ranked first. The
   hierarchy never draws them, and counts them apart from the others that it leaves out. A class's
   box has the color of the worst circle that's through it or inside it.
