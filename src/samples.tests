@@ -2,6 +2,8 @@
 import ./model { Boots, Classes, Recursive }
 import ./trace { Trace }
 
+pub fn bytes_of(names: [Text]) -> List<List<u8>> { names.map(name => copy name.bytes) }
+
 // Replays a log whose lines are separated by "; ".
 pub fn replay(
   lines: Str,
@@ -9,11 +11,7 @@ pub fn replay(
   boot: Str? = none,
   classes: [Text] = [],
 ) -> Trace {
-  var result = Trace.new(
-    recursive.map(name => copy name.bytes),
-    boot.map(text => copy text.bytes),
-    classes.map(prefix => copy prefix.bytes),
-  )
+  var result = Trace.new(bytes_of(recursive), boot.map(text => copy text.bytes), bytes_of(classes))
   for line in lines.split_text("; ") { result.add_line(line) }
   result
 }

@@ -1,0 +1,39 @@
+// The boxes that --hide names, and the arrows that go with them.
+import ./arrows { Arrows, Ends }
+import ./held { Lock }
+import ./locks { Locks }
+
+// `ends` has each hidden box, and the locks of each hidden class.
+pub type Hidden { names: Set<List<u8>>, ends: Set<Lock> }
+
+pub fn Hidden.new(locks: Locks, names: [List<u8>]) -> Hidden {
+  var hidden = Hidden { names: Set.of(names), ends: Set() }
+  for lock in 0..locks.end_count() {
+    if hidden.names.has(locks.group_name(lock)) { hidden.ends.add(lock) }
+  }
+
+  hidden
+}
+
+pub fn Hidden.has(self, lock: Lock) -> Bool { @ends.has(lock) }
+
+pub fn Hidden.has_arrow(self, ends: Ends) -> Bool { @has(ends.0) or @has(ends.1) }
+
+// The arrows that are left, in the order that they first occurred.
+pub fn Hidden.shown_arrows(self, arrows: Arrows) -> List<Ends> {
+  arrows.by_ends.keys().filter(ends => not @has_arrow(ends))
+}
+
+// Each name once, in the order given, with how many arrows it hid.
+pub fn Hidden.counts(self, locks: Locks, arrows: Arrows) -> List<(Text, Int)> {
+  if @names.is_empty() { return [] }
+  var counts = Map.of(@names.keys(), name => (copy name, 0))
+  for (from, to), _ in arrows.by_ends {
+    if @has(from) { counts[locks.group_name(from)] += 1 }
+    if @has(to) and locks.group_name(to) != locks.group_name(from) {
+      counts[locks.group_name(to)] += 1
+    }
+  }
+
+  counts.map((name, count) => (name.utf8_lossy(), count))
+}
