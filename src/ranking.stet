@@ -2,7 +2,7 @@
 //
 // No ranking can agree with all of a circle's arrows. The commonest arrows are honored first, so
 // the one that's left pointing upward is the rarest, which is usually the mistake.
-import ./arrows { Arrows }
+import ./arrows { Arrows, Ends }
 import ./held { Lock }
 import ./locks { Locks }
 
@@ -13,13 +13,13 @@ pub type Ranking { pub readonly ranks: List<Int>, pub readonly inner: List<List<
     every to in @inner[from] { to < @ranks.size and @ranks[from] < @ranks[to] }
   }
 
-// Whether at most `length` of the log's arrows lead from one lock to the other.
-pub spec fn has_chain(arrows: Arrows, from: Lock, to: Lock, length: Int) -> Bool {
+// Whether at most `length` of these arrows lead from one lock to the other.
+pub spec fn has_chain(arrows: [Ends], from: Lock, to: Lock, length: Int) -> Bool {
   decreases max(length, 0)
 
   from == to
     or (length > 0 and any last: Lock {
-      arrows.by_ends.has((last, to)) and has_chain(arrows, from, last, length - 1)
+      arrows.has((last, to)) and has_chain(arrows, from, last, length - 1)
     })
 }
 
@@ -34,17 +34,17 @@ spec fn Ranking.honors(self, from: Lock, to: Lock) -> Bool {
   from < @inner.size and @inner[from].has(to)
 }
 
-spec fn Ranking.honors_only(self, arrows: Arrows) -> Bool {
+spec fn Ranking.honors_only(self, arrows: [Ends]) -> Bool {
   every from: Lock {
     every to: Lock {
-      if @honors(from, to) { arrows.by_ends.has((from, to)) }
+      if @honors(from, to) { arrows.has((from, to)) }
     }
   }
 }
 
 proof fn honored_chain_is_real(
   ranking: Ranking,
-  arrows: Arrows,
+  arrows: [Ends],
   from: Lock,
   to: Lock,
   length: Int,
@@ -170,7 +170,7 @@ fn Ranking.push_down(edit self, start: Lock, rank: Int) {
   }
 }
 
-spec fn is_on_circle(arrows: Arrows, from: Lock, to: Lock) -> Bool {
+spec fn is_on_circle(arrows: [Ends], from: Lock, to: Lock) -> Bool {
   any length: Int { has_chain(arrows, to, from, length) }
 }
 
@@ -210,31 +210,31 @@ proof fn chains_lead_down(ranking: Ranking, from: Lock, to: Lock) {
   }
 }
 
-// A class is ranked as one lock, so the arrows inside it move nothing.
-pub fn rank(locks: Locks, arrows: Arrows) -> Ranking {
+// Only the arrows in `shown` count. A class is ranked as one lock, so those inside it move nothing.
+pub fn rank(locks: Locks, arrows: Arrows, shown: [Ends]) -> Ranking {
   // An outer lock is ranked above its inner locks, unless they're on a circle together.
-  claim every ends, _ in arrows.by_ends {
+  claim every ends in shown {
     locks.is_inside(ends)
-      or is_on_circle(arrows, ends.0, ends.1)
+      or is_on_circle(shown, ends.0, ends.1)
       or result.ranks[ends.0] < result.ranks[ends.1]
   }
 
   // No arrow is made up.
-  claim result.honors_only(arrows)
+  claim result.honors_only(shown)
 
   count = locks.end_count()
   var ranking = Ranking { ranks: List.filled(count, 0), inner: List.filled(count, []) }
-  ranked = arrows.by_ends.keys().filter(ends => not locks.is_inside(ends))
+  ranked = shown.filter(ends => not locks.is_inside(ends))
   commonest = ranked.sorted_by(ends => -arrows.by_ends[ends].count)
-  prove every ends, _ in arrows.by_ends { locks.is_inside(ends) or commonest.has(ends) }
+  prove every ends in shown { locks.is_inside(ends) or commonest.has(ends) }
   for at, (from, to) in commonest {
     invariant every ends in commonest[..at] {
-      ranking.honors(ends.0, ends.1) or is_on_circle(arrows, ends.0, ends.1)
+      ranking.honors(ends.0, ends.1) or is_on_circle(shown, ends.0, ends.1)
     }
 
     spec before = ranking
     ranking.offer(from, to)
-    proof honored_chain_is_real(before, arrows, to, from, before.ranks[from])
+    proof honored_chain_is_real(before, shown, to, from, before.ranks[from])
   }
 
   ranking

@@ -3,7 +3,7 @@ import ./samples { nested, replay }
 // The locks are numbered as they first appear.
 fn ranking_of(paths: [Str]) -> Ranking {
   trace = replay(nested(paths))
-  rank(trace.locks, trace.arrows)
+  rank(trace.locks, trace.arrows, trace.arrows.by_ends.keys())
 }
 
 test "a lock is one rank below the deepest lock that's held around it" {

@@ -1,4 +1,5 @@
-// The findings as plain text. Unlike the picture, this lists every arrow and shortens nothing.
+// The findings as plain text. Unlike the picture, this shortens nothing, and lists every arrow that
+// isn't hidden.
 import printf
 import ./study { Study, counted }
 
@@ -30,7 +31,8 @@ fn add_circles(edit lines: List<Text>, study: Study) {
 
 fn add_arrows(edit lines: List<Text>, study: Study) {
   lines.extend(["", "Arrows"])
-  for (from, to), arrow in study.trace.arrows.by_ends {
+  for (from, to) in study.shown_arrows() {
+    arrow = study.arrow((from, to))
     first = arrow.first()
     cited = "line {first.taken.line.number}, held since line {first.held.longest(from).line.number}"
     lines.push(
@@ -42,6 +44,7 @@ fn add_arrows(edit lines: List<Text>, study: Study) {
 pub fn write(study: Study) -> Text {
   var lines: List<Text> = [study.headline(), study.totals()]
   if study.classes() is some(line) { lines.push(line) }
+  if study.hidden_counts() is some(line) { lines.push(line) }
   lines.extend(study.caveats())
   add_ranks(edit lines, study)
   add_circles(edit lines, study)

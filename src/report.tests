@@ -1,7 +1,7 @@
-import ./samples { nested, replay }
+import ./samples { bytes_of, nested, replay }
 
-fn report_of(lines: Str, classes: [Text] = []) -> Text {
-  write(Study.new(replay(lines, classes: classes), 4, 100))
+fn report_of(lines: Str, classes: [Text] = [], hide: [Text] = []) -> Text {
+  write(Study.new(replay(lines, classes: classes), 4, 100, bytes_of(hide)))
 }
 
 test "a circle that's under its outer lock only at first" {
@@ -92,4 +92,38 @@ test "a class is listed where the log first names one of its locks, and ranked a
   paths = ["a z", "i1", "c1", "b z", "i2 i3 i4", "q", "e1 z", "c2"]
   expect report_of(nested(paths), ["e", "c", "i", "d"])
     .contains("outermost first\n  1: a i* b e*\n  2: z\n  no arrows: c* q\n\n")
+}
+
+test "a hidden lock moves no other, even by leaving an arrow on a circle" {
+  paths = ["a h", "a h", "h b", "h b", "b a"]
+  expect report_of(nested(paths)).contains("  1: a\n  2: h\n  3: b\n\n")
+  expect report_of(nested(paths), hide: ["h"]).contains("  1: b\n  2: a\n\n")
+}
+
+test "a circle through a hidden lock is still counted, and quoted whole" {
+  expect report_of(nested(["a h", "h a"]), hide: ["h"]) == """
+    1 dangerous circle, 0 protected
+    8 events, 2 tasks, 2 locks, 2 arrows
+    Hidden: h (2 arrows)
+
+    Locks, outermost first
+      no arrows: a
+
+    Circle 1, dangerous: a → h → a
+      No one exclusive lock is known to cover every occurrence of these arrows.
+      a → h, seen 1 time, first in task t0
+        1: t0 take a
+        2: t0 take h
+      h → a, seen 1 time, first in task t1
+        5: t1 take h
+        6: t1 take a
+
+    Arrows
+
+    """
+}
+
+test "a class that's left with only the arrows inside it is ranked first" {
+  expect report_of(nested(["h i1 i2", "h j1"]), ["i", "j"], ["h"])
+    .contains("outermost first\n  1: i*\n  no arrows: j*\n\n")
 }

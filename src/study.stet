@@ -1,5 +1,6 @@
 // All that was learned from a log, and the sentences that the report and the picture share.
 import ./arrows { Arrow, Ends, Sighting }
+import ./clutter { Hidden }
 import ./cycles { Length }
 import ./findings { Circle, Findings }
 import ./held { Citation, Lock }
@@ -7,12 +8,20 @@ import ./ranking { Ranking }
 import ./trace { Trace }
 import ./verdict
 
-pub data Study { trace: Trace, findings: Findings, ranking: Ranking }
+pub data Study { trace: Trace, findings: Findings, hidden: Hidden, ranking: Ranking }
 
-pub fn Study.new(take replayed: Trace, max_length: Length, max_enlarged: Size) -> Study {
+// `hide` names the boxes to leave out. Their circles are still found, since they're no less real.
+pub fn Study.new(
+  take replayed: Trace,
+  max_length: Length,
+  max_enlarged: Size,
+  hide: [List<u8>] = [],
+) -> Study {
+  hidden = Hidden.new(replayed.locks, hide)
   Study {
     findings: findings.find(replayed, max_length, max_enlarged),
-    ranking: ranking.rank(replayed.locks, replayed.arrows),
+    ranking: ranking.rank(replayed.locks, replayed.arrows, hidden.shown_arrows(replayed.arrows)),
+    hidden,
     trace: replayed,
   }
 }
@@ -24,13 +33,15 @@ pub fn Study.group(self, lock: Lock) -> Lock { @trace.locks.groups[lock] }
 
 pub fn Study.arrow(self, ends: Ends) -> read Arrow { @trace.arrows.by_ends[ends] }
 
-// The locks that have an arrow, and those that have none. A class stands in for its locks.
+pub fn Study.shown_arrows(self) -> List<Ends> { @hidden.shown_arrows(@trace.arrows) }
+
+// The boxes that have an arrow left, and those that have none. A hidden box is in neither list.
 pub fn Study.nested_and_lone(self) -> (List<Lock>, List<Lock>) {
   var nested = Set<Lock>()
-  for (from, to), _ in @trace.arrows.by_ends { nested.extend([@group(from), @group(to)]) }
+  for (from, to) in @shown_arrows() { nested.extend([@group(from), @group(to)]) }
   locks = List
     .filled_by(@trace.locks.end_count(), lock => Lock(lock))
-    .filter(lock => not @trace.locks.is_in_class(lock))
+    .filter(lock => not @trace.locks.is_in_class(lock) and not @hidden.has(lock))
   (locks.filter(lock => nested.has(lock)), locks.filter(lock => not nested.has(lock)))
 }
 
@@ -66,6 +77,13 @@ pub fn Study.classes(self) -> Text? {
   if @trace.locks.prefixes.is_empty() { return none }
   sizes = @trace.locks.classes().map(((name, size)) => "{name} ({counted(size, "lock")})")
   "Classes: {sizes.join(", ")}"
+}
+
+// The line that goes under those, if any names were given to --hide.
+pub fn Study.hidden_counts(self) -> Text? {
+  counts = @hidden.counts(@trace.locks, @trace.arrows)
+  if counts.is_empty() { return none }
+  "Hidden: {counts.map(((name, count)) => "{name} ({counted(count, "arrow")})").join(", ")}"
 }
 
 // Each way in which the findings may be incomplete.
