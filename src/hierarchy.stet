@@ -15,6 +15,7 @@ const loop_reach = 30.0
 
 // The arrows that make up the hierarchy, those of the enlarged circles, and those that close a
 // circle that was too long to search. A class is one box, so none that's inside a class is drawn.
+// Nor is a hidden one.
 pub fn arrows_to_draw(study: Study) -> List<Ends> {
   var chosen = Set<Ends>()
   for outer in 0..study.trace.locks.end_count() {
@@ -26,7 +27,8 @@ pub fn arrows_to_draw(study: Study) -> List<Ends> {
     if role is :long and not points_down(study, ends) { chosen.add(ends) }
   }
 
-  chosen.into_list().filter(ends => not study.trace.locks.is_inside(ends))
+  chosen.into_list()
+    .filter(ends => not study.trace.locks.is_inside(ends) and not study.hidden.has_arrow(ends))
 }
 
 // An arrow has slots in each rank that it passes, so thousands of tangled locks would need
@@ -234,7 +236,7 @@ fn add_ranks(edit drawing: Drawing, levels: [F64]) {
 
 // Each lock takes the color of the worst circle that it's on, and a class that of the worst one
 // that's through it or inside it.
-fn lock_roles(study: Study) -> List<Role> {
+pub fn lock_roles(study: Study) -> List<Role> {
   var roles = List.filled(study.trace.locks.end_count(), Role.orderly)
   for (from, _), role in study.findings.roles {
     edit worst = roles[study.group(from)]

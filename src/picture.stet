@@ -19,6 +19,7 @@ fn add_header(edit page: Drawing, study: Study) {
   page.height = 40.0
   page.add_prose("quiet", 0.0, page.width, study.totals())
   if study.classes() is some(line) { page.add_prose("quiet", 0.0, page.width, line) }
+  if study.hidden_counts() is some(line) { page.add_prose("quiet", 0.0, page.width, line) }
 }
 
 fn add_caveats(edit page: Drawing, caveats: [Text]) {
@@ -53,12 +54,14 @@ fn add_legend(edit body: Drawing, study: Study) {
   body.height += 42.0
 }
 
-// Locks that have no arrow have no rank either, so they're only listed.
+// Locks that have no arrow have no rank either, so they're only listed. One whose arrows are all
+// hidden may still be on a circle, and keeps that color.
 fn add_lone_locks(edit body: Drawing, study: Study, locks: [Lock]) {
   if locks.is_empty() { return }
   body.height += 14.0
   body.add_prose("quiet", 0.0, body.width, "These locks have no arrows:")
 
+  roles = hierarchy.lock_roles(study)
   pitch = LockSize.small.height + 8.0
   var x = 0.0
   for lock in locks {
@@ -69,7 +72,7 @@ fn add_lone_locks(edit body: Drawing, study: Study, locks: [Lock]) {
     }
 
     center = Point { x: x + width / 2.0, y: body.height + pitch / 2.0 }
-    body.add(svg.lock(:small, :orderly, center, study.name(lock)))
+    body.add(svg.lock(:small, roles[lock], center, study.name(lock)))
     x += width + 8.0
   }
 
@@ -90,7 +93,7 @@ fn describe_omitted(study: Study, omitted: [Ends], is_crowded: Bool) -> Text {
 
 fn add_omissions(edit body: Drawing, study: Study, drawn: [Ends], is_crowded: Bool) {
   is_drawn = Set.of(drawn)
-  omitted = study.trace.arrows.by_ends.keys().filter(ends => not is_drawn.has(ends))
+  omitted = study.shown_arrows().filter(ends => not is_drawn.has(ends))
   if omitted.is_empty() { return }
 
   others = omitted.filter(ends => not study.trace.locks.is_inside(ends))

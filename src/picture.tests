@@ -1,9 +1,9 @@
 import ./model { Boots, Classes, Model, ModelLength, Recursive, Step, Verb }
-import ./samples { nested, replay, replay_boots }
+import ./samples { bytes_of, nested, replay, replay_boots }
 import ./viewer { DrawnArrow, Label, Panel }
 
-fn picture_of(lines: Str, classes: [Text] = []) -> Text {
-  draw(Study.new(replay(lines, classes: classes), 4, 100))
+fn picture_of(lines: Str, classes: [Text] = [], hide: [Text] = []) -> Text {
+  draw(Study.new(replay(lines, classes: classes), 4, 100, bytes_of(hide)))
 }
 
 test "a dangerous circle is drawn with its lines, and the one that lacks the outer lock" {
@@ -69,6 +69,33 @@ test "a class has one box, in the color of the worst circle through it or inside
   expect panels[1].boxes.map(box => "{box.words} {box.role}")
     == ["g orderly", "i* dangerous", "x protected", "b* protected", "c* orderly"]
   expect panels[2..].map(card => follow_ring(card).join(" ")).sorted() == ["b1 b2", "i* x", "i3 i4"]
+}
+
+test "what's hidden is given between the classes and the warnings" {
+  file = picture_of("booting; " + nested(["a i1 i2"]), ["i"], ["i*", "x"])
+  expect viewer.panels(file)[0].texts[2..] == [
+    "Classes: i* (2 locks)",
+    "Hidden: i* (2 arrows), x (0 arrows)",
+    "Skipped 1 line with no lock event, starting at line 1.",
+  ]
+}
+
+test "hidden arrows aren't counted again as not drawn" {
+  log = nested(["a b c i1 i2"])
+  expect picture_of(log, ["i"], ["i*"]).contains("Not drawn: 1 arrow implied by a chain above. ")
+  expect not picture_of(log, ["i"], ["i*", "b"]).contains("Not drawn")
+}
+
+test "a circle through a hidden box is still enlarged, and colors the boxes that are left" {
+  panels = viewer.panels(picture_of(nested(["a h", "h a", "i1 i2", "i2 i1"]), ["i"], ["h", "i*"]))
+  expect panels[1].boxes.map(box => "{box.words} {box.role}") == ["a dangerous"]
+  expect panels[1].arrows().is_empty() and panels[1].texts.has("These locks have no arrows:")
+  expect panels[2..].map(card => follow_ring(card).join(" ")).sorted() == ["a h", "i1 i2"]
+}
+
+test "everything can be hidden" {
+  file = picture_of(nested(["a b"]), hide: ["a", "b"])
+  expect viewer.panels(file)[1].boxes.is_empty() and not file.contains("NaN")
 }
 
 test "every lock is drawn once, whatever the log" (paths: List<(u8, u8, u8)>, enlarged: u8) {
