@@ -18,7 +18,7 @@ claim never uses files except [files.read, io.save_or_print]
 
 const byte_order_mark = "\u{feff}"
 
-type Prefix = Text where not it.is_empty(), "can't be empty"
+type NonEmpty = Text where not it.is_empty(), "can't be empty"
 
 // Draws the order in which a kernel's tasks take their locks, and the circles in that order.
 data Options {
@@ -29,7 +29,8 @@ data Options {
   enlarge: Size = 100,     // show the log lines of the worst N circles
   recursive: List<Text>,   // a lock or class that its holder may take again
   boot: cli.AnyText?,      // a line that contains TEXT marks a new boot
-  class: List<Prefix>,     // group the locks that start with PREFIX into the class PREFIX*
+  class: List<NonEmpty>,   // group the locks that start with PREFIX into the class PREFIX*
+  hide: List<NonEmpty>,    // leave out a lock or class and its arrows, but not its circles
 } where boot?.text() != "", "--boot can't be empty"
 
 Options is cli.Cli {
@@ -37,7 +38,8 @@ Options is cli.Cli {
   out as "-o --out FILE",
   recursive as "--recursive LOCK",
   boot as "--boot TEXT",
-  class as "--class PREFIX"
+  class as "--class PREFIX",
+  hide as "--hide NAME"
 }
 
 table OutIsLog | message: LogLine {
@@ -126,7 +128,8 @@ fn main() -> u8 {
     return io.report(2, "lockpic: the log has no lines like `TASK take LOCK`")
   }
 
-  result = Study.new(replayed, options.max_length, options.enlarge)
+  hide = options.hide.map(name => system.raw_name_bytes(name))
+  result = Study.new(replayed, options.max_length, options.enlarge, hide)
   output = if options.text { report.write(result) } else { picture.draw(result) }
   io.save_or_print(options.out?.path(), add => add(output)) catch e {
     return io.report(3, "lockpic: {e}")

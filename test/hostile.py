@@ -29,3 +29,12 @@ for arrow in cited:
     number = int(arrow.find(f"{SVG}g/{SVG}text").text)
     assert b" take %s-" % taken.encode() in lines[number - 1], number
     assert b" take %s-" % held.encode() in lines[number - 2], number
+
+# The names that are given to --hide are in the picture too. No argument can hold a NUL.
+names = [b"a%d-%s" % each for each in enumerate(odd_bytes + markup) if each[1] != b"\0"]
+command += [b"--hide=" + name for name in names]
+result = subprocess.run(command, input=b"\r\n".join(lines), capture_output=True, check=True)
+picture = ElementTree.fromstring(result.stdout)
+assert not list(picture.iter(SVG + "script"))
+prose = " ".join(text.text for text in picture.iter(SVG + "text"))
+assert prose.count("(2 arrows)") == len(names), prose.count("(2 arrows)")
