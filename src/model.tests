@@ -198,9 +198,13 @@ fn circles_from(path: [Int], all: [Occurrence]) -> List<List<Int>> {
   found
 }
 
+// The locks and classes that are named by --hide.
+pub type Hide = List<ModelEnd>
+
 pub data Model {
   boots: Boots,
   classes: Classes,
+  hide: Hide,
   lines: List<Text>,
   occurrences: List<Occurrence>,
   circles: List<List<Int>>,
@@ -213,6 +217,7 @@ pub fn Model.new(
   named: Recursive,
   max_length: Int,
   classes: Classes = no_classes,
+  hide: Hide = [],
 ) -> Model {
   locks = List.filled_by(model_locks, lock => ModelEnd(lock))
   recursive = locks.filter(lock => named.has(lock) or named.has(classes[lock] else lock))
@@ -221,6 +226,7 @@ pub fn Model.new(
   Model {
     boots,
     classes,
+    hide,
     lines: lines_of(boots, classes),
     occurrences: all,
     short_circles: circles.filter(circle => circle.size <= max_length),
@@ -237,6 +243,20 @@ pub fn Model.box_of(self, end: Int) -> Int { class_of(@classes, end) else end }
 // Each arrow once, in the order that they first occurred.
 pub fn Model.arrows(self) -> List<(Int, Int)> {
   Set.of(@occurrences.map(seen => (seen.from, seen.to))).into_list()
+}
+
+pub fn Model.hidden_by(self, named: Int) -> List<(Int, Int)> {
+  @arrows().filter(((from, to)) => @box_of(from) == named or @box_of(to) == named)
+}
+
+pub fn Model.shown_arrows(self) -> List<(Int, Int)> {
+  hidden = @hide.flat_map(named => @hidden_by(named))
+  @arrows().filter(ends => not hidden.has(ends))
+}
+
+pub fn Model.shown_boxes(self) -> List<Int> {
+  boxes = Set.of(@boots.join([]).map(step => @box_of(step.lock))).keys()
+  boxes.filter(box => @hide.all(named => named != box)).sorted()
 }
 
 pub fn Model.occurrences_of(self, from: Int, to: Int) -> List<Occurrence> {
@@ -336,6 +356,12 @@ pub fn damaged_log(seed: u64) -> List<Step> {
 // The same log, with each take and release of a recursive lock made twice.
 pub fn reentering(steps: [Step], recursive: Recursive) -> List<Step> {
   steps.flat_map(step => List.filled(if recursive.has(step.lock) { 2 } else { 1 }, step))
+}
+
+// One to three names, which may be the same, or of no box.
+pub fn random_hide(seed: u64) -> Hide {
+  var rng = random.new(~seed)
+  List.filled_by(1 + rng.below(3), _ => ModelEnd(rng.below(model_ends)))
 }
 
 // Two to four boots of a working kernel, each of which froze at a random step.

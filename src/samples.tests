@@ -1,5 +1,5 @@
 // Short ways to write logs in tests.
-import ./model { Boots, Classes, Recursive }
+import ./model { Boots, Classes, Hide, Recursive }
 import ./trace { Trace }
 
 pub fn bytes_of(names: [Text]) -> List<List<u8>> { names.map(name => copy name.bytes) }
@@ -27,6 +27,10 @@ pub fn replay_boots(
   prefixes: List<Text> = if classes == model.no_classes { [] } else { copy model.prefixes }
   names = recursive.map(end => model.name_of(classes, end))
   replay(model.lines_of(boots, classes).join("; "), names, boot, prefixes)
+}
+
+pub fn names_to_hide(hide: Hide, classes: Classes) -> List<List<u8>> {
+  bytes_of(hide.map(end => model.name_of(classes, end)))
 }
 
 // Each path, such as "g a b", is a task of its own that takes those locks and then releases them.

@@ -1,6 +1,7 @@
 // Compares whole studies with the slow model.
-import ./model { Boots, Classes, Model, ModelLength, Recursive, Step }
-import ./samples { replay_boots }
+import ./model { Boots, Classes, Hide, Model, ModelLength, Recursive, Step }
+import ./report
+import ./samples { names_to_hide, replay_boots }
 
 fn Study.model_lock(self, lock: Lock) -> Int { model.end_named(@name(lock)) }
 
@@ -17,6 +18,7 @@ fn check_arrows(study: Study, slow: Model) {
     expect study.findings.role(ends).name == role
     expect role != "orderly"
       or slow.is_in_class(from)
+      or not slow.shown_arrows().has((from, to))
       or study.ranking.ranks[ends.0] < study.ranking.ranks[ends.1]
   }
 }
@@ -25,7 +27,7 @@ fn check_arrows(study: Study, slow: Model) {
 // circle has two of them, and their order can't matter.
 fn check_ranks(study: Study, slow: Model) {
   var honored = List<(Int, Int)>(), ranks = List.filled(model.model_ends, 0)
-  ranked = slow.arrows().filter(ends => not slow.is_in_class(ends.0))
+  ranked = slow.shown_arrows().filter(ends => not slow.is_in_class(ends.0))
   for (from, to) in ranked.sorted_by(ends => -slow.occurrences_of(ends.0, ends.1).size) {
     if not model.has_chain(honored, to, from) { honored.push((from, to)) }
   }
@@ -35,6 +37,19 @@ fn check_ranks(study: Study, slow: Model) {
   }
 
   for lock, rank in study.ranking.ranks { expect rank == ranks[study.model_lock(lock)] }
+}
+
+fn check_shown(study: Study, slow: Model) {
+  shown = study.shown_arrows().map(((from, to)) => (study.model_lock(from), study.model_lock(to)))
+  expect shown.sorted() == slow.shown_arrows().sorted()
+
+  (nested, lone) = study.nested_and_lone()
+  expect (nested + lone).map(lock => study.model_lock(lock)).sorted() == slow.shown_boxes()
+  for lock in nested + lone {
+    box = study.model_lock(lock)
+    expect nested.has(lock)
+      == shown.any(((from, to)) => slow.box_of(from) == box or slow.box_of(to) == box)
+  }
 }
 
 fn check_quotes(study: Study, circle: Circle, slow: Model) {
@@ -93,12 +108,19 @@ fn check_study(
   recursive: Recursive,
   max_length: Length,
   classes: Classes = model.no_classes,
+  hide: Hide = [],
 ) -> Study {
-  study = Study.new(replay_boots(boots, recursive, classes), max_length, 1000)
-  slow = Model.new(boots, recursive, max_length, classes)
+  study = Study.new(
+    replay_boots(boots, recursive, classes),
+    max_length,
+    1000,
+    names_to_hide(hide, classes),
+  )
+  slow = Model.new(boots, recursive, max_length, classes, hide)
   expect study.trace.audit.doubts.map((lock, _) => study.model_lock(lock)).sorted() == slow.doubted
   check_arrows(study, slow)
   check_ranks(study, slow)
+  check_shown(study, slow)
   check_circles(study, slow)
   study
 }
@@ -216,4 +238,50 @@ test "classes never hide a circle" (
 ) {
   check_none_is_hidden(steps, max_length, classes)
   check_none_is_hidden(model.damaged_log(seed), max_length, classes)
+}
+
+test "any log agrees with the model, whatever is hidden" (
+  steps: List<Step>,
+  max_length: ModelLength,
+  classes: Classes,
+  hide: Hide,
+  seed: u64,
+) {
+  _ = check_study([steps], [], max_length, classes, hide)
+  _ = check_study(
+    [model.damaged_log(seed)],
+    [],
+    max_length,
+    model.random_classes(seed),
+    model.random_hide(seed),
+  )
+}
+
+// A report's paragraphs are the totals and warnings, the ranks, each circle, and the arrows.
+fn paragraphs(study: Study) -> List<List<Text>> {
+  report.write(study).split_text("\n\n").map(part => part.lines().map(line => copy line))
+}
+
+test "--hide changes no total, warning or circle in the report, nor an arrow that's left" {
+  var circles_hit = 0
+  for seed in 0..100 {
+    (steps, hide) = (model.damaged_log(u64(seed)), model.random_hide(u64(seed)))
+    classes = if seed % 2 == 0 { model.no_classes } else { model.random_classes(u64(seed)) }
+    replayed = replay_boots([steps], [], classes)
+    whole = paragraphs(Study.new(replayed, 3, 5))
+    thinned = paragraphs(Study.new(replayed, 3, 5, names_to_hide(hide, classes)))
+    expect thinned[0].filter(line => not line.starts_with("Hidden: ")) == whole[0]
+    expect thinned[2..thinned.size - 1] == whole[2..whole.size - 1]
+
+    slow = Model.new([steps], [], 3, classes, hide)
+    starts = slow.shown_arrows()
+      .map(((from, to)) => "  {model.name_of(classes, from)} → {model.name_of(classes, to)}:")
+    expect thinned[thinned.size - 1][1..]
+      == whole[whole.size - 1].filter(line => starts.any(start => line.starts_with(start)))
+    circles_hit += slow.short_circles.count(
+      circle => not slow.shown_boxes().has(slow.box_of(circle[0]))
+    )
+  }
+
+  expect circles_hit > 50
 }
