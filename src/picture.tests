@@ -1,5 +1,5 @@
-import ./model { Boots, Classes, Model, ModelLength, Recursive, Step, Verb }
-import ./samples { bytes_of, nested, replay, replay_boots }
+import ./model { Boots, Classes, Hide, Model, ModelLength, Recursive, Step, Verb }
+import ./samples { bytes_of, names_to_hide, nested, replay, replay_boots }
 import ./viewer { DrawnArrow, Label, Panel }
 
 fn picture_of(lines: Str, classes: [Text] = [], hide: [Text] = []) -> Text {
@@ -110,8 +110,7 @@ fn lock_in(box: Label) -> Int { model.end_named(box.words) }
 fn ends_of(arrow: DrawnArrow) -> (Int, Int) { (lock_in(arrow.from), lock_in(arrow.to)) }
 
 fn check_hierarchy(panel: Panel, slow: Model) {
-  expect panel.boxes.map(lock_in).sorted()
-    == Set.of(slow.boots.join([]).map(step => slow.box_of(step.lock))).keys().sorted()
+  expect panel.boxes.map(lock_in).sorted() == slow.shown_boxes()
   for box in panel.boxes {
     expect box.role
       == slow.worst_role(circle => circle.any(end => slow.box_of(end) == lock_in(box)))
@@ -133,13 +132,13 @@ fn check_hierarchy(panel: Panel, slow: Model) {
   }
 }
 
-// An arrow is only left out if a chain that's drawn implies it, it's on a short circle, or it's
-// inside a class.
+// An arrow is only left out if it's hidden, a chain that's drawn implies it, it's on a short
+// circle, or it's inside a class.
 fn check_omissions(panel: Panel, slow: Model) {
   drawn = panel.arrows().map(ends_of)
   downward = panel.arrows().filter(arrow => arrow.from.center.y < arrow.to.center.y).map(ends_of)
   var implied = 0, closing = 0, inside = 0
-  for (from, to) in slow.arrows().filter(ends => not drawn.has(ends)) {
+  for (from, to) in slow.shown_arrows().filter(ends => not drawn.has(ends)) {
     if slow.is_in_class(from) {
       inside += 1
     } else if from != to and model.has_chain(downward, from, to) {
@@ -151,7 +150,7 @@ fn check_omissions(panel: Panel, slow: Model) {
   }
 
   prose = panel.texts.join(" ")
-  expect drawn.size + implied + closing + inside == slow.arrows().size
+  expect drawn.size + implied + closing + inside == slow.shown_arrows().size
   expect prose.contains("Not drawn: ") == (implied + closing + inside > 0)
   expect prose.contains("Not drawn: {implied.with_noun("arrow", "arrows")} implied")
     == (implied + closing > 0)
@@ -252,6 +251,14 @@ fn check_header(header: Panel, slow: Model, max_length: Int, max_enlarged: Size)
   expect prose.contains("Ignored {unheld} release") == (unheld > 0)
 }
 
+fn check_hidden_counts(header: Panel, slow: Model) {
+  counts = Set.of(slow.hide).map(
+    named => "{model.name_of(slow.classes, named)} ({slow.hidden_by(named).size.with_noun("arrow", "arrows")})"
+  )
+  prose = header.texts.join(" ")
+  expect prose.contains("Hidden: {counts.join(", ")}") == not slow.hide.is_empty()
+}
+
 // Returns the colors of the hierarchy's arrows.
 fn check_picture(
   boots: Boots,
@@ -259,11 +266,14 @@ fn check_picture(
   max_length: ModelLength,
   max_enlarged: Size,
   classes: Classes = model.no_classes,
+  hide: Hide = [],
 ) -> List<Text> {
   replayed = replay_boots(boots, recursive, classes)
-  panels = viewer.panels(draw(Study.new(replayed, max_length, max_enlarged)))
-  slow = Model.new(boots, recursive, max_length, classes)
+  study = Study.new(replayed, max_length, max_enlarged, names_to_hide(hide, classes))
+  panels = viewer.panels(draw(study))
+  slow = Model.new(boots, recursive, max_length, classes, hide)
   check_header(panels[0], slow, max_length, max_enlarged)
+  check_hidden_counts(panels[0], slow)
   check_hierarchy(panels[1], slow)
   check_omissions(panels[1], slow)
   check_cards(panels[2..], slow, max_enlarged)
@@ -321,6 +331,25 @@ test "so do pictures of working and slightly damaged logs with classes" {
     steps = if is_damaged { model.damaged_log(u64(seed)) } else { model.working_log(u64(seed)) }
     classes = model.random_classes(u64(seed))
     _ = check_picture([steps], [3], 2 + seed % 3, if seed % 4 == 0 { 1 } else { 100 }, classes)
+  }
+}
+
+test "so does the picture of any log, whatever is hidden" (
+  steps: List<Step>,
+  max_length: ModelLength,
+  max_enlarged: u8,
+  classes: Classes,
+  hide: Hide,
+) {
+  _ = check_picture([steps], [], max_length, max_enlarged, classes, hide)
+}
+
+test "so do pictures of slightly damaged logs with hidden boxes" {
+  has_classes = each(false, true)
+  for seed in 0..40 {
+    (steps, hide) = (model.damaged_log(u64(seed)), model.random_hide(u64(seed)))
+    classes = if has_classes { model.random_classes(u64(seed)) } else { model.no_classes }
+    _ = check_picture([steps], [], 2 + seed % 3, if seed % 4 == 0 { 1 } else { 100 }, classes, hide)
   }
 }
 
