@@ -8,6 +8,7 @@ pub type Hidden { names: Set<List<u8>>, ends: Set<Lock> }
 
 pub fn Hidden.new(locks: Locks, names: [List<u8>]) -> Hidden {
   var hidden = Hidden { names: Set.of(names), ends: Set() }
+  if names.is_empty() { return hidden }
   for lock in 0..locks.end_count() {
     if hidden.names.has(locks.group_name(lock)) { hidden.ends.add(lock) }
   }
@@ -21,7 +22,9 @@ pub fn Hidden.has_arrow(self, ends: Ends) -> Bool { @has(ends.0) or @has(ends.1)
 
 // The arrows that are left, in the order that they first occurred.
 pub fn Hidden.shown_arrows(self, arrows: Arrows) -> List<Ends> {
-  arrows.by_ends.keys().filter(ends => not @has_arrow(ends))
+  var shown = arrows.by_ends.keys()
+  if not @ends.is_empty() { shown.retain(ends => not @has_arrow(ends)) }
+  shown
 }
 
 // Each name once, in the order given, with how many arrows it hid.

@@ -31,8 +31,8 @@ fn add_circles(edit lines: List<Text>, study: Study) {
 
 fn add_arrows(edit lines: List<Text>, study: Study) {
   lines.extend(["", "Arrows"])
-  for (from, to) in study.shown_arrows() {
-    arrow = study.arrow((from, to))
+  for (from, to), arrow in study.trace.arrows.by_ends {
+    if study.hidden.has_arrow((from, to)) { continue }
     first = arrow.first()
     cited = "line {first.taken.line.number}, held since line {first.held.longest(from).line.number}"
     lines.push(

@@ -88,3 +88,9 @@ grep -qF 'Not drawn: 199,999 arrows inside a class.' picture.svg
 check '0 dangerous circles of up to 1 lock, 0 protected' \
   'for (n = 0; n < 512; n++) all = all " bucket" n " " n; for (n = 0; n < 100; n++) nest(all)' \
   '--class bucket --max-length 1'
+
+# 50,000 locks lie between two that are hidden, and 20,000 of them are hidden too.
+check '0 dangerous circles, 0 protected' 'for (n = 0; n < 50000; n++) nest("big " n " heap")' \
+  "--hide big --hide heap $(seq 0 19999 | sed 's/^/--hide=/')"
+grep -qF 'Hidden: big (50,001 arrows), heap (50,001 arrows), 0 (2 arrows),' picture.svg
+[ "$(grep -c '^<g class="lock small' picture.svg)" = 30000 ]
