@@ -7,6 +7,11 @@ import ./locks { Locks }
 pub type Hidden { names: Set<List<u8>>, ends: Set<Lock> }
 
 pub fn Hidden.new(locks: Locks, names: [List<u8>]) -> Hidden {
+  // A lock goes by the name of its box, so its own name doesn't hide one that's in a class.
+  claim every lock: Lock {
+    result.has(lock) == (lock < locks.end_count() and names.has(locks.group_name(lock)))
+  }
+
   var hidden = Hidden { names: Set.of(names), ends: Set() }
   if names.is_empty() { return hidden }
   for lock in 0..locks.end_count() {
@@ -22,6 +27,10 @@ pub fn Hidden.has_arrow(self, ends: Ends) -> Bool { @has(ends.0) or @has(ends.1)
 
 // The arrows that are left, in the order that they first occurred.
 pub fn Hidden.shown_arrows(self, arrows: Arrows) -> List<Ends> {
+  claim every ends: Ends {
+    result.has(ends) == (arrows.by_ends.has(ends) and not @has(ends.0) and not @has(ends.1))
+  }
+
   var shown = arrows.by_ends.keys()
   if not @ends.is_empty() { shown.retain(ends => not @has_arrow(ends)) }
   shown

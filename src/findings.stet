@@ -62,12 +62,12 @@ fn in_log_order(arrows: Arrows, circle: [Ends]) -> List<Ends> {
   circle[closing + 1..] + circle[..closing + 1]
 }
 
-spec fn is_dangerous(trace: Trace, circle: [Ends]) -> Bool {
+pub spec fn is_dangerous(trace: Trace, circle: [Ends]) -> Bool {
   every lock: Lock { not protects(trace, circle, lock) }
 }
 
 // Whether both counts are right for these circles, and each arrow of a dangerous one is marked so.
-spec fn Findings.tallies(self, trace: Trace, circles: [List<Ends>]) -> Bool {
+pub spec fn Findings.tallies(self, trace: Trace, circles: [List<Ends>]) -> Bool {
   @dangerous_count == circles.count(circle => is_dangerous(trace, circle))
     and @dangerous_count + @protected_count == circles.size
     and every circle in circles {

@@ -98,7 +98,19 @@ pub fn Locks.end_count(self) -> Size { @groups.size }
 pub fn Locks.name(self, lock: Lock) -> Text { @names[lock].utf8_lossy() }
 
 // The name of the lock's class, or its own if it's in none.
-pub fn Locks.group_name(self, lock: Lock) -> [u8] { @names[@groups[lock]] }
+pub fn Locks.group_name(self, lock: Lock) -> [u8] {
+  claim every name, known in @by_name {
+    if known == lock {
+      if prefix_of(@prefixes, name) is some(prefix) {
+        result == prefix + ['*']
+      } else {
+        result == name
+      }
+    }
+  }
+
+  @names[@groups[lock]]
+}
 
 pub fn Locks.is_in_class(self, lock: Lock) -> Bool {
   claim every name, known in @by_name {

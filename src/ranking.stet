@@ -34,7 +34,7 @@ spec fn Ranking.honors(self, from: Lock, to: Lock) -> Bool {
   from < @inner.size and @inner[from].has(to)
 }
 
-spec fn Ranking.honors_only(self, arrows: [Ends]) -> Bool {
+pub spec fn Ranking.honors_only(self, arrows: [Ends]) -> Bool {
   every from: Lock {
     every to: Lock {
       if @honors(from, to) { arrows.has((from, to)) }
@@ -210,14 +210,18 @@ proof fn chains_lead_down(ranking: Ranking, from: Lock, to: Lock) {
   }
 }
 
+// An outer lock is ranked above its inner locks, unless they're on a circle together.
+pub spec fn Ranking.agrees_with(self, locks: Locks, arrows: [Ends]) -> Bool {
+  every ends in arrows {
+    locks.is_inside(ends)
+      or is_on_circle(arrows, ends.0, ends.1)
+      or (@ranks.get(ends.0) is some(outer) and @ranks.get(ends.1) is some(inner) and outer < inner)
+  }
+}
+
 // Only the arrows in `shown` count. A class is ranked as one lock, so those inside it move nothing.
 pub fn rank(locks: Locks, arrows: Arrows, shown: [Ends]) -> Ranking {
-  // An outer lock is ranked above its inner locks, unless they're on a circle together.
-  claim every ends in shown {
-    locks.is_inside(ends)
-      or is_on_circle(shown, ends.0, ends.1)
-      or result.ranks[ends.0] < result.ranks[ends.1]
-  }
+  claim result.agrees_with(locks, shown)
 
   // No arrow is made up.
   claim result.honors_only(shown)

@@ -1,8 +1,8 @@
 // All that was learned from a log, and the sentences that the report and the picture share.
 import ./arrows { Arrow, Ends, Sighting }
 import ./clutter { Hidden }
-import ./cycles { Length }
-import ./findings { Circle, Findings }
+import ./cycles { Length, has_circle }
+import ./findings { Circle, Findings, is_dangerous, is_short_circle }
 import ./held { Citation, Lock }
 import ./ranking { Ranking }
 import ./trace { Trace }
@@ -17,6 +17,25 @@ pub fn Study.new(
   max_enlarged: Size,
   hide: [List<u8>] = [],
 ) -> Study {
+  // Just what's named is hidden, and that changes nothing that an arrow cites or counts.
+  claim identical(result.hidden, Hidden.new(result.trace.locks, hide))
+  claim identical(result.trace, old replayed)
+
+  // Whatever is hidden, every short circle is counted, and nobody is told that there's no danger
+  // while one is unprotected.
+  claim every circle: List<Ends> {
+    if is_short_circle(result.trace, max_length, circle) {
+      has_circle(result.findings.counted, circle)
+        and (result.findings.dangerous_count > 0 or not is_dangerous(result.trace, circle))
+    }
+  }
+
+  claim result.findings.tallies(result.trace, result.findings.counted)
+
+  // Only the arrows that are left decide the ranks, and only a circle of them lets one point up.
+  claim result.ranking.honors_only(result.shown_arrows())
+  claim result.ranking.agrees_with(result.trace.locks, result.shown_arrows())
+
   hidden = Hidden.new(replayed.locks, hide)
   Study {
     findings: findings.find(replayed, max_length, max_enlarged),
