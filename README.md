@@ -22,6 +22,7 @@ an arrow is a line of the log, and resting the pointer on an arrow in the hierar
 | `--recursive LOCK` | The lock's holder may take it again in the same mode. Repeat for each lock. |
 | `--boot TEXT` | Each line that contains TEXT marks a new boot. |
 | `--class PREFIX` | Group the locks that start with PREFIX as `PREFIX*`. Repeat for each class. |
+| `--hide NAME` | Leave out a lock or class and its arrows, but not its circles. Repeat for each. |
 
 It exits with 0 whatever it finds, with 2 for a bad option, a log that's unreadable or has no events
 or an output that may be the log, and with 3 if the output can't be written.
@@ -112,6 +113,31 @@ that nobody holds around a buffer, the kernel is safe, but the circle is still s
 A long log is read about as fast with classes. The exception is tasks that take turns while each
 holds hundreds of locks from many classes: with 26 classes, that can take 20 times as long.
 
+## Hiding clutter
+Many paths end in the allocator. In examples/kernel.log, 11 of the 38 arrows lead to `heap` or
+`page_alloc`, and crowd out the rest. This leaves them out of the hierarchy and the list of arrows:
+
+    $ tmp/main examples/kernel.log --text --hide heap --hide page_alloc
+    2 dangerous circles, 1 protected
+    146 events, 4 tasks, 19 locks, 38 arrows
+    Hidden: heap (6 arrows), page_alloc (6 arrows)
+
+    Locks, outermost first
+      1: mount_table net_big_lock tty proc_table
+      2: dir_cache socket file_table address_space console run_queue
+      3: route_table page_cache
+      4: inode
+    …
+
+The totals still count everything, and `heap → page_alloc` counts for both names.
+
+- NAME is the whole name of a box: a lock that's in no class, or a class, as in `--hide 'inode*'`.
+  Any other name hides nothing, even that of a lock in a class.
+- The rest are ranked without the hidden arrows. One that's left with none goes under "no arrows".
+- A hidden lock is still held, so it can still protect a circle, or freeze the kernel. A circle
+  through a hidden box or inside one is counted and enlarged as usual, and its other boxes and arrows
+  keep their color. So `--hide inode` still shows both of the example's dangerous circles.
+
 ## What's proved, and what's tested
 Proved, for any log. src/history.stet says what its events mean, and the replay is held to that.
 - A line starts a new boot just if it contains the `--boot` text, and the boots that have an event
@@ -136,7 +162,9 @@ Proved, for any log. src/history.stet says what its events mean, and the replay 
   the same verdict. Any other leaves a circle, no longer than it was, among the classes and locks
   that it passes. If it was dangerous and has no two locks of one class, it's still dangerous.
 - An outer lock or class is ranked above its inner ones, unless they're on a circle together. The
-  locks of one class aren't ranked among themselves.
+  locks of one class aren't ranked among themselves. Hidden arrows play no part in this.
+- `--hide` hides just the boxes that it names, and the arrows that touch them. It changes nothing
+  that an arrow cites or counts, and every short circle is still counted under its true verdict.
 - No file is written but the output. If the log is named on the command line, the system has first
   said that the two aren't the same file.
 
@@ -155,6 +183,8 @@ Only tested, on generated logs and against a slow model that shares no code with
   occurrence, how often it was seen, and the exact ranks.
 - The sizes, boxes and colors of classes, that `--recursive` can name one, that an arrow from one
   quotes the lock that was held longest, and when a lock's class is said to keep it from protecting.
+- That the hierarchy and the report leave out just what's hidden, how many arrows each name hid, and
+  that the report's totals, warnings, circles and other arrows read the same as without `--hide`.
 
 Only tested, on examples: reading and parsing the lines, the options, the text report, the warnings
 about skipped and unfinished lines and a missing `--boot` text, the order among circles with the

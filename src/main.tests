@@ -235,6 +235,25 @@ test "so does the example of inodes, but only with --class" with scenarios {
   })
 }
 
+test "--hide does to the example what README.md says" with scenarios {
+  with_tool(() => {
+    lines = run_command("--text --hide heap --hide page_alloc", input: example).stdout
+    expect lines.count(", held since line ") == 38 - 11 and lines.starts_with("""
+      2 dangerous circles, 1 protected
+      146 events, 4 tasks, 19 locks, 38 arrows
+      Hidden: heap (6 arrows), page_alloc (6 arrows)
+
+      Locks, outermost first
+        1: mount_table net_big_lock tty proc_table
+        2: dir_cache socket file_table address_space console run_queue
+        3: route_table page_cache
+        4: inode
+
+      """)
+    expect run_command("--text --hide inode", input: example).stdout.count(", dangerous: ") == 2
+  })
+}
+
 test "a reader that asks to write is told so, and not to use --recursive" with scenarios {
   with_tool(() => {
     input = """
