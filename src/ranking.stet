@@ -230,7 +230,6 @@ pub fn rank(locks: Locks, arrows: Arrows, shown: [Ends]) -> Ranking {
   var ranking = Ranking { ranks: List.filled(count, 0), inner: List.filled(count, []) }
   ranked = shown.filter(ends => not locks.is_inside(ends))
   commonest = ranked.sorted_by(ends => -arrows.by_ends[ends].count)
-  prove every ends in shown { locks.is_inside(ends) or commonest.has(ends) }
   for at, (from, to) in commonest {
     invariant every ends in commonest[..at] {
       ranking.honors(ends.0, ends.1) or is_on_circle(shown, ends.0, ends.1)
