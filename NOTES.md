@@ -86,7 +86,8 @@
   aren't in the hierarchy, its "Not drawn" or the list of arrows. The rest are ranked without them,
   and a box that's left with none goes under "no arrows".
 - After the totals and the classes, which count everything, each NAME is given once, in the order of
-  the options, with the number of arrows that it hid. An arrow counts once for each NAME that hid it.
+  the options, with the number of arrows that it hid. An arrow counts once for each NAME that hid
+  it.
 - Circles are found, judged, ordered and quoted as without `--hide`, and the warnings are the same.
   A box or an arrow that's left keeps its color, even under "no arrows".
 - The ranking honors the commonest arrows first, and the earliest among equals. An arrow that would

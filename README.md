@@ -135,8 +135,8 @@ The totals still count everything, and `heap → page_alloc` counts for both nam
   Any other name hides nothing, even that of a lock in a class.
 - The rest are ranked without the hidden arrows. One that's left with none goes under "no arrows".
 - A hidden lock is still held, so it can still protect a circle, or freeze the kernel. A circle
-  through a hidden box or inside one is counted and enlarged as usual, and its other boxes and arrows
-  keep their color. So `--hide inode` still shows both of the example's dangerous circles.
+  through a hidden box or inside one is counted and enlarged as usual, and its other boxes and
+  arrows keep their color. So `--hide inode` still shows both of the example's dangerous circles.
 
 ## What's proved, and what's tested
 Proved, for any log. src/history.stet says what its events mean, and the replay is held to that.
