@@ -139,18 +139,22 @@ The totals still count everything, and `heap → page_alloc` counts for both nam
   arrows keep their color. So `--hide inode` still shows both of the example's dangerous circles.
 
 ## What's proved, and what's tested
-Proved, for any log. src/history.stet says what its events mean, and the replay is held to that.
-- A line starts a new boot just if it contains the `--boot` text, and the boots that have an event
-  are counted. Each boot is read as if it were the whole log, so nothing that was held in one makes
-  an arrow, raises a doubt or protects a circle in another.
-- Each other line that's parsed as an event is replayed once, under its own line number. A task's
-  held set is exactly what its own takes and releases in that boot have left it, whatever order it
-  releases locks in, and whatever other tasks do.
+Here an *occurrence* of an arrow is a take that makes it, and a *short* circle has at most
+`--max-length` locks. A lock is *doubted* if the log shows that it may not keep other tasks out, as
+when two hold it at once.
+
+Proved, for any log, going by what src/history.stet says its events mean:
+- A line starts a new boot exactly when it contains the `--boot` text, and the boots that have an
+  event are counted. Nothing that was held in one boot makes an arrow, raises a doubt or protects a
+  circle in another.
+- Every other line that's read as an event counts once, under its own line number. A task holds
+  exactly what its own takes and releases in that boot have left it, whatever order it releases
+  locks in, and whatever other tasks do.
 - A lock is in the class of the longest PREFIX that it starts with, unless its whole name is one.
-- Each occurrence that an arrow keeps to cite is a real line, by number and text, where a task could
-  have waited for the second lock while it held the first. Where an end is a class, that's one of
-  its locks. Every such take has its arrows. (A task that asks again for its own lock only waits for
-  itself, unless `--recursive` excuses it.)
+- An arrow only cites real lines, by number and text, where a task could have waited for its second
+  lock while it held the first. For a class, that's one of its locks. No such take lacks its arrows.
+  (A task that asks again for its own lock only makes an arrow from that lock to itself, or none if
+  `--recursive` excuses it.)
 - A lock is doubted exactly when some boot gives one of the reasons in NOTES.md.
 - A circle is judged protected exactly when it has two or more locks, and one undoubted lock was
   held exclusively in every occurrence of all its arrows. That lock has to be in no class, unless
@@ -159,17 +163,19 @@ Proved, for any log. src/history.stet says what its events mean, and the replay 
   count of dangerous circles is never 0 while there's a short one. All of a dangerous one's arrows
   are marked dangerous. Each circle that's chosen for enlarging is real, and has its true verdict.
 - Classes never hide a circle (src/hiding.stet). One that lies inside a class is still counted, with
-  the same verdict. Any other leaves a circle, no longer than it was, among the classes and locks
-  that it passes. If it was dangerous and has no two locks of one class, it's still dangerous.
-- An outer lock or class is ranked above its inner ones, unless they're on a circle together. The
-  locks of one class aren't ranked among themselves. Hidden arrows play no part in this.
-- `--hide` hides just the boxes that it names, and the arrows that touch them. It changes nothing
-  that an arrow cites or counts, and every short circle is still counted under its true verdict.
-- No file is written but the output. If the log is named on the command line, the system has first
-  said that the two aren't the same file.
+  the same verdict. Any other still shows as a circle, no longer than it was, among the classes and
+  locks that it passes. A dangerous one stays dangerous if it has no two locks of one class.
+  Otherwise it may show as a protected one.
+- An outer lock or class is ranked above its inner ones, unless they're on a circle together, of any
+  length. Only the arrows that aren't hidden, and aren't inside a class, are held to this.
+- `--hide` picks exactly the boxes that it names, and the arrows that touch them. Leaving those out
+  of the picture and the report is only tested. It changes nothing that an arrow cites or counts,
+  and every short circle is still counted under its true verdict.
+- No file is written but the output. If the log is named on the command line, the output isn't that
+  same file when the run starts. A log that's moved there during the run would be replaced.
 
-The proofs start at each line and the parser's answer for it, and stop at the counts, verdicts and
-ranks, before anything is drawn or printed. They don't show that a run finishes, or never panics.
+The proofs don't cover how the options are read, how a line is split into a task, a verb and a lock,
+or anything that's drawn or printed. Nor do they show that a run finishes, is quick or never panics.
 
 Checked on every run: the search leaves out the arrows that a library says are on no circle. If that
 could lose a circle, the program panics.
