@@ -1,5 +1,88 @@
 # Reviews
 
+## 2027-01-09, at 0f14149
+I found three more bugs. Two are minutes of work, and one cuts text off the picture. None gives a
+wrong count or verdict. The code hasn't changed since the review below, so its bugs still stand.
+
+I looked where that review didn't:
+- I measured 150 random pictures in Chromium, with short, long, capital and CJK names and line
+  numbers of up to seven digits. No boxes or tags overlapped, no name left its box, and no arrow ran
+  behind a box. In one, crossing arrows touched each other's tags. Another led to bug 3.
+- I checked 4,000 random logs against a model of my own, for the order of the circles, which are
+  enlarged, the "covers some" and "without" lines, the warnings about longer circles, and whether
+  drawn chains really imply the arrows that are said to be implied. All agreed.
+- I tried mistyped options, closed and full streams, `-o` onto devices, descriptors and folders, and
+  a log that's partly read or is in a here-string. No log was overwritten.
+- I timed two million tasks, a million ordered pairs of 5,000 locks, a tree, a circle of 2,000 locks
+  and a list that's walked both ways. The slowest took 20 s.
+
+### Bug 1: a picture of 2,000 locks in two ranks takes nine minutes
+Each operation locks one of 1,000 inodes and then one of 1,000 buffers. There's no circle, and no
+more than two locks are ever held:
+
+    awk 'function roll(n) { s = (s * 16807 + 1) % 2147483647; return s % n }
+    BEGIN { for (n = 0; n < 1000000; n++) {
+      i = " inode" roll(1000); b = " buf" roll(1000)
+      print "t take" i "\nt take" b "\nt release" b "\nt release" i
+    } }' > tmp/files.log
+    tmp/main tmp/files.log > tmp/files.svg
+
+- **Right:** a picture in seconds, which says what it left out if there's no room. These are 4
+  million lines, and `--text` takes 2.5 s. README.md only warns of circles, of many held locks and
+  of "tens of thousands" of locks, and this log has none of those.
+- **Seen:** after 562 s, an SVG of 268 MB that's 43 million pixels wide. 300,000 operations take
+  76 s, and 100,000 take 13 s. `--class inode --class buf` avoids it.
+
+### Bug 2: quoting five circles takes minutes if many outer locks are released one by one
+A hash table locks its 1,024 buckets, and grows five slabs. Then it empties and releases each bucket
+in turn, taking the slabs and the heap the other way round. That's 22,568 lines:
+
+    awk 'function nest(a, b) { print "t take " a "\nt take " b "\nt release " b "\nt release " a }
+    BEGIN {
+      for (n = 0; n < 1024; n++) print "t take b" n
+      for (m = 0; m < 5; m++) nest("heap", "slab" m)
+      for (n = 0; n < 1024; n++) {
+        for (m = 0; m < 5; m++) nest("slab" m, "heap")
+        print "t release b" n
+      }
+      for (m = 0; m < 5; m++) nest("slab" m, "heap")
+    }' > tmp/drain.log
+    tmp/main tmp/drain.log > tmp/drain.svg
+
+- **Right:** five dangerous circles of two locks, in seconds, each beside lines that a person can
+  read. One occurrence at the log's end, under no bucket, shows that none of them protects it.
+- **Seen:** the right headline after 137 s. Each circle quotes 528,000 lines, so the SVG has 335 MB
+  and is 56 million pixels tall. `--text` takes 140 s, or 107 s with `--class b`, but only 17 s with
+  `--enlarge 0`. Unlike bug 1 of the review below, this has hardly any circles.
+
+### Bug 3: with names in capitals, a caption runs off the picture
+This one is small. Capitals are usual for a Rust kernel's static locks.
+
+    g=MEMORY_MAPPER a=GLOBAL_FRAME_ALLOCATOR b=KERNEL_MEMORY_MANAGER
+    printf '%s\n' "t take $g" "t take $b" "t take $a" "t release $b" "t take $b" \
+      "t release $a" "t release $b" "worker12 take $a" "worker12 take $b" | tmp/main > tmp/caps.svg
+
+- **Right:** the last caption stays in its card, and ends "in task worker12". NOTES.md's rule 7 says
+  that nothing in the log can break the picture.
+- **Seen:** in Chromium with Liberation Sans, it leaves the card and is cut at the picture's edge,
+  so it reads "in task worker1". The quoted lines under it are whole.
+
+### For the owner to decide
+These follow the written rules, but each could hurt a user.
+- **Circles inside a class can crowd out the one between classes.** Take 100 pairs of inodes in both
+  orders, and then add examples/inodes.log. With `--class inode --class buf`, all 100 cards are
+  about inodes, and `buf* → inode*` is neither enlarged nor drawn. It's only counted, though it's
+  the bug that `--class` is there to find. Should circles between classes come first?
+- **`--class` can turn the only dangerous circle green.** README.md names this gap. Under `g`, one
+  task nests `x` in `i1`, and then `i2` in `x`. Without `g`, another nests `i1` in `i2`. That's "1
+  dangerous circle, 0 protected", but with `--class i` it's "0 dangerous circles, 1 protected". Here
+  `g` does prevent a freeze, though SPEC.md's rule calls the circle dangerous.
+- **There's no limit on the warnings about doubted locks.** If 5,000 inodes are each taken twice by
+  their holder, 5,000 warnings push the hierarchy 105,000 pixels down, even with `--class inode`.
+- **`--class 'inode*'` groups nothing,** though that's how `--hide` and `--recursive` name a class.
+  On examples/inodes.log, with `--class 'buf*'` too, it finds 0 circles. The only sign is
+  "inode** (0 locks)" under the totals. Should an empty class get a warning?
+
 ## 2027-01-09, at 988fdf9
 I found two bugs. Both are minutes of work where seconds would do, and both end in the right answer.
 
