@@ -1,10 +1,7 @@
 # Notes
 
 ## Open questions
-- Should `--hide` also take a circle out of view? Its ticket says that what's hidden has no box, and
-  that its arrows are neither drawn nor listed, but it doesn't mention circles. Leaving one out
-  would break rules 4 and 6. So for now a circle through or inside a hidden box is still counted and
-  enlarged whole, with that box and its arrows.
+None.
 
 ## Rules that must always hold
 1. Every arrow cites a real log line, where a task took one of its locks while it held the other.
@@ -26,6 +23,8 @@
     passes through. If it was dangerous and has no two locks of one class, it's still dangerous.
 11. An arrow between two boxes that aren't hidden is listed with the same lines and the same count
     as without `--hide`.
+12. `--hide` never takes a circle out of view. One that's through or inside a hidden box is still
+    counted and enlarged whole, with that box and its arrows.
 
 ## Other rules
 - A try-lock can't wait, so no arrow leads to it, and it isn't an occurrence of any arrow. Once it's

@@ -1070,6 +1070,45 @@ test "a hidden lock still protects a circle" with scenarios {
   })
 }
 
+test "a circle through a hidden lock stays in view" with scenarios {
+  with_tool(() => {
+    input = """
+      a take heap
+      a take page
+      a release heap
+      a release page
+      b take tty
+      b take page
+      b take heap
+
+      """
+    expected = """
+      1 dangerous circle, 0 protected
+      7 events, 2 tasks, 3 locks, 4 arrows
+      Hidden: heap (3 arrows)
+
+      Locks, outermost first
+        1: tty
+        2: page
+
+      Circle 1, dangerous: heap → page → heap
+        No one exclusive lock is known to cover every occurrence of these arrows.
+        heap → page, seen 1 time, first in task a
+          1: a take heap
+          2: a take page
+        page → heap, seen 1 time, first in task b
+          6: b take page
+          7: b take heap
+
+      Arrows
+        tty → page: line 6, held since line 5, seen 1 time
+
+      """
+    options = "--text --hide heap"
+    expect run_command(options, input: input) == CommandResult { stdout: expected }
+  })
+}
+
 test "what's hidden is given before any warning" with scenarios {
   with_tool(() => {
     input = """
