@@ -37,6 +37,111 @@ test "a byte-order mark isn't part of the first task's name" with scenarios {
   })
 }
 
+test "color codes don't lose a circle, and are still quoted" with scenarios {
+  with_tool(() => {
+    input = """
+      t take a
+      t take b
+      t release b
+      t release a
+      \u{1b}[1;32m[1.0]\u{1b}[0m u take b\u{1b}[0m
+      u take a\u{1b}[m\u{1b}[K
+
+      """
+    expected = """
+      1 dangerous circle, 0 protected
+      6 events, 2 tasks, 2 locks, 2 arrows
+
+      Locks, outermost first
+        1: a
+        2: b
+
+      Circle 1, dangerous: a → b → a
+        No one exclusive lock is known to cover every occurrence of these arrows.
+        a → b, seen 1 time, first in task t
+          1: t take a
+          2: t take b
+        b → a, seen 1 time, first in task u
+          5: \u{fffd}[1;32m[1.0]\u{fffd}[0m u take b\u{fffd}[0m
+          6: u take a\u{fffd}[m\u{fffd}[K
+
+      Arrows
+        a → b: line 2, held since line 1, seen 1 time
+        b → a: line 6, held since line 5, seen 1 time
+
+      """
+    options = "--text"
+    expect run_command(options, input: input) == CommandResult { stdout: expected }
+  })
+}
+
+test "nor do NULs or a byte-order mark in the middle of a log" with scenarios {
+  with_tool(() => {
+    input = """
+      t take a
+      t take b
+      t release b
+      t release a
+      \u{0}\u{0}u take b
+      \u{feff}u take a
+
+      """
+    expected = """
+      1 dangerous circle, 0 protected
+      6 events, 2 tasks, 2 locks, 2 arrows
+
+      Locks, outermost first
+        1: a
+        2: b
+
+      Circle 1, dangerous: a → b → a
+        No one exclusive lock is known to cover every occurrence of these arrows.
+        a → b, seen 1 time, first in task t
+          1: t take a
+          2: t take b
+        b → a, seen 1 time, first in task u
+          5: \u{fffd}\u{fffd}u take b
+          6: \u{feff}u take a
+
+      Arrows
+        a → b: line 2, held since line 1, seen 1 time
+        b → a: line 6, held since line 5, seen 1 time
+
+      """
+    options = "--text"
+    expect run_command(options, input: input) == CommandResult { stdout: expected }
+  })
+}
+
+test "stray bytes don't spoil a comment, a blank line or a verb" with scenarios {
+  with_tool(() => {
+    input = """
+      t take a
+      \u{1b}[2m# take b
+      \u{0}\u{0}\u{0}
+      t \u{1b}[31mrelease\u{1b}[0m a
+      t take b
+      t ta\u{0}ke c
+
+      """
+    expected = """
+      0 dangerous circles, 0 protected
+      4 events, 1 task, 3 locks, 1 arrow
+
+      Locks, outermost first
+        1: b
+        2: c
+        no arrows: a
+
+      Arrows
+        b → c: line 6, held since line 5, seen 1 time
+
+      """
+    options = "--text"
+    expect run_command(options, input: input) == CommandResult { stdout: expected }
+  })
+}
+
 test "a log that's missing or has no events is refused" with scenarios {
   with_tool(() => {
     expect run_command("x")
