@@ -3,6 +3,7 @@ import shlex
 import server/scenarios {
   CommandResult, check_all_or_nothing, read_file, read_file_bytes, run_command, write_file,
 }
+import ./model { Step }
 import ./viewer
 
 const crossed = """
@@ -139,6 +140,51 @@ test "stray bytes don't spoil a comment, a blank line or a verb" with scenarios 
       """
     options = "--text"
     expect run_command(options, input: input) == CommandResult { stdout: expected }
+  })
+}
+
+type Stray = nul | mark | code(parameters: List<u8>, letter: u8)
+
+fn Stray.bytes(self) -> List<u8> {
+  match self {
+    :nul => [0]
+    :mark => copy "\u{feff}".bytes
+    :code(parameters, letter) => concat([
+      "\u{1b}[",
+      parameters.map(pick => "0123456789;"[pick % 11]),
+      [(if letter < 128 { u8('a') } else { 'A' }) + letter % 26],
+    ])
+  }
+}
+
+// A report without its quoted lines, which are the only ones that are indented this far.
+fn unquoted_report(log: [u8]) -> List<Text> {
+  result = run_command("--text --boot !", input: log)
+  result.stdout.lines().filter(line => not line.starts_with("    ")).map(line => copy line)
+}
+
+test "stray bytes only change a report's quotes, wherever they stand, even inside each other" (
+  seed: u64,
+  steps: List<Step>,
+  clumps: List<(u16, List<(u8, Stray)>)>,
+) with scenarios {
+  with_tool(() => {
+    // This --boot text is one byte, so that nothing can break it up.
+    lines = model.lines_of(model.frozen_boots(seed) + [steps], model.no_classes)
+    clean = lines.join("\r\n").replace(model.boot_text, "!") + each("", "\n")
+    var log = copy clean.bytes
+    for (back, strays) in clumps {
+      var clump = List<u8>()
+      for (place, stray) in strays {
+        at = Int(place) % (clump.size + 1)
+        clump = concat([clump[..at], stray.bytes(), clump[at..]])
+      }
+
+      at = log.size - Int(back) % (log.size + 1)
+      log = concat([log[..at], clump, log[at..]])
+    }
+
+    expect unquoted_report(log) == unquoted_report(clean)
   })
 }
 
