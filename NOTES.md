@@ -1,7 +1,10 @@
 # Notes
 
 ## Open questions
-None.
+- Should a `--boot` text match part of an escape code? The ticket says that a line is searched as it
+  always was, and also that escape codes change nothing unless they break up the text. But
+  `--boot '[0'` is found in the color code `ESC[0m`, which then marks a boot. For now the search is
+  as it was, which also lets the code that clears the screen be a `--boot` text.
 
 ## Rules that must always hold
 1. Every arrow cites a real log line, where a task took one of its locks while it held the other.
@@ -25,6 +28,8 @@ None.
     as without `--hide`.
 12. `--hide` never takes a circle out of view. One that's through or inside a hidden box is still
     counted and enlarged whole, with that box and its arrows.
+13. NULs, byte-order marks and escape codes never change a log's arrows, circles or verdicts, unless
+    they break up a `--boot` text, or are part of one.
 
 ## Other rules
 - A try-lock can't wait, so no arrow leads to it, and it isn't an occurrence of any arrow. Once it's
@@ -36,8 +41,8 @@ None.
   and makes no other arrow. `--recursive` excuses it only if the mode is the same. The lock is held
   until every take is released, in the mode of the first.
 - A circle of one lock quotes its first occurrence. If those two takes differ in mode, it says that
-  `--recursive` doesn't excuse that, whether or not it was given. Otherwise it advises it, unless
-  the lock's name has a NUL, which no argument can hold. That goes for a lock in a class too.
+  `--recursive` doesn't excuse that, whether or not it was given. Otherwise it advises it, even
+  for a lock in a class.
 - A lock is doubted, and protects nothing anywhere in the log, if two tasks held it at once without
   both sharing it, if its holder took it again without that excuse, or if it was taken and a task
   that didn't hold it later released it. A task counts as waiting, and not as holding, until its
@@ -45,6 +50,9 @@ None.
 - A release by a task that doesn't hold the lock changes no task's held set, and is reported.
 - Any line whose second word, after the prefixes, is a verb and that has a third is an event, even
   "please take care". Names are compared byte for byte.
+- A NUL, byte-order mark or escape code is ignored even if another one interrupts it. So a last line
+  that has nothing else is blank, and isn't said to be cut short. The options name a lock without
+  them.
 - A line that starts with `#` is a comment, even `#3 take a`, and is ignored without a warning.
 - Only LF ends a line. A CR at either end of a line is ignored, and a line with one in its middle is
   skipped, so a log that only has CRs is refused.

@@ -46,6 +46,12 @@ each lock its own name, such as `run_queue0` and `run_queue1`. Blank lines and `
 ignored. Other lines are skipped, and the picture says how many. Lines end with LF or CR LF, so pass
 a log that only has CRs through `tr '\r' '\n'`.
 
+Each line is read as if it had no NULs, byte-order marks or escape codes, wherever they stand, but
+it's quoted and searched for a `--boot` text with them. An escape code is ESC, `[`, any digits and
+semicolons, and one ASCII letter, as in a color code. Other garbling isn't mended, and can lose a
+circle with no warning: if two lines run together as `u take b[1] v take c`, that's one take of a
+lock called `b[1]`.
+
 A log is read as a stream: 19 million lines take about 2 seconds and 13 MB. Circles cost more. A
 hundred locks that are taken in every order make 24 million of them, which take 15 seconds, and
 twice the locks make sixteen times as many. For such a tangle, use `--max-length 3`.

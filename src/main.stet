@@ -4,6 +4,7 @@ import io
 import streams
 import system
 import ./cycles { Length }
+import ./log { byte_order_mark, without_strays }
 import ./picture
 import ./report
 import ./study { Study }
@@ -15,8 +16,6 @@ claim before io.save_or_print(target, _) {
 }
 
 claim never uses files except [files.read, io.save_or_print]
-
-const byte_order_mark = "\u{feff}"
 
 type NonEmpty = Text where not it.is_empty(), "can't be empty"
 
@@ -95,7 +94,7 @@ fn replay(take reader: io.Reader, options: Options) -> Trace {
     var line = ended else lines.line_with_ending()
     if lines.number == 1 { line = line.strip_prefix(byte_order_mark) else line }
     replayed.add_line(line)
-    if ended is none and not line.trim().is_empty() { replayed.note_cut() }
+    if ended is none and not without_strays(line).trim().is_empty() { replayed.note_cut() }
   }
 
   replayed

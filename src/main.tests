@@ -473,20 +473,16 @@ test "without --recursive too, it's only advised for a take in the same mode" wi
   })
 }
 
-test "whatever bytes are in a lock's name, --recursive is only advised if it can be followed" (
+test "whatever bytes are in a lock's name, --recursive is advised and can be followed" (
   odd: List<u8>,
 ) with scenarios {
   with_tool(() => {
-    name = concat([[each(u8('x'), '-', 0xff, 0)], odd.filter(byte => not byte.is_space())])
+    name = concat([[each(u8('x'), '-', 0xff, 0)], odd.filter(byte => not byte.is_space()), "_"])
     input = concat(["t take ", name, "\nt take ", name, "\n"])
+    expect run_command("--text", input: input).stdout.contains("use --recursive.")
 
-    // No argument can hold a NUL.
-    can_be_named = not name.has(0)
-    expect run_command("--text", input: input).stdout.contains("use --recursive.") == can_be_named
-    if can_be_named {
-      options = shlex.join(["--text", "--recursive={system.decode_file_name(name)}"])
-      expect run_command(options, input: input).stdout.starts_with("0 dangerous circles")
-    }
+    options = shlex.join(["--text", "--recursive={system.decode_file_name(without_strays(name))}"])
+    expect run_command(options, input: input).stdout.starts_with("0 dangerous circles")
   })
 }
 
@@ -708,6 +704,14 @@ test "the --boot text may be any bytes of a line" (odd: List<u8>) with scenarios
     options = shlex.join(["--text", "--boot", system.decode_file_name(text)])
     expect run_command(options, input: input).stdout.lines()[1]
       == "2 events, 1 task, 1 lock, 0 arrows, 2 boots"
+  })
+}
+
+test "the --boot text is looked for among a line's stray bytes" with scenarios {
+  with_tool(() => {
+    input = "t take a\n\u{1b}[2Jbo\u{0}ot\nt take b\n"
+    expect run_command("--text --boot '\u{1b}[2J'", input: input).stdout.contains(", 2 boots\n")
+    expect run_command("--text --boot boot", input: input).stdout.contains(", 1 boot\nNo line has")
   })
 }
 
@@ -1013,7 +1017,7 @@ test "the picture gives the classes under the totals" with scenarios {
 
 test "a prefix may be any bytes of a name" (odd: List<u8>) with scenarios {
   with_tool(() => {
-    kept = odd.filter(byte => not byte.is_space() and byte != 0)
+    kept = without_strays(odd.filter(byte => not byte.is_space()))
     prefix = concat([[each(u8('x'), '-', 0xff)], kept])
     input = concat(["t take ", prefix, "1\nt take ", prefix, "\nt take ", prefix, "2\n"])
     options = shlex.join(["--text", "--class={system.decode_file_name(prefix)}"])
@@ -1332,7 +1336,7 @@ test "an empty --hide name is a bad option" with scenarios {
 
 test "--hide can name a lock with any bytes" (odd: List<u8>) with scenarios {
   with_tool(() => {
-    kept = odd.filter(byte => not byte.is_space() and byte != 0)
+    kept = without_strays(odd.filter(byte => not byte.is_space()))
     name = concat([[each(u8('x'), '-', 0xff)], kept])
     input = concat(["t take a\nt take ", name, "\n"])
     options = shlex.join(["--text", "--hide={system.decode_file_name(name)}"])

@@ -161,8 +161,6 @@ fn Study.advice(self, retake: Sighting) -> Text {
   trouble = "A task asked for a lock that it already held"
   if not retake.held.has_in_mode(retake.taken.lock, retake.taken.mode) {
     "{trouble} in the other mode. --recursive doesn't excuse that."
-  } else if @name(retake.taken.lock).has(0) {
-    "{trouble}."  // No argument can hold a NUL, so --recursive can't name this lock.
   } else {
     "{trouble}. If that's allowed, use --recursive."
   }

@@ -118,13 +118,14 @@ spec fn Trace.has_added(self, earlier: [Entry], event: Event, line: [u8]) -> Boo
 
 pub fn Trace.add_line(edit self, line: [u8]) {
   spec is_mark = (old @boot_text) is some(text) and line.contains(text)
+  spec parsed = log.parse(log.without_strays(line))
 
   // Every line is counted. A mark ends the boot, and any other line becomes an event just if it's
-  // parsed as one. Names keep their numbers.
+  // parsed as one without its stray bytes. Names keep their numbers.
   claim @line_count == old @line_count + 1
   claim if is_mark {
     @past == (old self).boots() and @events.is_empty()
-  } else if log.parse(line) is :event(event) {
+  } else if parsed is :event(event) {
     @past == old @past and @has_added(old @events, event, line)
   } else {
     @past == old @past and @events == old @events
@@ -135,13 +136,13 @@ pub fn Trace.add_line(edit self, line: [u8]) {
 
   // A line that's neither an event nor a comment is counted as skipped.
   claim @skipped.count
-    == old @skipped.count
-      + Int(log.parse(line) is :other or (is_mark and log.parse(line) is :event(_)))
+    == old @skipped.count + Int(parsed is :other or (is_mark and parsed is :event(_)))
 
   @line_count += 1
   is_new_boot = @boot_text is some(text) and line.contains(text)
   if is_new_boot { @reboot() }
-  match log.parse(line) {
+  legible = if log.is_plain(line) { line } else { log.without_strays(line)[..] }
+  match log.parse(legible) {
     // A freeze may cut an event short, and leave the next boot's banner on the same line.
     :event(event) if not is_new_boot => @add_event(event, line)
     :event(_) | :other => @skipped.add(@line_count, line)

@@ -24,6 +24,16 @@ check '1 dangerous circle, 0 protected' \
   'for (n = 0; n < 250000; n++) { nest("g a b"); nest("g b a") }; nest("a b")'
 grep -qF 'held exclusively at line 3000002' picture.svg
 
+# Half a million lines are in color. Then come a million escape codes that each interrupt the one
+# before, and a million digits that aren't in one.
+check '1 dangerous circle, 0 protected' \
+  'for (n = 0; n < 125000; n++) nest("\033[1;32ma\033[0m b\033[K")
+   for (n = 0; n < 1000000; n++) printf "\033[1"
+   for (n = 0; n < 1000000; n++) printf "m"
+   for (n = 0; n < 1000000; n++) printf "1"
+   for (n = 0; n < 1000000; n++) printf "m"
+   print ""; nest("b a")'
+
 # 40 locks in every order make C(40,2) + 2 C(40,3) + 6 C(40,4) short circles.
 check '568,880 dangerous circles of up to 4 locks, 0 protected' \
   'for (a = 0; a < 40; a++) for (b = 0; b < 40; b++) if (a != b) nest(a " " b)'
