@@ -188,6 +188,18 @@ test "stray bytes only change a report's quotes, wherever they stand, even insid
   })
 }
 
+test "a log in UTF-16 reads like the same log in UTF-8, whichever byte comes first" with scenarios {
+  with_tool(() => {
+    is_big_endian = each(false, true)
+    var log = List<u8>()
+    for char in "\u{feff}{crossed}".chars {
+      if is_big_endian { log.put_be16(u16(Int(char))) } else { log.put_le16(u16(Int(char))) }
+    }
+
+    expect unquoted_report(log) == unquoted_report(crossed)
+  })
+}
+
 test "a log that's missing or has no events is refused" with scenarios {
   with_tool(() => {
     expect run_command("x")
