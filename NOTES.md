@@ -53,6 +53,8 @@
 - A NUL, byte-order mark or escape code is ignored even if another one interrupts it. So a last line
   that has nothing else is blank, and isn't said to be cut short. The options name a lock without
   them.
+- A byte-order mark is UTF-8's, or one of UTF-16's at the very start of the log. So a log of ASCII
+  in UTF-16 is read, though its NULs are quoted, and break up a `--boot` text.
 - A line that starts with `#` is a comment, even `#3 take a`, and is ignored without a warning.
 - Only LF ends a line. A CR at either end of a line is ignored, and a line with one in its middle is
   skipped, so a log that only has CRs is refused.

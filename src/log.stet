@@ -23,8 +23,14 @@ table action_of(verb: Str) -> Action? {
   else                          => none
 }
 
-pub const byte_order_mark = "\u{feff}"
+const byte_order_mark = "\u{feff}"
 const escape: u8 = 0x1b
+
+// A log may also begin with one of UTF-16's marks. Without that and its NULs, it reads as ASCII.
+pub fn without_opening_mark(first_line: [u8]) -> [u8] {
+  if first_line.be16(0) is some(0xfeff | 0xfffe) { return first_line[2..] }
+  first_line.strip_prefix(byte_order_mark) else first_line
+}
 
 // The size of the NUL, byte-order mark or escape code that these bytes end with, or else 0.
 fn stray_size(bytes: [u8]) -> Size {

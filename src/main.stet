@@ -4,7 +4,7 @@ import io
 import streams
 import system
 import ./cycles { Length }
-import ./log { byte_order_mark, without_strays }
+import ./log { without_opening_mark, without_strays }
 import ./picture
 import ./report
 import ./study { Study }
@@ -92,7 +92,7 @@ fn replay(take reader: io.Reader, options: Options) -> Trace {
     // A CR stays, since the --boot text may have been copied from the log with it.
     ended = lines.line_with_ending().strip_suffix("\n")
     var line = ended else lines.line_with_ending()
-    if lines.number == 1 { line = line.strip_prefix(byte_order_mark) else line }
+    if lines.number == 1 { line = without_opening_mark(line) }
     replayed.add_line(line)
     if ended is none and not without_strays(line).trim().is_empty() { replayed.note_cut() }
   }
