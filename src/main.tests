@@ -701,9 +701,87 @@ test "that's the first warning" with scenarios {
   })
 }
 
+test "a second --boot doesn't replace the first" with scenarios {
+  with_tool(() => {
+    input = """
+      warm
+      t take g
+      t take a
+      t take b
+      t release b
+      t release a
+      cold
+      t take b
+      t take a
+
+      """
+    expected = """
+      1 dangerous circle, 0 protected
+      7 events, 1 task, 3 locks, 4 arrows, 2 boots
+      Skipped 2 lines with no lock event, starting at line 1.
+
+      Locks, outermost first
+        1: g
+        2: a
+        3: b
+
+      Circle 1, dangerous: a → b → a
+        No one exclusive lock is known to cover every occurrence of these arrows.
+        a → b, seen 1 time, first in task t
+          3: t take a
+          4: t take b
+        b → a, seen 1 time, first in task t
+          8: t take b
+          9: t take a
+
+      Arrows
+        g → a: line 3, held since line 2, seen 1 time
+        g → b: line 4, held since line 2, seen 1 time
+        a → b: line 4, held since line 3, seen 1 time
+        b → a: line 9, held since line 8, seen 1 time
+
+      """
+    options = "--text --boot cold --boot warm --boot panic"
+    expect run_command(options, input: input) == CommandResult { stdout: expected }
+  })
+}
+
+test "a line that has several --boot texts marks one boot" with scenarios {
+  with_tool(() => {
+    input = """
+      t take a
+      cold
+      t take b
+      warm
+      t take c
+      warm after cold
+      t take a
+      t take b
+
+      """
+    expected = """
+      0 dangerous circles, 0 protected
+      5 events, 1 task, 3 locks, 1 arrow, 4 boots
+      Skipped 3 lines with no lock event, starting at line 2.
+
+      Locks, outermost first
+        1: a
+        2: b
+        no arrows: c
+
+      Arrows
+        a → b: line 8, held since line 7, seen 1 time
+
+      """
+    options = "--text --boot cold --boot warm"
+    expect run_command(options, input: input) == CommandResult { stdout: expected }
+  })
+}
+
 test "an empty --boot text is a bad option" with scenarios {
   with_tool(() => {
-    expect run_command(each("--text --boot ''", "--boot="), input: "a take x\n")
+    options = each("--text --boot ''", "--boot=", "--boot= --boot up", "--boot up --boot=")
+    expect run_command(options, input: "a take x\n")
       == CommandResult { exit_code: 2, stderr: "lockpic: --boot can't be empty (see --help)\n" }
   })
 }
