@@ -778,6 +778,33 @@ test "a line that has several --boot texts marks one boot" with scenarios {
   })
 }
 
+// Some of these texts contain others, or are in a comment or an event.
+type Banner = cold | warm | warm_reset | panic
+
+const banners: List<Text> = ["cold", "# warm", "t0 take warm_reset", "panic: cold", "hello"]
+
+test "any --boot texts, in any order, mark the lines that have one of them" (
+  texts: List<Banner>,
+  seed: u64,
+  places: List<(u8, u8)>,
+) with scenarios {
+  with_tool(() => {
+    var lines = model.working_log(seed).map(step => step.line())
+    for (at, pick) in places { lines.insert(at % lines.size, banners[pick % banners.size]) }
+    marked = lines.map(line => if texts.any(text => line.contains(text.name)) {
+      "{line} !"
+    } else {
+      copy line
+    })
+
+    expected = run_command("--text --boot !", input: marked.join("\n"))
+    for order in [copy texts, texts.reversed()] {
+      options = order.map(text => "--boot {text.name}").join(" ")
+      expect run_command("--text --boot never {options}", input: lines.join("\n")) == expected
+    }
+  })
+}
+
 test "an empty --boot text is a bad option" with scenarios {
   with_tool(() => {
     options = each("--text --boot ''", "--boot=", "--boot= --boot up", "--boot up --boot=")
