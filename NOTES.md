@@ -30,6 +30,7 @@
     counted and enlarged whole, with that box and its arrows.
 13. NULs, byte-order marks and escape codes never change a log's arrows, circles or verdicts, unless
     they break up a `--boot` text, or are part of one.
+14. The order of the `--boot` options never matters.
 
 ## Other rules
 - A try-lock can't wait, so no arrow leads to it, and it isn't an occurrence of any arrow. Once it's
@@ -59,9 +60,9 @@
 - Only LF ends a line. A CR at either end of a line is ignored, and a line with one in its middle is
   skipped, so a log that only has CRs is refused.
 - A last line that has no line end is read as it stands, with a warning that it may be cut short.
-- Each line that contains the `--boot` text, byte for byte and anywhere, marks a new boot, even a
-  comment. That includes a CR at its end, but not its LF or the log's byte-order mark. The text may
-  start with a dash, and an empty one is a bad option.
+- Each line that contains any `--boot` text, byte for byte and anywhere, marks one new boot, even a
+  comment. That includes a CR at its end, but not its LF or the log's byte-order mark. A text may
+  start with a dash, and any empty one is a bad option.
 - A marking line is never an event. It counts as skipped, unless it's a comment or blank.
 - A boot starts as a log does: no task holds or awaits anything, and no lock has been taken yet.
   Without `--boot`, the whole log is one boot.
@@ -69,7 +70,7 @@
   nothing in any. Line numbers are those of the whole log, and a name that's in several boots is
   one task or one lock.
 - With `--boot`, the totals end with the number of stretches that have an event, including the one
-  before the first mark. If no line has the text, the first warning says so.
+  before the first mark. If no line has any of the texts, the first warning says so.
 - A lock whose name starts with a `--class` PREFIX, byte for byte, is in the class `PREFIX*`, and
   the longest PREFIX wins. A lock whose whole name is a PREFIX is in no class. An empty PREFIX is a
   bad option, and one that starts with a dash is written `--class=-x`, as for `--recursive`.

@@ -20,7 +20,7 @@ an arrow is a line of the log, and resting the pointer on an arrow in the hierar
 | `--max-length N` | Look for circles of up to N locks (4). |
 | `--enlarge N` | Show the log lines of the worst N circles (100). The rest are counted. |
 | `--recursive LOCK` | The lock's holder may take it again in the same mode. Repeat for each lock. |
-| `--boot TEXT` | Each line that contains TEXT marks a new boot. |
+| `--boot TEXT` | Each line that contains TEXT marks a new boot. Repeat for each text. |
 | `--class PREFIX` | Group the locks that start with PREFIX as `PREFIX*`. Repeat for each class. |
 | `--hide NAME` | Leave out a lock or class and its arrows, but not its circles. Repeat for each. |
 
@@ -82,6 +82,9 @@ boots are judged together, so this finds a circle that neither boot has alone:
     Circle 1, dangerous: inode → dir_cache → inode
 
 Without `--boot`, it misses that circle, and says that `shell` took each lock twice.
+
+If the kernel can start in several ways, give a text for each, as in `--boot cold --boot warm`. A
+line that has any of them marks one new boot.
 
 ## Classes of locks
 If each inode and each buffer has its own lock, a wrong order only makes a circle when the same
@@ -150,7 +153,7 @@ Here an *occurrence* of an arrow is a take that makes it, and a *short* circle h
 when two hold it at once.
 
 Proved, for any log, going by what src/history.stet says its events mean:
-- A line starts a new boot exactly when it contains the `--boot` text, and the boots that have an
+- A line starts a new boot exactly when it contains a `--boot` text, and the boots that have an
   event are counted. Nothing that was held in one boot makes an arrow, raises a doubt or protects a
   circle in another.
 - Every other line that's read as an event counts once, under its own line number. A task holds

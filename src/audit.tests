@@ -1,7 +1,7 @@
 import ./samples { replay }
 
 fn doubts(lines: Str, recursive: [Text] = []) -> List<(Int, Reason)> {
-  replay(lines, recursive, boot: "boot").audit.doubts
+  replay(lines, recursive, boot: ["boot"]).audit.doubts
     .map((_, doubt) => (doubt.line.number, doubt.reason))
 }
 

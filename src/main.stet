@@ -21,16 +21,16 @@ type NonEmpty = Text where not it.is_empty(), "can't be empty"
 
 // Draws the order in which a kernel's tasks take their locks, and the circles in that order.
 data Options {
-  log: cli.FileOrDash?,    // lines of `TASK take|release LOCK` (default: standard input)
-  out: cli.File?,          // save to FILE (default: standard output)
-  text: Bool,              // write a text report, and not an SVG picture
-  max_length: Length = 4,  // look for circles of up to N locks
-  enlarge: Size = 100,     // show the log lines of the worst N circles
-  recursive: List<Text>,   // a lock or class that its holder may take again
-  boot: cli.AnyText?,      // a line that contains TEXT marks a new boot
-  class: List<NonEmpty>,   // group the locks that start with PREFIX into the class PREFIX*
-  hide: List<NonEmpty>,    // leave out a lock or class and its arrows, but not its circles
-} where boot?.text() != "", "--boot can't be empty"
+  log: cli.FileOrDash?,     // lines of `TASK take|release LOCK` (default: standard input)
+  out: cli.File?,           // save to FILE (default: standard output)
+  text: Bool,               // write a text report, and not an SVG picture
+  max_length: Length = 4,   // look for circles of up to N locks
+  enlarge: Size = 100,      // show the log lines of the worst N circles
+  recursive: List<Text>,    // a lock or class that its holder may take again
+  boot: List<cli.AnyText>,  // a line that contains TEXT marks a new boot
+  class: List<NonEmpty>,    // group the locks that start with PREFIX into the class PREFIX*
+  hide: List<NonEmpty>,     // leave out a lock or class and its arrows, but not its circles
+} where boot.all(given => given.text() != ""), "--boot can't be empty"
 
 Options is cli.Cli {
   log as "LOG",
@@ -84,9 +84,9 @@ fn open_log(log: Path?, out: Path?) -> io.Reader {
 // Unlike `each_line`, a LineReader shows whether the last line had its end.
 fn replay(take reader: io.Reader, options: Options) -> Trace {
   recursive = options.recursive.map(name => system.raw_name_bytes(name))
-  boot_text = options.boot.map(given => system.raw_name_bytes(given.text()))
+  boot_texts = options.boot.map(given => system.raw_name_bytes(given.text()))
   prefixes = options.class.map(prefix => system.raw_name_bytes(prefix))
-  var replayed = Trace.new(recursive, boot_text, prefixes)
+  var replayed = Trace.new(recursive, boot_texts, prefixes)
   var lines = streams.LineReader.new(system.no_limit)
   while lines.next(() => reader.next()) {
     // A CR stays, since the --boot text may have been copied from the log with it.

@@ -171,7 +171,8 @@ test "stray bytes only change a report's quotes, wherever they stand, even insid
   with_tool(() => {
     // This --boot text is one byte, so that nothing can break it up.
     lines = model.lines_of(model.frozen_boots(seed) + [steps], model.no_classes)
-    clean = lines.join("\r\n").replace(model.boot_text, "!") + each("", "\n")
+    var clean = lines.join("\r\n") + each("", "\n")
+    for text in model.boot_texts { clean = clean.replace(text, "!") }
     var log = copy clean.bytes
     for (back, strays) in clumps {
       var clump = List<u8>()

@@ -103,8 +103,8 @@ fn occurrences(steps: [Step], recursive: Recursive) -> List<Occurrence> {
 // The steps of each boot. A marking line lies between each boot and the next.
 pub type Boots = List<List<Step>>
 
-pub const boot_text = "up"
-const marks: List<Text> = ["t0 take 1up", "# up", "[0.0] starting up"]
+pub const boot_texts: List<Text> = ["up", "reset"]
+const marks: List<Text> = ["t0 take 1up", "# reset", "[0.0] starting up after a reset"]
 
 pub fn lines_of(boots: Boots, classes: Classes) -> List<Text> {
   var lines = List<Text>()

@@ -8,10 +8,10 @@ pub fn bytes_of(names: [Text]) -> List<List<u8>> { names.map(name => copy name.b
 pub fn replay(
   lines: Str,
   recursive: [Text] = [],
-  boot: Str? = none,
+  boot: [Text] = [],
   classes: [Text] = [],
 ) -> Trace {
-  var result = Trace.new(bytes_of(recursive), boot.map(text => copy text.bytes), bytes_of(classes))
+  var result = Trace.new(bytes_of(recursive), bytes_of(boot), bytes_of(classes))
   for line in lines.split_text("; ") { result.add_line(line) }
   result
 }
@@ -23,7 +23,7 @@ pub fn replay_boots(
   recursive: Recursive,
   classes: Classes = model.no_classes,
 ) -> Trace {
-  boot: Str? = if boots.size == 1 { none } else { model.boot_text }
+  boot: List<Text> = if boots.size == 1 { [] } else { copy model.boot_texts }
   prefixes: List<Text> = if classes == model.no_classes { [] } else { copy model.prefixes }
   names = recursive.map(end => model.name_of(classes, end))
   replay(model.lines_of(boots, classes).join("; "), names, boot, prefixes)

@@ -87,7 +87,7 @@ pub fn Study.totals(self) -> Text {
     counted(@trace.arrows.by_ends.size, "arrow"),
   ]
 
-  if @trace.boot_text is not none { parts.push(counted(@trace.boot_count(), "boot")) }
+  if not @trace.boot_texts.is_empty() { parts.push(counted(@trace.boot_count(), "boot")) }
   parts.join(", ")
 }
 
@@ -108,7 +108,7 @@ pub fn Study.hidden_counts(self) -> Text? {
 // Each way in which the findings may be incomplete.
 pub fn Study.caveats(self) -> List<Text> {
   var notes = List<Text>()
-  if @trace.boot_text is not none and not @trace.has_rebooted {
+  if not @trace.boot_texts.is_empty() and not @trace.has_rebooted {
     notes.push("No line has the --boot text, so the log is read as one boot.")
   }
 

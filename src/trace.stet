@@ -52,7 +52,7 @@ pub type Trace {
   pub readonly event_count: Int = 0,
   pub readonly events: ProofOnly<List<Entry>> = proof_only([]),
   pub readonly past: ProofOnly<List<Boot>> = proof_only([]),
-  pub readonly boot_text: List<u8>?,
+  pub readonly boot_texts: List<List<u8>>,
   pub readonly has_rebooted: Bool = false,
   past_boot_count: Int = 0,
   held_by_task: Map<Task, Frozen<Held>> = Map(),  // It has each task with an event in this boot.
@@ -86,18 +86,18 @@ pub type Trace {
 pub spec fn Trace.boots(self) -> [Boot] { @past + [@events] }
 
 // `recursive` names the locks that their holder may take again, or their classes. A line that
-// contains `boot_text` marks a new boot. Each prefix makes a class.
+// contains any of `boot_texts` marks a new boot. Each prefix makes a class.
 pub fn Trace.new(
   recursive: [List<u8>],
-  take boot_text: List<u8>? = none,
+  take boot_texts: List<List<u8>> = [],
   take prefixes: List<List<u8>> = [],
 ) -> Trace {
   claim result.events.is_empty() and result.line_count == 0 and result.skipped.count == 0
-  claim result.past.is_empty() and result.boot_text == boot_text
+  claim result.past.is_empty() and result.boot_texts == boot_texts
   claim result.locks.prefixes == prefixes
   claim every name: List<u8> { result.recursive.has(name) == recursive.has(name) }
 
-  Trace { locks: Locks.new(prefixes), recursive: Set.of(recursive), boot_text }
+  Trace { locks: Locks.new(prefixes), recursive: Set.of(recursive), boot_texts }
 }
 
 fn cite(number: Int, line: [u8]) -> Citation { Citation { number, text: line.trim().utf8_lossy() } }
@@ -117,7 +117,7 @@ spec fn Trace.has_added(self, earlier: [Entry], event: Event, line: [u8]) -> Boo
 }
 
 pub fn Trace.add_line(edit self, line: [u8]) {
-  spec is_mark = (old @boot_text) is some(text) and line.contains(text)
+  spec is_mark = any text in old @boot_texts { line.contains(text) }
   spec parsed = log.parse(log.without_strays(line))
 
   // Every line is counted. A mark ends the boot, and any other line becomes an event just if it's
@@ -132,14 +132,14 @@ pub fn Trace.add_line(edit self, line: [u8]) {
   }
 
   claim @tasks.extends(old @tasks) and @locks.extends(old @locks)
-  claim identical(@recursive, old @recursive) and @boot_text == old @boot_text
+  claim identical(@recursive, old @recursive) and @boot_texts == old @boot_texts
 
   // A line that's neither an event nor a comment is counted as skipped.
   claim @skipped.count
     == old @skipped.count + Int(parsed is :other or (is_mark and parsed is :event(_)))
 
   @line_count += 1
-  is_new_boot = @boot_text is some(text) and line.contains(text)
+  is_new_boot = @boot_texts.any(text => line.contains(text))
   if is_new_boot { @reboot() }
   legible = if log.is_plain(line) { line } else { log.without_strays(line)[..] }
   match log.parse(legible) {

@@ -53,13 +53,13 @@ test "skipped lines and releases of unheld locks are counted" {
 
 test "nothing stays held across a boot, and the boots' arrows are pooled" {
   lines = "t take a; t take b; up; t take c; up; u take a; u take b"
-  expect replay(lines, boot: "up").summary() == "a>b x2 [2]"
+  expect replay(lines, boot: ["up"]).summary() == "a>b x2 [2]"
   expect replay(lines).summary() == "a>b x2 [2], a>c x1 [4], b>c x1 [4]"
 }
 
 test "a marking line is never an event, and is skipped unless it's a comment or blank" {
   for (line, skipped) in [("\tup", 1), ("t take b\tup", 1), ("# a\tb", 0), (" \t", 0)] {
-    trace = replay("t take a; {line}; t take c", boot: "\t")
+    trace = replay("t take a; {line}; t take c", boot: ["\t"])
     expect trace.summary() == "" and trace.event_count == 2 and trace.skipped.count == skipped
   }
 }
