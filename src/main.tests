@@ -1118,9 +1118,48 @@ test "an occurrence doesn't quote a line twice" with scenarios {
   })
 }
 
+test "--class takes a class's name, as --hide and --recursive do" with scenarios {
+  with_tool(() => {
+    input = """
+      shell take inode12
+      shell take buf3
+      shell release buf3
+      shell release inode12
+      flush take buf8
+      flush take inode40
+
+      """
+    expected = """
+      1 dangerous circle, 0 protected
+      6 events, 2 tasks, 4 locks, 2 arrows
+      Classes: inode* (2 locks), buf* (2 locks)
+
+      Locks, outermost first
+        1: inode*
+        2: buf*
+
+      Circle 1, dangerous: inode* → buf* → inode*
+        No one exclusive lock is known to cover every occurrence of these arrows.
+        inode* → buf*, seen 1 time, first in task shell
+          1: shell take inode12
+          2: shell take buf3
+        buf* → inode*, seen 1 time, first in task flush
+          5: flush take buf8
+          6: flush take inode40
+
+      Arrows
+        inode* → buf*: line 2, held since line 1, seen 1 time
+        buf* → inode*: line 6, held since line 5, seen 1 time
+
+      """
+    options = "--text --class 'inode*' --class 'buf*' --class inode"
+    expect run_command(options, input: input) == CommandResult { stdout: expected }
+  })
+}
+
 test "an empty --class prefix is a bad option" with scenarios {
   with_tool(() => {
-    expect run_command(each("log --class ''", "log --class a --class="))
+    expect run_command(each("log --class ''", "log --class a --class=", "log --text --class '*'"))
       == CommandResult { exit_code: 2, stderr: "lockpic: --class: can't be empty (see --help)\n" }
   })
 }
