@@ -1157,6 +1157,27 @@ test "--class takes a class's name, as --hide and --recursive do" with scenarios
   })
 }
 
+type PrefixChar = letter | star
+
+test "the name that a report gives a class means that class to every option" (
+  rest: List<PrefixChar>,
+  first: PrefixChar,
+) with scenarios {
+  with_tool(() => {
+    stem = ([first] + rest).map(char => if char is :star { "*" } else { "i" }).join("")
+    input = "t take {stem}1\nt take {stem}1\nt take x\nt take {stem}2\n"
+    given = if stem == "*" { "**" } else { stem[..] }
+    report = run_command("--text --class '{given}'", input: input).stdout
+    [_, name, "(2", "locks)"] = report.lines()[2].words().list() else panic("it has both locks")
+
+    for also in ["", "--hide '{name}'", "--recursive '{name}'"] {
+      result = run_command("--text --class '{name}' {also}", input: input)
+      expect result == run_command("--text --class '{given}' {also}", input: input)
+      expect (result.stdout == report) == also.is_empty()
+    }
+  })
+}
+
 test "an empty --class prefix is a bad option" with scenarios {
   with_tool(() => {
     expect run_command(each("log --class ''", "log --class a --class=", "log --text --class '*'"))
