@@ -73,7 +73,8 @@
   before the first mark. If no line has any of the texts, the first warning says so.
 - A lock whose name starts with a `--class` PREFIX, byte for byte, is in the class `PREFIX*`, and
   the longest PREFIX wins. A lock whose whole name is a PREFIX is in no class. An empty PREFIX is a
-  bad option, and one that starts with a dash is written `--class=-x`, as for `--recursive`.
+  bad option. All of that goes by what's left once a final `*` is dropped, so `*` is empty too. A
+  PREFIX that starts with a dash is written `--class=-x`, as for `--recursive`.
 - Under the totals, each class is given once, in the order of the options, with its number of locks,
   even if that's 0. Holding, releasing, doubts and the total of locks go lock by lock.
 - `--recursive 'PREFIX*'` names each lock of that class, and so none that a longer PREFIX won. A

@@ -110,6 +110,7 @@ Those four locks make no circle, so only `--class` finds the bug:
 A circle of classes may be one that no actual locks can close. If `flush` only ever takes inodes
 that nobody holds around a buffer, the kernel is safe, but the circle is still shown.
 
+- One final `*` is dropped from a PREFIX, so `--class 'inode*'` is the same as `--class inode`.
 - The longest PREFIX wins, and a lock whose whole name is a PREFIX is in no class. So
   `--class proc --class proc_table` keeps `proc_table` apart.
 - An arrow between two locks of one class keeps their names, so taking `inode2` under `inode1` is no

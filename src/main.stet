@@ -19,17 +19,22 @@ claim never uses files except [files.read, io.save_or_print]
 
 type NonEmpty = Text where not it.is_empty(), "can't be empty"
 
+// A class may be given by its name, which is its prefix and a star.
+fn class_prefix(given: Str) -> Str { given.trim_suffix("*") }
+
+type ClassOption = Text where not class_prefix(it).is_empty(), "can't be empty"
+
 // Draws the order in which a kernel's tasks take their locks, and the circles in that order.
 data Options {
-  log: cli.FileOrDash?,     // lines of `TASK take|release LOCK` (default: standard input)
-  out: cli.File?,           // save to FILE (default: standard output)
-  text: Bool,               // write a text report, and not an SVG picture
-  max_length: Length = 4,   // look for circles of up to N locks
-  enlarge: Size = 100,      // show the log lines of the worst N circles
-  recursive: List<Text>,    // a lock or class that its holder may take again
-  boot: List<cli.AnyText>,  // a line that contains TEXT marks a new boot
-  class: List<NonEmpty>,    // group the locks that start with PREFIX into the class PREFIX*
-  hide: List<NonEmpty>,     // leave out a lock or class and its arrows, but not its circles
+  log: cli.FileOrDash?,      // lines of `TASK take|release LOCK` (default: standard input)
+  out: cli.File?,            // save to FILE (default: standard output)
+  text: Bool,                // write a text report, and not an SVG picture
+  max_length: Length = 4,    // look for circles of up to N locks
+  enlarge: Size = 100,       // show the log lines of the worst N circles
+  recursive: List<Text>,     // a lock or class that its holder may take again
+  boot: List<cli.AnyText>,   // a line that contains TEXT marks a new boot
+  class: List<ClassOption>,  // group the locks that start with PREFIX into the class PREFIX*
+  hide: List<NonEmpty>,      // leave out a lock or class and its arrows, but not its circles
 } where boot.all(given => given.text() != ""), "--boot can't be empty"
 
 Options is cli.Cli {
@@ -85,7 +90,7 @@ fn open_log(log: Path?, out: Path?) -> io.Reader {
 fn replay(take reader: io.Reader, options: Options) -> Trace {
   recursive = options.recursive.map(name => system.raw_name_bytes(name))
   boot_texts = options.boot.map(given => system.raw_name_bytes(given.text()))
-  prefixes = options.class.map(prefix => system.raw_name_bytes(prefix))
+  prefixes = options.class.map(given => system.raw_name_bytes(class_prefix(given)))
   var replayed = Trace.new(recursive, boot_texts, prefixes)
   var lines = streams.LineReader.new(system.no_limit)
   while lines.next(() => reader.next()) {

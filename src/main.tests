@@ -1178,6 +1178,14 @@ test "the name that a report gives a class means that class to every option" (
   })
 }
 
+test "only one final star is dropped from a prefix" with scenarios {
+  with_tool(() => {
+    input = "t take a\nt take a1\nt take a*1\nt take a*2\nt take *b\n"
+    expect run_command("--text --class 'a*' --class 'a**' --class '**'", input: input).stdout
+      .contains("\nClasses: a* (1 lock), a** (2 locks), ** (1 lock)\n")
+  })
+}
+
 test "an empty --class prefix is a bad option" with scenarios {
   with_tool(() => {
     expect run_command(each("log --class ''", "log --class a --class=", "log --text --class '*'"))
@@ -1198,7 +1206,8 @@ test "a prefix may be any bytes of a name" (odd: List<u8>) with scenarios {
     kept = without_strays(odd.filter(byte => not byte.is_space()))
     prefix = concat([[each(u8('x'), '-', 0xff)], kept])
     input = concat(["t take ", prefix, "1\nt take ", prefix, "\nt take ", prefix, "2\n"])
-    options = shlex.join(["--text", "--class={system.decode_file_name(prefix)}"])
+    star = if prefix.ends_with("*") { "*" } else { each("", "*") }
+    options = shlex.join(["--text", "--class={system.decode_file_name(prefix)}{star}"])
     lines = run_command(options, input: input).stdout.lines()
     expect lines[0] == "1 dangerous circle, 0 protected" and lines[2].ends_with("* (2 locks)")
   })
