@@ -12,6 +12,7 @@ import ./svg { Drawing, LockSize, Point }
 
 const rank_gutter = 104.0
 const loop_reach = 30.0
+pub const max_arrows = 10_000  // This many take a few seconds to lay out, and add about 4 MB.
 
 // The arrows that make up the hierarchy, those of the enlarged circles, and those that close a
 // circle that was too long to search. A class is one box, so none that's inside a class is drawn.
@@ -248,6 +249,8 @@ pub fn lock_roles(study: Study) -> List<Role> {
 
 // Draws these locks and the arrows among them. The drawing is at least `min_width` wide.
 pub fn draw(study: Study, locks: [Lock], arrows: [Ends], min_width: F64) -> Drawing {
+  proved require arrows.size <= max_arrows
+
   plan = Plan.new(study, locks, arrows)
   packed = layout.arrange(plan.slots, plan.links)
   right_edges = List.filled_by(packed.size, slot => packed[slot] + plan.slots[slot].width / 2.0)
