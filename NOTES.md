@@ -113,6 +113,8 @@
   short circle, unless it's on an enlarged circle. It says how many it left out.
 - The hierarchy's arrows pass at most 20,000 ranks in all. Those of enlarged circles get that room
   first, and then the shortest. If any don't fit, it says so, and how many arrows aren't drawn.
+- Of those that fit, the hierarchy draws the first 10,000, in that order. If that leaves any out, it
+  gives that as the reason, with how many arrows aren't drawn in all, and suggests `--class`.
 - Circles are listed dangerous first. Within a verdict, a circle comes later if one extra arrow cuts
   a shorter one from it that's as bad and has two or more locks. Otherwise the shortest come first.
   So a → b → c → d → a keeps its place beside b → d → b, as does any circle beside a → a.

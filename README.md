@@ -59,6 +59,10 @@ twice the locks make sixteen times as many. For such a tangle, use `--max-length
 It's also slow if tasks hold a hundred locks at once, and a different hundred each time: 200,000
 such lines take 11 seconds. And every lock gets a box, so with tens of thousands, use `--text`.
 
+The hierarchy draws at most 10,000 arrows: those of the enlarged circles, and then the shortest. It
+says how many it left out, and `--text` lists them all. A picture of that many is very wide, so
+group the locks with `--class`.
+
 ## Several boots
 If the log goes on after a reset, give `--boot` some text that the kernel prints only as it starts.
 Otherwise the locks that were held at the freeze stay held, which can invent a circle, or make a

@@ -32,20 +32,38 @@ pub fn arrows_to_draw(study: Study) -> List<Ends> {
     .filter(ends => not study.trace.locks.is_inside(ends) and not study.hidden.has_arrow(ends))
 }
 
+pub type ArrowCount = Int where 0 <= it <= max_arrows
+
+// Why some arrows didn't fit. If there were too many, others may have been too long as well.
+pub type Crowding = too_long | too_many
+
+pub data Fit { arrows: List<Ends>, crowding: Crowding? }
+
 // An arrow has slots in each rank that it passes, so thousands of tangled locks would need
-// millions. This keeps the arrows that pass `max_passed` ranks in all, or fewer: first those of the
-// enlarged circles, and then the shortest.
-pub fn arrows_that_fit(study: Study, arrows: [Ends], max_passed: Size) -> List<Ends> {
+// millions. This keeps at most `max_count` arrows, which pass at most `max_passed` ranks in all:
+// first those of the enlarged circles, and then the shortest. They stay in their order.
+pub fn arrows_that_fit(study: Study, arrows: [Ends], max_passed: Size, max_count: Size) -> Fit {
+  claim result.arrows.size <= max_count
+
   enlarged = Set.of(study.findings.worst.flat_map(circle => copy circle.arrows))
-  var kept = Set<Ends>(), room = max_passed
-  for ends in arrows.sorted_by(ends => (not enlarged.has(ends), ranks_passed(study, ends))) {
-    passed = ranks_passed(study, ends)
-    if passed > room { continue }
-    room -= passed
-    kept.add(ends)
+  by_priority = List
+    .filled_by(arrows.size, at => at)
+    .sorted_by(at => (not enlarged.has(arrows[at]), ranks_passed(study, arrows[at])))
+  var kept = List<Int>(), room = max_passed, crowding: Crowding? = none
+  for at in by_priority {
+    passed = ranks_passed(study, arrows[at])
+    if passed > room {
+      crowding = :too_long
+    } else if kept.size == max_count {
+      crowding = :too_many
+      break
+    } else {
+      room -= passed
+      kept.push(at)
+    }
   }
 
-  arrows.filter(ends => kept.has(ends))
+  Fit { arrows: kept.sorted().map(at => arrows[at]), crowding }
 }
 
 fn ranks_passed(study: Study, ends: Ends) -> Size {

@@ -19,10 +19,28 @@ test "room goes to an enlarged circle first, and then to the shortest arrows" {
   study = Study.new(replay(nested(["a b", "b c", "c d", "x d", "y c", "p q r s", "s p"])), 2, 9)
   wanted = arrows_to_draw(study)
   for (max_passed, expected) in [(7, ""), (5, "xd"), (4, "xd yc"), (1, "ps sp xd")] {
-    kept = arrows_that_fit(study, wanted, max_passed)
+    kept = arrows_that_fit(study, wanted, max_passed, max_arrows).arrows
     missing = wanted.filter(ends => not kept.has(ends))
     expect missing.map(((from, to)) => study.name(from) + study.name(to)).sorted().join(" ")
       == expected
+  }
+}
+
+test "so it does when there are too many, and an arrow that's too long takes no other's place" {
+  study = Study.new(replay(nested(["x c", "a b", "b c", "p q r s", "s p", "z z"])), 2, 9)
+  cases: List<(Size, Size, Text, Crowding?)> = [
+    (9, 9, "ab bc pq ps qr rs sp xc zz", none),
+    (9, 8, "ab bc pq ps qr rs sp zz", :too_many),
+    (9, 3, "ps sp zz", :too_many),
+    (4, 8, "ab bc pq ps qr rs sp zz", :too_long),
+    (0, 6, "ab bc pq qr rs zz", :too_long),
+    (0, 1, "zz", :too_many),
+  ]
+
+  for (max_passed, max_count, expected, crowding) in cases {
+    fit = arrows_that_fit(study, arrows_to_draw(study), max_passed, max_count)
+    names = fit.arrows.map(((from, to)) => study.name(from) + study.name(to))
+    expect names.sorted().join(" ") == expected and fit.crowding == crowding
   }
 }
 

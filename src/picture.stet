@@ -3,7 +3,7 @@ import ./cards
 import ./arrows { Ends }
 import ./findings { Role }
 import ./held { Lock }
-import ./hierarchy
+import ./hierarchy { ArrowCount, Fit }
 import ./study { Study, counted }
 import ./svg { Drawing, LockSize, Point }
 
@@ -79,10 +79,15 @@ fn add_lone_locks(edit body: Drawing, study: Study, locks: [Lock]) {
   body.height += pitch
 }
 
-fn describe_omitted(study: Study, omitted: [Ends], is_crowded: Bool) -> Text {
+fn describe_omitted(study: Study, omitted: [Ends], fit: Fit) -> Text {
   // A chain that implies an arrow may have lost one of its own.
-  if is_crowded {
-    return "{counted(omitted.size, "arrow")}, since there's no room for all of the long ones"
+  if fit.crowding is some(crowding) {
+    reason = match crowding {
+      :too_long => "no room for all of the long ones"
+      :too_many => "only room for {fit.arrows.size.with_commas()}"
+    }
+
+    return "{counted(omitted.size, "arrow")}, since there's {reason}"
   }
 
   closing = omitted.count(ends => not hierarchy.points_down(study, ends))
@@ -91,35 +96,35 @@ fn describe_omitted(study: Study, omitted: [Ends], is_crowded: Bool) -> Text {
   "{implied}, and {closing.with_commas()} on circles that aren't enlarged"
 }
 
-fn add_omissions(edit body: Drawing, study: Study, drawn: [Ends], is_crowded: Bool) {
-  is_drawn = Set.of(drawn)
+fn add_omissions(edit body: Drawing, study: Study, fit: Fit) {
+  is_drawn = Set.of(fit.arrows)
   omitted = study.shown_arrows().filter(ends => not is_drawn.has(ends))
   if omitted.is_empty() { return }
 
   others = omitted.filter(ends => not study.trace.locks.is_inside(ends))
   inside = omitted.size - others.size
   var parts = List<Text>()
-  if not others.is_empty() { parts.push(describe_omitted(study, others, is_crowded)) }
+  if not others.is_empty() { parts.push(describe_omitted(study, others, fit)) }
   if inside > 0 { parts.push("{counted(inside, "arrow")} inside a class") }
-  sentence = "Not drawn: {parts.join("; ")}. --text lists every arrow."
+  var sentence = "Not drawn: {parts.join("; ")}. --text lists every arrow."
+  if fit.crowding == :too_many { sentence += " Use --class to group similar locks." }
   body.height += 10.0
   body.add_prose("quiet", 0.0, body.width, sentence)
 }
 
 // The panel with the hierarchy in it. It's at least `min_width` wide.
-fn draw_order(study: Study, min_width: F64, max_passed: Size) -> Drawing {
+fn draw_order(study: Study, min_width: F64, max_passed: Size, max_count: ArrowCount) -> Drawing {
   (nested, lone) = study.nested_and_lone()
-  wanted = hierarchy.arrows_to_draw(study)
-  drawn = hierarchy.arrows_that_fit(study, wanted, max_passed)
+  fit = hierarchy.arrows_that_fit(study, hierarchy.arrows_to_draw(study), max_passed, max_count)
   var body = Drawing { width: min_width - 2.0 * padding, height: 48.0 }
   body.add(svg.text("heading", 0.0, 30.0, "Order of acquisition"))
   body.add_prose("quiet", 0.0, body.width, key)
   add_legend(edit body, study)
 
-  ranks = hierarchy.draw(study, nested, drawn, body.width)
+  ranks = hierarchy.draw(study, nested, fit.arrows, body.width)
   body.place(ranks, 0.0, body.height)
   body.height += ranks.height
-  add_omissions(edit body, study, drawn, is_crowded: drawn.size < wanted.size)
+  add_omissions(edit body, study, fit)
   add_lone_locks(edit body, study, lone)
 
   var panel = Drawing {
@@ -132,13 +137,17 @@ fn draw_order(study: Study, min_width: F64, max_passed: Size) -> Drawing {
   panel
 }
 
-pub fn draw(study: Study, max_passed: Size = usual_max_passed) -> Text {
+pub fn draw(
+  study: Study,
+  max_passed: Size = usual_max_passed,
+  max_count: ArrowCount = hierarchy.max_arrows,
+) -> Text {
   circles = cards.draw(study, usual_width)
   var page = Drawing { width: max(usual_width, circles.width) }
   add_header(edit page, study)
   add_caveats(edit page, study.caveats())
 
-  order = draw_order(study, page.width, max_passed)
+  order = draw_order(study, page.width, max_passed, max_count)
   page.place(order, 0.0, page.height + 16.0)
   page.height += 16.0 + order.height
   page.place(circles, 0.0, page.height)

@@ -392,3 +392,40 @@ test "a hierarchy with no room for its long arrows says how many are missing, an
 
   expect crowded >= 5
 }
+
+test "so does one with too many arrows, which keeps the most needed and suggests --class" {
+  max_count: ArrowCount = each(0, 3, 7)
+  var crowded = 0
+  for seed in 0..40 {
+    steps = model.damaged_log(u64(seed))
+    study = Study.new(replay_boots([steps], []), 3, 2)
+    whole = viewer.panels(draw(study))[1]
+    expect not whole.texts.join(" ").contains("--class")
+    if whole.arrows().size <= max_count {
+      expect draw(study, max_count: max_count) == draw(study)
+      continue
+    }
+
+    crowded += 1
+    slow = Model.new([steps], [], 3)
+    panels = viewer.panels(draw(study, max_count: max_count))
+    check_header(panels[0], slow, 3, 2)
+    check_hierarchy(panels[1], slow)
+    check_cards(panels[2..], slow, 2)
+
+    enlarged = panels[2..].flat_map(card => card.arrows().map(ends_of))
+    order = Map.of(
+      whole.arrows(),
+      arrow => (ends_of(arrow), (not enlarged.has(ends_of(arrow)), rows_passed(whole, arrow))),
+    )
+    expect panels[1].arrows().map(arrow => order[ends_of(arrow)]).sorted()
+      == order.values().sorted()[..max_count]
+
+    left_out = (slow.arrows().size - max_count).with_noun("arrow", "arrows")
+    expect panels[1].texts.join(" ").contains(
+      "Not drawn: {left_out}, since there's only room for {max_count}. --text lists every arrow. Use --class "
+    )
+  }
+
+  expect crowded >= 5
+}

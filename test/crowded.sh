@@ -11,7 +11,7 @@ check() {
   [ "$(grep -c '^<g><title>.* → ' picture.svg)" = 10000 ]
 
   listed=$("$PROGRAM" log --text | grep -c ', held since line ')
-  tr -d , < picture.svg | grep -q "Not drawn: $((listed - 10000)) arrows .* --class "
+  tr -d , < picture.svg | grep -q "Not drawn: $((listed - 10000)) arrows\? since .* --class "
 }
 
 roll='function roll(n) { s = (s * 16807 + 1) % 2147483647; return s % n }'
@@ -22,3 +22,14 @@ awk "$roll"' BEGIN { for (n = 0; n < 1000000; n++) {
   print "t take" i "\nt take" b "\nt release" b "\nt release" i
 } }' > log
 check 2000
+
+# Three ranks, where some arrows are implied by others.
+awk "$roll"' BEGIN { for (n = 0; n < 100000; n++) {
+  d = " dir" roll(700); i = " inode" roll(700); b = " buf" roll(600)
+  print "t take" d "\nt take" i "\nt take" b "\nt release" b "\nt release" i "\nt release" d
+} }' > log
+check 2000
+
+# One arrow too many.
+awk 'BEGIN { print "t take big"; for (n = 0; n < 10001; n++) print "t take " n "\nt release " n }' > log
+check 10002
