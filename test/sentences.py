@@ -2,9 +2,12 @@
 """Measures the built program's pictures in Chromium. Each row of a sentence has to lie inside its
 card, the box of warnings or the picture."""
 import html
+import itertools
 import os
 import pathlib
+import random
 import shutil
+import string
 import subprocess
 import sys
 
@@ -47,12 +50,38 @@ def near_miss(g, a, b, task):
     return lines + [f"t release {a}", f"t release {b}", f"{task} take {a}", f"{task} take {b}"]
 
 
+def wordy_picture(name):
+    """A picture with names in every kind of sentence. `name()` gives a new one at each call."""
+    g, a, b, task, doubted, prefix = (name() for _ in range(6))
+    lines = near_miss(g, a, b, task)
+    for outer in [name(), doubted, prefix + "1"]:
+        first, second = name(), name()
+        for path in [(outer, first, second), (outer, second, first)]:
+            lines += [f"u {verb} {lock}" for verb in ["take", "release"] for lock in path]
+    lines += [f"{task} take {doubted}", f"{task} take {doubted}"]
+    options = [f"--class={each}*" for each in [prefix] + [name() for _ in range(5)]]
+    return draw(lines, options + [f"--hide={name()}" for _ in range(6)])
+
+
+def namer(letters, longest):
+    count = itertools.count()
+    return lambda: f"{next(count)}_" + "".join(rng.choices(letters, k=rng.randint(1, longest)))
+
+
 if not shutil.which("chromium"):
     pathlib.Path(os.environ["SKIP_FILE"]).write_text("Chromium isn't installed.")
     sys.exit()
 
 names = ["MEMORY_MAPPER", "GLOBAL_FRAME_ALLOCATOR", "KERNEL_MEMORY_MANAGER", "worker12"]
 pictures = [draw(near_miss(*names))]
+
+# Names of one letter show that letter's width, and the longest need several rows. The letters
+# outside ASCII are the widest of their kinds, and a control character is shown as a sign.
+rng = random.Random(1)
+for letter in string.ascii_letters + string.digits + string.punctuation + "ŒЉѼǄ‱→锁😀\x01":
+    pictures.append(wordy_picture(namer(letter, 200)))
+for letters in [string.ascii_uppercase + "_", string.ascii_lowercase + "_", "Wi", "ЖШЩЮ"]:
+    pictures += [wordy_picture(namer(letters, longest)) for longest in range(10, 60, 5)]
 
 outside = rows_outside(pictures)
 assert not outside, f"{len(outside)} rows stick out, such as {outside[:3]}"
