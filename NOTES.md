@@ -121,6 +121,8 @@
 - An arrow has the color of the worst short circle that it's on, or amber if it's only on longer
   ones. If longer circles exist or might, the headline gives the length that was searched.
 - A name that's wider than 24 columns loses its middle in a box, but not in the quoted lines.
+- A sentence is wrapped to stay inside its card, its box of warnings or the picture, in Arial or a
+  font of the same widths. A word is only cut if it needs a row to itself.
 - With `-o`, the headline is also printed on standard error.
 - If the log comes through a pipe, named or not, `-o` only replaces an empty file, an SVG or an
   earlier report, since any other file may be where the log came from.

@@ -18,6 +18,14 @@ test "a protected circle is fenced in by its protector" {
   expect not file.contains("Circle 2")
 }
 
+test "a caption in capitals is wrapped, and keeps its task" {
+  (g, a, b) = ("MEMORY_MAPPER", "GLOBAL_FRAME_ALLOCATOR", "KERNEL_MEMORY_MANAGER")
+  file =
+    picture_of(nested(["{g} {b} {a}", "{g} {a} {b}"]) + "; worker12 take {a}; worker12 take {b}")
+  texts = viewer.panels(file)[2].texts.filter(text => text.to_int() is none)
+  expect texts.last_items(2) == ["{a} → {b}, without", "{g}, in task worker12"]
+}
+
 test "the caveats are on the picture" {
   expect picture_of("booting; t take a").contains("Skipped 1 line with no lock event")
 }

@@ -44,11 +44,35 @@ pub fn printable(text: Str) -> Text { printf.replace_control_chars(text.replace(
 
 fn columns(text: Str) -> F64 { F64(unicode.display_width(text)) }
 
-// Cuts a log line into rows that fit the width, and keeps all of its spaces.
-pub fn code_rows(text: Str, width: F64) -> List<Text> {
+fn code_width(text: Str) -> F64 { columns(text) * code_column }
+
+// The most room that a character of a sentence takes, which is in bold. Beyond Latin, Greek and
+// Cyrillic it may come from any font, so it gets room for the widest. test/sentences.py measures
+// these in a browser.
+table max_char_width(char: Char) -> F64 {
+  'f' or 'i' or 'j' or 'l' or 'r' or 't'       => 5.5
+  ',' or '.'                                   => 5.5
+  'M' or 'W' or 'm' or '%' or '@' or '→'       => 14.3
+  'A'..='Z' or 'w' or '&'                      => 11.4
+  'b' or 'd' or 'g' or 'h' or 'n'..='q' or 'u' => 8.6
+  '+' or '<'..='?' or '^' or '~'               => 8.6
+  ' '..='~'                                    => 7.8
+  '\u{a0}'..='\u{17f}' or '\u{370}'..='\u{52f}' => 16.6
+  '\u{fffd}'                                   => 14.4
+  else                                         => 25.0
+}
+
+// A word gets at least the room of a fixed width, which leaves some slack for another font.
+fn prose_width(word: Str) -> F64 {
+  var width = 0.0
+  for char in word.chars { width += max_char_width(char) }
+  max(width, code_width(word))
+}
+
+fn cut_into_rows(text: Str, width: F64, measure: fn(Str) -> F64) -> List<Text> {
   var rows: List<Text> = [""], used = 0.0
-  for grapheme in unicode.graphemes(printable(text)) {
-    needed = columns(grapheme) * code_column
+  for grapheme in unicode.graphemes(text) {
+    needed = measure(grapheme)
     if used + needed > width {
       rows.push("")
       used = 0.0
@@ -61,10 +85,19 @@ pub fn code_rows(text: Str, width: F64) -> List<Text> {
   rows
 }
 
+// Cuts a log line into rows that fit the width, and keeps all of its spaces.
+pub fn code_rows(text: Str, width: F64) -> List<Text> {
+  cut_into_rows(printable(text), width, code_width)
+}
+
 // Wraps a sentence at its spaces, and inside any word that's too long for a row.
 pub fn prose_rows(text: Str, width: F64) -> List<Text> {
-  rows = wrapping.at_spaces(printable(text), width, word => columns(word) * code_column)
-  rows.flat_map(row => code_rows(row, width))
+  var rows = List<Text>()
+  for row in wrapping.at_spaces(printable(text), width, prose_width) {
+    if row.has(' ') { rows.push(row) } else { rows.append(cut_into_rows(row, width, prose_width)) }
+  }
+
+  rows
 }
 
 // `y` is the middle of the row of text.
