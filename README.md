@@ -52,9 +52,10 @@ semicolons, and one ASCII letter, as in a color code. Other garbling isn't mende
 circle with no warning: if two lines run together as `u take b[1] v take c`, that's one take of a
 lock called `b[1]`.
 
-A log is read as a stream: 19 million lines take about 2 seconds and 13 MB. Circles cost more. A
-hundred locks that are taken in every order make 24 million of them, which take 15 seconds, and
-twice the locks make sixteen times as many. For such a tangle, use `--max-length 3`.
+A log is read as a stream: 19 million lines take about 2 seconds and 13 MB, or four times as long if
+they're all in color. Circles cost more. A hundred locks that are taken in every order make 24
+million of them, which take 15 seconds, and twice the locks make sixteen times as many. For such a
+tangle, use `--max-length 3`.
 
 It's also slow if tasks hold a hundred locks at once, and a different hundred each time: 200,000
 such lines take 11 seconds. And every lock gets a box, so with tens of thousands, use `--text`.
@@ -185,11 +186,14 @@ Proved, for any log, going by what src/history.stet says its events mean:
 - `--hide` picks exactly the boxes that it names, and the arrows that touch them. Leaving those out
   of the picture and the report is only tested. It changes nothing that an arrow cites or counts,
   and every short circle is still counted under its true verdict.
+- The hierarchy is never given more than 10,000 arrows to draw. Which ones, and that it gets as many
+  as fit, is only tested.
 - No file is written but the output. If the log is named on the command line, the output isn't that
   same file when the run starts. A log that's moved there during the run would be replaced.
 
-The proofs don't cover how the options are read, how a line is split into a task, a verb and a lock,
-or anything that's drawn or printed. Nor do they show that a run finishes, is quick or never panics.
+The proofs don't cover how the options are read, which of a line's bytes are ignored, how it's split
+into a task, a verb and a lock, or anything that's drawn or printed. Nor do they show that a run
+finishes, is quick or never panics.
 
 Checked on every run: the search leaves out the arrows that a library says are on no circle. If that
 could lose a circle, the program panics.
@@ -205,6 +209,14 @@ Only tested, on generated logs and against a slow model that shares no code with
   quotes the lock that was held longest, and when a lock's class is said to keep it from protecting.
 - That the hierarchy and the report leave out just what's hidden, how many arrows each name hid, and
   that the report's totals, warnings, circles and other arrows read the same as without `--hide`.
+
+Only tested, on generated input, by comparing two runs: that NULs, byte-order marks and escape codes
+change nothing in a report but its quotes, that every `--boot` text counts, in any order, and that
+a class's name means that class to each option.
+
+Only tested, by measuring pictures in Chromium where that's installed: that each sentence stays
+inside its card, its box or the picture, whatever letters the names have. That's in Liberation Sans,
+which has Arial's widths.
 
 Only tested, on examples: reading and parsing the lines, the options, the text report, the warnings
 about skipped and unfinished lines and a missing `--boot` text, the order among circles with the
