@@ -31,5 +31,8 @@ awk "$roll"' BEGIN { for (n = 0; n < 100000; n++) {
 check 2000
 
 # One arrow too many.
-awk 'BEGIN { print "t take big"; for (n = 0; n < 10001; n++) print "t take " n "\nt release " n }' > log
+awk 'BEGIN {
+  print "t take big"
+  for (n = 0; n < 10001; n++) print "t take " n "\nt release " n
+}' > log
 check 10002

@@ -78,7 +78,8 @@ pictures = [draw(near_miss(*names))]
 # Names of one letter show that letter's width, and the longest need several rows. The letters
 # outside ASCII are the widest of their kinds, and a control character is shown as a sign.
 rng = random.Random(1)
-for letter in string.ascii_letters + string.digits + string.punctuation + "ŒЉѼǄ‱→锁😀\x01":
+visible_ascii = string.ascii_letters + string.digits + string.punctuation
+for letter in visible_ascii + "ŒЉѼǄ‱→锁😀\x01":
     pictures.append(wordy_picture(namer(letter, 200)))
 for letters in [string.ascii_uppercase + "_", string.ascii_lowercase + "_", "Wi", "ЖШЩЮ"]:
     pictures += [wordy_picture(namer(letters, longest)) for longest in range(10, 60, 5)]
