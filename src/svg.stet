@@ -2,7 +2,6 @@
 import markup
 import printf
 import unicode
-import unicode/wrapping
 import ./findings { Role }
 
 pub data Point { x: F64, y: F64 }
@@ -51,22 +50,22 @@ fn code_width(text: Str) -> F64 { columns(text) * code_column }
 // these in a browser.
 table max_char_width(char: Char) -> F64 {
   'f' or 'i' or 'j' or 'l' or 'r' or 't'       => 5.5
-  ',' or '.'                                   => 5.5
+  ' ' or ',' or '.'                            => 5.5
   'M' or 'W' or 'm' or '%' or '@' or '→'       => 14.3
   'A'..='Z' or 'w' or '&'                      => 11.4
   'b' or 'd' or 'g' or 'h' or 'n'..='q' or 'u' => 8.6
   '+' or '<'..='?' or '^' or '~'               => 8.6
-  ' '..='~'                                    => 7.8
+  '!'..='~'                                    => 7.8
   '\u{a0}'..='\u{17f}' or '\u{370}'..='\u{52f}' => 16.6
   '\u{fffd}'                                   => 14.4
   else                                         => 25.0
 }
 
-// A word gets at least the room of a fixed width, which leaves some slack for another font.
-fn prose_width(word: Str) -> F64 {
+// Text gets at least the room of a fixed width, which leaves some slack for another font.
+fn prose_width(text: Str) -> F64 {
   var width = 0.0
-  for char in word.chars { width += max_char_width(char) }
-  max(width, code_width(word))
+  for char in text.chars { width += max_char_width(char) }
+  max(width, code_width(text))
 }
 
 fn cut_into_rows(text: Str, width: F64, measure: fn(Str) -> F64) -> List<Text> {
@@ -93,8 +92,12 @@ pub fn code_rows(text: Str, width: F64) -> List<Text> {
 // Wraps a sentence at its spaces, and inside any word that's too long for a row.
 pub fn prose_rows(text: Str, width: F64) -> List<Text> {
   var rows = List<Text>()
-  for row in wrapping.at_spaces(printable(text), width, prose_width) {
-    if row.has(' ') { rows.push(row) } else { rows.append(cut_into_rows(row, width, prose_width)) }
+  for word in printable(text).words() {
+    if rows.last() is some(row) and prose_width("{row} {word}") <= width {
+      rows[rows.size - 1].add(" {word}")
+    } else {
+      rows.append(cut_into_rows(word, width, prose_width))
+    }
   }
 
   rows

@@ -9,6 +9,7 @@ test "a sentence wraps at spaces, and a long word is cut" {
 
 test "capitals need more room than small letters" {
   expect prose_rows("an an an", 9.0 * code_column) == ["an an an"]
+  expect prose_rows("how it is", 9.0 * code_column) == ["how it is"]
   expect prose_rows("AN AN AN", 9.0 * code_column) == ["AN AN", "AN"]
   expect prose_rows("WWWWWWWW", 9.0 * code_column) == ["WWWW", "WWWW"]
 }
