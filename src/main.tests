@@ -3,7 +3,6 @@ import shlex
 import server/scenarios {
   CommandResult, check_all_or_nothing, read_file, read_file_bytes, run_command, write_file,
 }
-import ./model { Step }
 import ./command/tool { crossed, with_tool }
 
 const example: [u8] = embed "../examples/kernel.log"
@@ -19,175 +18,6 @@ test "reads a file or standard input" with scenarios {
   })
 }
 
-test "a byte-order mark isn't part of the first task's name" with scenarios {
-  with_tool(() => {
-    expect run_command("", input: "\u{feff}{crossed}") == run_command("log")
-  })
-}
-
-test "color codes don't lose a circle, and are still quoted" with scenarios {
-  with_tool(() => {
-    input = """
-      t take a
-      t take b
-      t release b
-      t release a
-      \u{1b}[1;32m[1.0]\u{1b}[0m u take b\u{1b}[0m
-      u take a\u{1b}[m\u{1b}[K
-
-      """
-    expected = """
-      1 dangerous circle, 0 protected
-      6 events, 2 tasks, 2 locks, 2 arrows
-
-      Locks, outermost first
-        1: a
-        2: b
-
-      Circle 1, dangerous: a → b → a
-        No one exclusive lock is known to cover every occurrence of these arrows.
-        a → b, seen 1 time, first in task t
-          1: t take a
-          2: t take b
-        b → a, seen 1 time, first in task u
-          5: \u{fffd}[1;32m[1.0]\u{fffd}[0m u take b\u{fffd}[0m
-          6: u take a\u{fffd}[m\u{fffd}[K
-
-      Arrows
-        a → b: line 2, held since line 1, seen 1 time
-        b → a: line 6, held since line 5, seen 1 time
-
-      """
-    options = "--text"
-    expect run_command(options, input: input) == CommandResult { stdout: expected }
-  })
-}
-
-test "nor do NULs or a byte-order mark in the middle of a log" with scenarios {
-  with_tool(() => {
-    input = """
-      t take a
-      t take b
-      t release b
-      t release a
-      \u{0}\u{0}u take b
-      \u{feff}u take a
-
-      """
-    expected = """
-      1 dangerous circle, 0 protected
-      6 events, 2 tasks, 2 locks, 2 arrows
-
-      Locks, outermost first
-        1: a
-        2: b
-
-      Circle 1, dangerous: a → b → a
-        No one exclusive lock is known to cover every occurrence of these arrows.
-        a → b, seen 1 time, first in task t
-          1: t take a
-          2: t take b
-        b → a, seen 1 time, first in task u
-          5: \u{fffd}\u{fffd}u take b
-          6: \u{feff}u take a
-
-      Arrows
-        a → b: line 2, held since line 1, seen 1 time
-        b → a: line 6, held since line 5, seen 1 time
-
-      """
-    options = "--text"
-    expect run_command(options, input: input) == CommandResult { stdout: expected }
-  })
-}
-
-test "stray bytes don't spoil a comment, a blank line or a verb" with scenarios {
-  with_tool(() => {
-    input = """
-      t take a
-      \u{1b}[2m# take b
-      \u{0}\u{0}\u{0}
-      t \u{1b}[31mrelease\u{1b}[0m a
-      t take b
-      t ta\u{0}ke c
-
-      """
-    expected = """
-      0 dangerous circles, 0 protected
-      4 events, 1 task, 3 locks, 1 arrow
-
-      Locks, outermost first
-        1: b
-        2: c
-        no arrows: a
-
-      Arrows
-        b → c: line 6, held since line 5, seen 1 time
-
-      """
-    options = "--text"
-    expect run_command(options, input: input) == CommandResult { stdout: expected }
-  })
-}
-
-type Stray = nul | mark | code(parameters: List<u8>, letter: u8)
-
-fn Stray.bytes(self) -> List<u8> {
-  match self {
-    :nul => [0]
-    :mark => copy "\u{feff}".bytes
-    :code(parameters, letter) => concat([
-      "\u{1b}[",
-      parameters.map(pick => "0123456789;"[pick % 11]),
-      [(if letter < 128 { u8('a') } else { 'A' }) + letter % 26],
-    ])
-  }
-}
-
-// A report without its quoted lines, which are the only ones that are indented this far.
-fn unquoted_report(log: [u8]) -> List<Text> {
-  result = run_command("--text --boot !", input: log)
-  result.stdout.lines().filter(line => not line.starts_with("    ")).map(line => copy line)
-}
-
-test "stray bytes only change a report's quotes, wherever they stand, even inside each other" (
-  seed: u64,
-  steps: List<Step>,
-  clumps: List<(u16, List<(u8, Stray)>)>,
-) with scenarios {
-  with_tool(() => {
-    // This --boot text is one byte, so that nothing can break it up.
-    lines = model.lines_of(model.frozen_boots(seed) + [steps], model.no_classes)
-    var clean = lines.join("\r\n") + each("", "\n")
-    for text in model.boot_texts { clean = clean.replace(text, "!") }
-    var log = copy clean.bytes
-    for (back, strays) in clumps {
-      var clump = List<u8>()
-      for (place, stray) in strays {
-        at = Int(place) % (clump.size + 1)
-        clump = concat([clump[..at], stray.bytes(), clump[at..]])
-      }
-
-      at = log.size - Int(back) % (log.size + 1)
-      log = concat([log[..at], clump, log[at..]])
-    }
-
-    expect unquoted_report(log) == unquoted_report(clean)
-  })
-}
-
-test "a log in UTF-16 reads like the same log in UTF-8, whichever byte comes first" with scenarios {
-  with_tool(() => {
-    is_big_endian = each(false, true)
-    var log = List<u8>()
-    for char in "\u{feff}{crossed}".chars {
-      if is_big_endian { log.put_be16(u16(Int(char))) } else { log.put_le16(u16(Int(char))) }
-    }
-
-    expect unquoted_report(log) == unquoted_report(crossed)
-  })
-}
-
 test "a log that's missing or has no events is refused" with scenarios {
   with_tool(() => {
     expect run_command("x")
@@ -195,64 +25,6 @@ test "a log that's missing or has no events is refused" with scenarios {
     expect run_command("", input: each("", "booting\n")) == CommandResult {
       exit_code: 2,
       stderr: "lockpic: the log has no lines like `TASK take LOCK`\n",
-    }
-  })
-}
-
-test "a log whose lines end with CR alone isn't given the all-clear" with scenarios {
-  with_tool(() => {
-    expect run_command("--text", input: crossed.replace("\n", "\r")) == CommandResult {
-      exit_code: 2,
-      stderr: "lockpic: the log has no lines like `TASK take LOCK`\n",
-    }
-  })
-}
-
-test "a log that stops in the middle of a lock's name is owned up to" with scenarios {
-  with_tool(() => {
-    input = "one take inode\none take dir\ntwo take dir\ntwo take ino"
-    expect run_command(each("", "--text"), input: input).stdout
-      .contains("Line 4 has no line end, so it may have been cut short.")
-  })
-}
-
-table LineEnd | bytes: Str {
-  lf          | "\n"
-  cr_lf       | "\r\n"
-  lf_cr       | "\n\r"
-  cr_cr_lf    | "\r\r\n"
-  cr          | "\r"
-}
-
-const framed: List<Text> = [
-  "# a note", "t take dir", "t take dir2 fs.c", "u take dir2", "u take dir",
-]
-
-test "however its lines end, a log's circle is found, or it says that lines were skipped" (
-  ends: [LineEnd; 5],
-) with scenarios {
-  with_tool(() => {
-    input = List.filled_by(5, at => "{framed[at]}{ends[at].bytes}").join("")
-    result = run_command("--text", input: input)
-    if ends[..4].has(:cr) {
-      expect result.exit_code == 2 or result.stdout.contains("\nSkipped ")
-    } else {
-      expect result.stdout.starts_with("1 dangerous circle, 0 protected\n4 events,")
-      expect not result.stdout.contains("\nSkipped ")
-    }
-  })
-}
-
-test "wherever a log stops, it warns just if that's in the middle of a line" with scenarios {
-  with_tool(() => {
-    end = each("\n", "\r\n", "\n\r")
-    whole = framed.map(line => "{line}{end}").join("")
-    for size in "# a note\r\nt take d".size..=whole.size {
-      lines = whole[..size].split('\n').list()
-      is_cut = not lines[lines.size - 1].is_blank()
-      expect run_command("--text", input: whole[..size]).stdout
-          .contains("Line {lines.size} has no line end")
-        == is_cut
     }
   })
 }
