@@ -334,3 +334,16 @@ test "the --boot text is looked for among a line's stray bytes" with scenarios {
     expect run_command("--text --boot boot", input: input).stdout.contains(", 1 boot\nNo line has")
   })
 }
+
+test "a --boot text may match inside an escape code" with scenarios {
+  check_report("--boot '[2J'", log: "t take a\n\u{1b}[2J\nt take b\n", report: """
+    0 dangerous circles, 0 protected
+    2 events, 1 task, 2 locks, 0 arrows, 2 boots
+
+    Locks, outermost first
+      no arrows: a b
+
+    Arrows
+
+    """)
+}

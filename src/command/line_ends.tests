@@ -1,6 +1,6 @@
 // Tests of how lines end, and of logs that stop in the middle of one.
 import server/scenarios { CommandResult, run_command }
-import ./tool { crossed, with_tool }
+import ./tool { check_report, crossed, with_tool }
 
 test "a log whose lines end with CR alone isn't given the all-clear" with scenarios {
   with_tool(() => {
@@ -58,4 +58,33 @@ test "a log is said to be cut short just if it stops in the middle of a line" wi
         == is_cut
     }
   })
+}
+
+test "a log with CR LF and prefixes is read up to its unfinished last line" with scenarios {
+  check_report(
+    log: """
+      [1.0] t take a fs.c:1\r
+      [1.1] t try-take-shared b\r
+      [1.2] t take c\r
+      [1.3] t release-shared b\r
+      [1.4] t take ino
+      """,
+    report: """
+      0 dangerous circles, 0 protected
+      5 events, 1 task, 4 locks, 4 arrows
+      Line 5 has no line end, so it may have been cut short.
+
+      Locks, outermost first
+        1: a b
+        2: c
+        3: ino
+
+      Arrows
+        a → c: line 3, held since line 1, seen 1 time
+        b → c: line 3, held since line 2, seen 1 time
+        a → ino: line 5, held since line 1, seen 1 time
+        c → ino: line 5, held since line 3, seen 1 time
+
+      """,
+  )
 }

@@ -22,6 +22,15 @@ test "the picture never overwrites the log" with scenarios {
   })
 }
 
+test "-o is refused by name if it's the log under another path" with scenarios {
+  with_tool(() => {
+    write_file("kernel.log", "t take a\nt take b\n")
+    expect run_command("kernel.log -o ./kernel.log")
+      == CommandResult { exit_code: 2, stderr: "lockpic: --out is the log (see --help)\n" }
+    expect read_file("kernel.log") == "t take a\nt take b\n"
+  })
+}
+
 test "-o doesn't overwrite a log that may have been piped in" with scenarios {
   with_tool(() => {
     contents = "{each("", "booting\n")}{crossed}"
