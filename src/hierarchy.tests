@@ -1,7 +1,7 @@
-import ./samples { nested, replay }
+import ./samples { nested, study_of }
 
 fn drawn(paths: [Str], max_enlarged: Size) -> List<Text> {
-  study = Study.new(replay(nested(paths)), 2, max_enlarged)
+  study = study_of(nested(paths), max_length: 2, max_enlarged: max_enlarged)
   arrows_to_draw(study).map(((from, to)) => study.name(from) + study.name(to)).sorted()
 }
 
@@ -16,7 +16,11 @@ test "a circle that was too long to search is still closed" {
 }
 
 test "room goes to an enlarged circle first, and then to the shortest arrows" {
-  study = Study.new(replay(nested(["a b", "b c", "c d", "x d", "y c", "p q r s", "s p"])), 2, 9)
+  study = study_of(
+    nested(["a b", "b c", "c d", "x d", "y c", "p q r s", "s p"]),
+    max_length: 2,
+    max_enlarged: 9,
+  )
   wanted = arrows_to_draw(study)
   for (max_passed, expected) in [(7, ""), (5, "xd"), (4, "xd yc"), (1, "ps sp xd")] {
     kept = arrows_that_fit(study, wanted, max_passed, max_arrows).arrows
@@ -27,7 +31,8 @@ test "room goes to an enlarged circle first, and then to the shortest arrows" {
 }
 
 test "so it does when there are too many, and an arrow that's too long takes no other's place" {
-  study = Study.new(replay(nested(["x c", "a b", "b c", "p q r s", "s p", "z z"])), 2, 9)
+  study =
+    study_of(nested(["x c", "a b", "b c", "p q r s", "s p", "z z"]), max_length: 2, max_enlarged: 9)
   cases: List<(Size, Size, Text, Crowding?)> = [
     (9, 9, "ab bc pq ps qr rs sp xc zz", none),
     (9, 8, "ab bc pq ps qr rs sp zz", :too_many),

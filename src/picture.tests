@@ -1,40 +1,37 @@
 import ./model { Boots, Classes, Hide, Model, ModelLength, Recursive, Step, Verb }
-import ./samples { bytes_of, names_to_hide, nested, replay, replay_boots }
+import ./samples { names_to_hide, nested, replay_boots, study_of }
 import ./viewer { DrawnArrow, Label, Panel }
 
-fn picture_of(lines: Str, classes: [Text] = [], hide: [Text] = []) -> Text {
-  draw(Study.new(replay(lines, classes: classes), 4, 100, bytes_of(hide)))
-}
-
 test "a dangerous circle is drawn with its lines, and the one that lacks the outer lock" {
-  file = picture_of(nested(["g a b", "g b a", "b a"]))
+  file = draw(study_of(nested(["g a b", "g b a", "b a"])))
   expect file.contains(each(">Circle 1: dangerous<", ">t0 take b<", ">t1 take a<", ">t2 take a<"))
   expect not file.contains("class=\"fence\"")
 }
 
 test "a protected circle is fenced in by its protector" {
-  file = picture_of(nested(["g a b", "g b a"]))
+  file = draw(study_of(nested(["g a b", "g b a"])))
   expect file.contains(each(">Circle 1: protected<", ">under g<", ">t1 take g<"))
   expect not file.contains("Circle 2")
 }
 
 test "a caption in capitals is wrapped, and keeps its task" {
   (g, a, b) = ("MEMORY_MAPPER", "GLOBAL_FRAME_ALLOCATOR", "KERNEL_MEMORY_MANAGER")
-  file =
-    picture_of(nested(["{g} {b} {a}", "{g} {a} {b}"]) + "; worker12 take {a}; worker12 take {b}")
+  file = draw(
+    study_of(nested(["{g} {b} {a}", "{g} {a} {b}"]) + "; worker12 take {a}; worker12 take {b}")
+  )
   texts = viewer.panels(file)[2].texts.filter(text => text.to_int() is none)
   expect texts.last_items(2) == ["{a} → {b}, without", "{g}, in task worker12"]
 }
 
 test "the caveats are on the picture" {
-  expect picture_of("booting; t take a").contains("Skipped 1 line with no lock event")
+  expect draw(study_of("booting; t take a")).contains("Skipped 1 line with no lock event")
 }
 
 test "rings of any size, with names of any length, can be drawn" {
   count = each(1, 2, 3, 4, 9)
   stem = "x".repeat(each(0, 10, 200))
   paths = List.filled_by(count, at => "{stem}{at} {stem}{(at + 1) % count}")
-  file = draw(Study.new(replay(nested(paths.map(path => path[..]))), 9, 100))
+  file = draw(study_of(nested(paths.map(path => path[..])), max_length: 9))
   expect file.count("class=\"lock large dangerous\"") == count and not file.contains("NaN")
 
   // Path n is on lines 4n + 1 to 4n + 4.
@@ -49,23 +46,23 @@ test "rings of any size, with names of any length, can be drawn" {
 }
 
 test "an arrow in the hierarchy quotes the lines that it cites" {
-  expect picture_of(nested(["a b", "a b"]))
+  expect draw(study_of(nested(["a b", "a b"])))
     .contains("a → b, seen 2 times\n1: t0 take a\n2: t0 take b<")
 }
 
 test "it says which arrows aren't drawn" {
-  expect picture_of(nested(["a b c"])).contains("Not drawn: 1 arrow implied by a chain above.")
-  expect draw(Study.new(replay(nested(["a b c", "c a"])), 4, 0))
+  expect draw(study_of(nested(["a b c"]))).contains("Not drawn: 1 arrow implied by a chain above.")
+  expect draw(study_of(nested(["a b c", "c a"]), max_enlarged: 0))
     .contains("Not drawn: 1 arrow implied by a chain above, and 1 on circles that aren")
 }
 
 test "arrows inside a class aren't drawn, and are counted apart" {
-  expect picture_of(nested(["i1 i2 i1"]), ["i"])
+  expect draw(study_of(nested(["i1 i2 i1"]), ["i"]))
     .contains("Not drawn: 2 arrows inside a class. --text")
-  expect picture_of(nested(["a b i1 i2"]), ["i"])
+  expect draw(study_of(nested(["a b i1 i2"]), ["i"]))
     .contains("Not drawn: 1 arrow implied by a chain above; 1 arrow inside a class. --text")
 
-  study = Study.new(replay(nested(["a b", "b i1", "x i2", "i1 i2"]), classes: ["i"]), 4, 100)
+  study = study_of(nested(["a b", "b i1", "x i2", "i1 i2"]), ["i"])
   expect draw(study, max_passed: 0).contains(
     "Not drawn: 1 arrow, since there&#39;s no room for all of the long ones; 1 arrow inside"
   )
@@ -73,14 +70,14 @@ test "arrows inside a class aren't drawn, and are counted apart" {
 
 test "a class has one box, in the color of the worst circle through it or inside it" {
   paths = ["g i1 x", "g x i2", "i3 i4", "i4 i3", "g b1 b2", "g b2 b1", "c1", "c2"]
-  panels = viewer.panels(picture_of(nested(paths), ["i", "b", "c", "d"]))
+  panels = viewer.panels(draw(study_of(nested(paths), ["i", "b", "c", "d"])))
   expect panels[1].boxes.map(box => "{box.words} {box.role}")
     == ["g orderly", "i* dangerous", "x protected", "b* protected", "c* orderly"]
   expect panels[2..].map(card => follow_ring(card).join(" ")).sorted() == ["b1 b2", "i* x", "i3 i4"]
 }
 
 test "what's hidden is given between the classes and the warnings" {
-  file = picture_of("booting; " + nested(["a i1 i2"]), ["i"], ["i*", "x"])
+  file = draw(study_of("booting; " + nested(["a i1 i2"]), ["i"], ["i*", "x"]))
   expect viewer.panels(file)[0].texts[2..] == [
     "Classes: i* (2 locks)",
     "Hidden: i* (2 arrows), x (0 arrows)",
@@ -90,25 +87,28 @@ test "what's hidden is given between the classes and the warnings" {
 
 test "hidden arrows aren't counted again as not drawn" {
   log = nested(["a b c i1 i2"])
-  expect picture_of(log, ["i"], ["i*"]).contains("Not drawn: 1 arrow implied by a chain above. ")
-  expect not picture_of(log, ["i"], ["i*", "b"]).contains("Not drawn")
+  expect draw(study_of(log, ["i"], ["i*"]))
+    .contains("Not drawn: 1 arrow implied by a chain above. ")
+  expect not draw(study_of(log, ["i"], ["i*", "b"])).contains("Not drawn")
 }
 
 test "a circle through a hidden box is still enlarged, and colors the boxes that are left" {
-  panels = viewer.panels(picture_of(nested(["a h", "h a", "i1 i2", "i2 i1"]), ["i"], ["h", "i*"]))
+  panels =
+    viewer.panels(draw(study_of(nested(["a h", "h a", "i1 i2", "i2 i1"]), ["i"], ["h", "i*"])))
   expect panels[1].boxes.map(box => "{box.words} {box.role}") == ["a dangerous"]
   expect panels[1].arrows().is_empty() and panels[1].texts.has("These locks have no arrows:")
   expect panels[2..].map(card => follow_ring(card).join(" ")).sorted() == ["a h", "i1 i2"]
 }
 
 test "everything can be hidden" {
-  file = picture_of(nested(["a b"]), hide: ["a", "b"])
+  file = draw(study_of(nested(["a b"]), hide: ["a", "b"]))
   expect viewer.panels(file)[1].boxes.is_empty() and not file.contains("NaN")
 }
 
 test "every lock is drawn once, whatever the log" (paths: List<(u8, u8, u8)>, enlarged: u8) {
   lines = paths.map(((a, b, c)) => "{a % 7} {b % 7} {c % 7}")
-  study = Study.new(replay(nested(lines.map(line => line[..])) + "; t take alone"), 3, enlarged)
+  log = nested(lines.map(line => line[..])) + "; t take alone"
+  study = study_of(log, max_length: 3, max_enlarged: enlarged)
   file = draw(study)
   expect file.count("class=\"lock small") == study.trace.locks.count() and not file.contains("NaN")
 }
@@ -288,6 +288,33 @@ fn check_picture(
   panels[1].arrows().map(arrow => copy arrow.role)
 }
 
+// Working or slightly damaged logs, each with its seed.
+fn sample_logs(is_damaged: Bool) -> List<(u64, List<Step>)> {
+  List.filled_by(40, at => {
+    seed = u64(at)
+    (seed, if is_damaged { model.damaged_log(seed) } else { model.working_log(seed) })
+  })
+}
+
+// Checks each sample log's picture, with options that vary by its seed. Returns the arrows' colors.
+fn check_samples(
+  is_damaged: Bool,
+  recursive: Recursive,
+  has_classes: Bool = false,
+  has_hidden: Bool = false,
+) -> List<Text> {
+  sample_logs(is_damaged).flat_map(
+    ((seed, steps)) => check_picture(
+      [steps],
+      recursive,
+      max_length: 2 + Int(seed % 3),
+      max_enlarged: if seed % 4 == 0 { 1 } else { 100 },
+      classes: if has_classes { model.random_classes(seed) } else { model.no_classes },
+      hide: if has_hidden { model.random_hide(seed) } else { [] },
+    )
+  )
+}
+
 test "the picture of any log shows what the model finds" (
   steps: List<Step>,
   recursive: Recursive,
@@ -297,14 +324,8 @@ test "the picture of any log shows what the model finds" (
   _ = check_picture([steps], recursive, max_length, max_enlarged)
 }
 
-test "so do pictures of working and slightly damaged logs, which have every color" {
-  is_damaged = each(false, true)
-  var colors = List<Text>()
-  for seed in 0..40 {
-    steps = if is_damaged { model.damaged_log(u64(seed)) } else { model.working_log(u64(seed)) }
-    colors.append(check_picture([steps], [3], 2 + seed % 3, if seed % 4 == 0 { 1 } else { 100 }))
-  }
-
+test "pictures of working and damaged logs show what the model finds, and have every color" {
+  colors = check_samples(is_damaged: each(false, true), recursive: [3])
   for role in Role.all { expect colors.count(color => color == role.name) >= 10 }
 }
 
@@ -333,13 +354,8 @@ test "so does the picture of any log, whichever classes its locks are in" (
   _ = check_picture([steps], recursive, max_length, max_enlarged, classes)
 }
 
-test "so do pictures of working and slightly damaged logs with classes" {
-  is_damaged = each(false, true)
-  for seed in 0..40 {
-    steps = if is_damaged { model.damaged_log(u64(seed)) } else { model.working_log(u64(seed)) }
-    classes = model.random_classes(u64(seed))
-    _ = check_picture([steps], [3], 2 + seed % 3, if seed % 4 == 0 { 1 } else { 100 }, classes)
-  }
+test "pictures of working and damaged logs with classes show what the model finds" {
+  _ = check_samples(is_damaged: each(false, true), recursive: [3], has_classes: true)
 }
 
 test "so does the picture of any log, whatever is hidden" (
@@ -352,13 +368,13 @@ test "so does the picture of any log, whatever is hidden" (
   _ = check_picture([steps], [], max_length, max_enlarged, classes, hide)
 }
 
-test "so do pictures of slightly damaged logs with hidden boxes" {
-  has_classes = each(false, true)
-  for seed in 0..40 {
-    (steps, hide) = (model.damaged_log(u64(seed)), model.random_hide(u64(seed)))
-    classes = if has_classes { model.random_classes(u64(seed)) } else { model.no_classes }
-    _ = check_picture([steps], [], 2 + seed % 3, if seed % 4 == 0 { 1 } else { 100 }, classes, hide)
-  }
+test "pictures of damaged logs with hidden boxes show what the model finds" {
+  _ = check_samples(
+    is_damaged: true,
+    recursive: [],
+    has_classes: each(false, true),
+    has_hidden: true,
+  )
 }
 
 // How many rows of boxes lie between an arrow's ends.
@@ -369,25 +385,44 @@ fn rows_passed(panel: Panel, arrow: DrawnArrow) -> Int {
   Set.of(levels.map(y => y.bits())).size
 }
 
-test "a hierarchy with no room for its long arrows says how many are missing, and is still true" {
-  max_passed = each(0, 2, 5)
-  var crowded = 0
-  for seed in 0..40 {
-    steps = model.working_log(u64(seed))
-    study = Study.new(replay(steps.map(step => step.line()).join("; ")), 3, 2)
+// A log's hierarchy with all of its arrows, the panels that it gets with less room, and its model.
+data Crowded { whole: Panel, panels: List<Panel>, slow: Model }
+
+// Draws each sample log with less room, and returns those that don't fit in it. Their pictures are
+// still true, and the others' are unchanged.
+fn crowded_samples(
+  is_damaged: Bool,
+  max_passed: Size = usual_max_passed,
+  max_count: ArrowCount = hierarchy.max_arrows,
+) -> List<Crowded> {
+  var crowded = List<Crowded>()
+  for (_, steps) in sample_logs(is_damaged) {
+    study = Study.new(replay_boots([steps], []), 3, 2)
     whole = viewer.panels(draw(study))[1]
-    if whole.arrows().sum(arrow => rows_passed(whole, arrow)) <= max_passed {
-      expect draw(study, max_passed) == draw(study)
+    expect not whole.texts.join(" ").contains("--class")
+
+    file = draw(study, max_passed, max_count)
+    passed = whole.arrows().sum(arrow => rows_passed(whole, arrow))
+    if passed <= max_passed and whole.arrows().size <= max_count {
+      expect file == draw(study)
       continue
     }
 
-    crowded += 1
-    slow = Model.new([steps], [], 3)
-    panels = viewer.panels(draw(study, max_passed))
+    (panels, slow) = (viewer.panels(file), Model.new([steps], [], 3))
     check_header(panels[0], slow, 3, 2)
     check_hierarchy(panels[1], slow)
     check_cards(panels[2..], slow, 2)
+    crowded.push(Crowded { whole, panels, slow })
+  }
 
+  expect crowded.size >= 5
+  crowded
+}
+
+test "a hierarchy with no room for its long arrows says how many are missing, and is still true" {
+  max_passed = each(0, 2, 5)
+  for sample in crowded_samples(is_damaged: false, max_passed: max_passed) {
+    Crowded { whole, panels, slow } = sample
     drawn = panels[1].arrows()
     room = max_passed - drawn.sum(arrow => rows_passed(panels[1], arrow))
     missing = whole.arrows().filter(arrow => not drawn.map(ends_of).has(ends_of(arrow)))
@@ -397,30 +432,12 @@ test "a hierarchy with no room for its long arrows says how many are missing, an
     expect prose.contains("Not drawn: {slow.arrows().size - drawn.size} arrow")
     expect prose.contains("no room") and not prose.contains("implied")
   }
-
-  expect crowded >= 5
 }
 
-test "so does one with too many arrows, which keeps the most needed and suggests --class" {
+test "a hierarchy with too many arrows keeps the most needed, says so and suggests --class" {
   max_count: ArrowCount = each(0, 3, 7)
-  var crowded = 0
-  for seed in 0..40 {
-    steps = model.damaged_log(u64(seed))
-    study = Study.new(replay_boots([steps], []), 3, 2)
-    whole = viewer.panels(draw(study))[1]
-    expect not whole.texts.join(" ").contains("--class")
-    if whole.arrows().size <= max_count {
-      expect draw(study, max_count: max_count) == draw(study)
-      continue
-    }
-
-    crowded += 1
-    slow = Model.new([steps], [], 3)
-    panels = viewer.panels(draw(study, max_count: max_count))
-    check_header(panels[0], slow, 3, 2)
-    check_hierarchy(panels[1], slow)
-    check_cards(panels[2..], slow, 2)
-
+  for sample in crowded_samples(is_damaged: true, max_count: max_count) {
+    Crowded { whole, panels, slow } = sample
     enlarged = panels[2..].flat_map(card => card.arrows().map(ends_of))
     order = Map.of(
       whole.arrows(),
@@ -434,6 +451,4 @@ test "so does one with too many arrows, which keeps the most needed and suggests
       "Not drawn: {left_out}, since there's only room for {max_count}. --text lists every arrow. Use --class "
     )
   }
-
-  expect crowded >= 5
 }

@@ -1,11 +1,7 @@
-import ./samples { bytes_of, nested, replay }
-
-fn report_of(lines: Str, classes: [Text] = [], hide: [Text] = []) -> Text {
-  write(Study.new(replay(lines, classes: classes), 4, 100, bytes_of(hide)))
-}
+import ./samples { nested, study_of }
 
 test "a circle that's under its outer lock only at first" {
-  expect report_of(nested(["g a b", "g b a", "b a", "x"])) == """
+  expect write(study_of(nested(["g a b", "g b a", "b a", "x"]))) == """
     1 dangerous circle, 0 protected
     18 events, 4 tasks, 4 locks, 4 arrows
 
@@ -40,12 +36,13 @@ test "a circle that's under its outer lock only at first" {
 }
 
 test "a protected circle names its protector" {
-  expect report_of(nested(["g a b", "g b a"]))
+  expect write(study_of(nested(["g a b", "g b a"])))
     .contains("Circle 1, protected: a → b → a\n  g was held exclusively in every occurrence")
 }
 
 test "a damaged log is owned up to" {
-  text = report_of("u release z; " + nested(["g a b", "g b a"]).replace("t0 release g", "t0 rel"))
+  text =
+    write(study_of("u release z; " + nested(["g a b", "g b a"]).replace("t0 release g", "t0 rel")))
   expect text.contains("Skipped 1 line with no lock event, starting at line 5.")
   expect text.contains("Ignored 1 release of a lock that wasn't held, starting at line 1.")
   expect text.contains("g isn't trusted to protect a circle: two tasks held it at once")
@@ -53,19 +50,20 @@ test "a damaged log is owned up to" {
 }
 
 test "so is a search that stopped short" {
-  text = write(Study.new(replay(nested(["a b", "b c", "c a", "x x"])), 2, 0))
+  text = write(study_of(nested(["a b", "b c", "c a", "x x"]), max_length: 2, max_enlarged: 0))
   expect text.starts_with("1 dangerous circle of up to 2 locks, 0 protected\n")
   expect text.contains("There are circles of more than 2 locks.")
   expect text.contains("Counted but not shown: 1 circle.")
 }
 
 test "each doubt names its line" {
-  expect report_of("t take g; t try-take g").contains("its holder took it again on line 2.")
-  expect report_of("t take g; ; u release g").contains("didn't hold it released it on line 3.")
+  expect write(study_of("t take g; t try-take g")).contains("its holder took it again on line 2.")
+  expect write(study_of("t take g; ; u release g"))
+    .contains("didn't hold it released it on line 3.")
 }
 
 test "control characters aren't passed on" {
-  expect not report_of(nested(["a\u{1b}[2J b", "b a\u{1b}[2J"])).contains("\u{1b}")
+  expect not write(study_of(nested(["a\u{1b}[2J b", "b a\u{1b}[2J"]))).contains("\u{1b}")
 }
 
 test "a lock's class is only given as the reason if nothing else stops it" {
@@ -78,30 +76,30 @@ test "a lock's class is only given as the reason if nothing else stops it" {
     ),
     ("{circle}; u take b; u take a", "d1 covers some, but wasn't held exclusively at line 14."),
   ] {
-    expect report_of(lines, ["d"]).lines().filter(line => line.starts_with("  d1 "))
+    expect write(study_of(lines, ["d"])).lines().filter(line => line.starts_with("  d1 "))
       == ["  {reason}"]
   }
 }
 
 test "an occurrence quotes a line once, even if it's of the cited lock and of a near miss" {
-  expect report_of("t take i1; t take i2; t take x; t take i3", ["i"])
+  expect write(study_of("t take i1; t take i2; t take x; t take i3", ["i"]))
     .contains("first in task t\n    1: t take i1\n    2: t take i2\n    3: t take x\n  x → i*")
 }
 
 test "a class is listed where the log first names one of its locks, and ranked as one lock" {
   paths = ["a z", "i1", "c1", "b z", "i2 i3 i4", "q", "e1 z", "c2"]
-  expect report_of(nested(paths), ["e", "c", "i", "d"])
+  expect write(study_of(nested(paths), ["e", "c", "i", "d"]))
     .contains("outermost first\n  1: a i* b e*\n  2: z\n  no arrows: c* q\n\n")
 }
 
 test "a hidden lock moves no other, even by leaving an arrow on a circle" {
   paths = ["a h", "a h", "h b", "h b", "b a"]
-  expect report_of(nested(paths)).contains("  1: a\n  2: h\n  3: b\n\n")
-  expect report_of(nested(paths), hide: ["h"]).contains("  1: b\n  2: a\n\n")
+  expect write(study_of(nested(paths))).contains("  1: a\n  2: h\n  3: b\n\n")
+  expect write(study_of(nested(paths), hide: ["h"])).contains("  1: b\n  2: a\n\n")
 }
 
 test "a circle through a hidden lock is still counted, and quoted whole" {
-  expect report_of(nested(["a h", "h a"]), hide: ["h"]) == """
+  expect write(study_of(nested(["a h", "h a"]), hide: ["h"])) == """
     1 dangerous circle, 0 protected
     8 events, 2 tasks, 2 locks, 2 arrows
     Hidden: h (2 arrows)
@@ -124,6 +122,6 @@ test "a circle through a hidden lock is still counted, and quoted whole" {
 }
 
 test "a class that's left with only the arrows inside it is ranked first" {
-  expect report_of(nested(["h i1 i2", "h j1"]), ["i", "j"], ["h"])
+  expect write(study_of(nested(["h i1 i2", "h j1"]), ["i", "j"], ["h"]))
     .contains("outermost first\n  1: i*\n  no arrows: j*\n\n")
 }

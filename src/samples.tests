@@ -1,5 +1,7 @@
 // Short ways to write logs in tests.
+import ./cycles { Length }
 import ./model { Boots, Classes, Hide, Recursive }
+import ./study { Study }
 import ./trace { Trace }
 
 pub fn bytes_of(names: [Text]) -> List<List<u8>> { names.map(name => copy name.bytes) }
@@ -14,6 +16,17 @@ pub fn replay(
   var result = Trace.new(bytes_of(recursive), bytes_of(boot), bytes_of(classes))
   for line in lines.split_text("; ") { result.add_line(line) }
   result
+}
+
+// Studies such a log, with the command's defaults.
+pub fn study_of(
+  lines: Str,
+  classes: [Text] = [],
+  hide: [Text] = [],
+  max_length: Length = 4,
+  max_enlarged: Size = 100,
+) -> Study {
+  Study.new(replay(lines, classes: classes), max_length, max_enlarged, bytes_of(hide))
 }
 
 // Replays one of the model's logs. A single boot is read without --boot, and a log that has
