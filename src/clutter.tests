@@ -10,7 +10,7 @@ fn outcome(paths: [Str], names: [Text], classes: [Text] = []) -> Text {
   (counts + shown).join(" ")
 }
 
-test "a lock's arrows go with it, whether they lead in, out or back to it" {
+test "a hidden lock's arrows go with it, whether they lead in, out or back to it" {
   expect outcome(["a b c", "b b"], []) == "a>b a>c b>c b>b"
   expect outcome(["a b c", "b b"], ["b"]) == "b=3 a>c"
 }
@@ -24,7 +24,7 @@ test "only a box's whole name hides it" {
   expect outcome(["i1 i2 heap"], [name], ["i"]) == "{name}=0 i1>i2 i*>heap"
 }
 
-test "a class takes the arrows inside it along, but not those of a longer prefix" {
+test "a hidden class takes the arrows inside it along, but not those of a longer prefix" {
   expect outcome(["a i1 i2", "io1 io2", "a i"], ["i*"], ["i", "io"]) == "i*=2 io1>io2 a>i"
 }
 

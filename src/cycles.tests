@@ -9,7 +9,7 @@ test "a ring is found only if it's short enough" {
   expect count(3, ring, 2) == 0 and count(3, ring, 3) == 1 and count(3, ring, Int.max_value()) == 1
 }
 
-test "five locks with every possible arrow" {
+test "each circle among five locks with every possible arrow is found" {
   var edges = List<Ends>()
   for from in 0..5 {
     for to in 0..5 { edges.push((from, to)) }

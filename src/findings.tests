@@ -30,7 +30,7 @@ test "circles that aren't kept are still counted and marked" {
     == [:orderly, :protected, :dangerous]
 }
 
-test "it says when longer circles exist, or might" {
+test "the findings say when longer circles exist, or might" {
   ring = replay(nested(["a b", "b c", "c a"]))
   expect find(ring, 2, 9).longer is :yes and find(ring, 3, 9).longer is :no
 

@@ -30,7 +30,7 @@ test "room goes to an enlarged circle first, and then to the shortest arrows" {
   }
 }
 
-test "so it does when there are too many, and an arrow that's too long takes no other's place" {
+test "of too many arrows, the enlarged and shortest are kept, and one that's too long takes no place" {
   study =
     study_of(nested(["x c", "a b", "b c", "p q r s", "s p", "z z"]), max_length: 2, max_enlarged: 9)
   cases: List<(Size, Size, Text, Crowding?)> = [

@@ -2,7 +2,7 @@ fn slots_in(rows: [Size]) -> List<Slot> { rows.map(row => Slot { row, width: 100
 
 fn link(upper: Size, lower: Size) -> Link { Link { upper, lower, stiffness: 1.0 } }
 
-test "nothing to arrange" { expect arrange([], []) == [] }
+test "no slots give no centers" { expect arrange([], []) == [] }
 
 test "a chain is straight" {
   centers = arrange(slots_in([0, 1, 2]), [link(0, 1), link(1, 2)])

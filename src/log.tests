@@ -2,7 +2,7 @@ fn reads_as(line: Str, task: Str, action: Action, lock: Str) -> Bool {
   parse(line) is :event(event) and event == Event { task: task.bytes, action, lock: lock.bytes }
 }
 
-test "each verb" {
+test "each verb is read as its action" {
   expect reads_as("t take a", "t", :acquire(:exclusive, true), "a")
   expect reads_as("t take-shared a", "t", :acquire(:shared, true), "a")
   expect reads_as("t try-take a", "t", :acquire(:exclusive, false), "a")
@@ -15,11 +15,11 @@ test "prefixes, spacing and trailing words are ignored" {
   expect reads_as("[  1.5] [cpu0]\t7   release inode[3] fs.c:80", "7", :release, "inode[3]")
 }
 
-test "blank lines and comments" {
+test "blank lines and lines that start with # are comments" {
   expect parse(each("", " \t", "# t take a", " #")) is :comment
 }
 
-test "other messages, and events that were cut short" {
+test "other messages, and events that were cut short, aren't events" {
   expect parse(each("t take", "[1.5] take a", "[1.5", "t tak a", "this may take a while")) is :other
 }
 
@@ -41,7 +41,7 @@ test "stray bytes are dropped, even one that another interrupted" {
   expect without_strays(line) == "ab"
 }
 
-test "anything that only looks like one is kept" {
+test "anything that only looks like a stray byte is kept" {
   line = each(
     "[0m",
     "\u{1b}0m",

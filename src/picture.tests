@@ -50,7 +50,7 @@ test "an arrow in the hierarchy quotes the lines that it cites" {
     .contains("a → b, seen 2 times\n1: t0 take a\n2: t0 take b<")
 }
 
-test "it says which arrows aren't drawn" {
+test "the picture says how many arrows aren't drawn, and why" {
   expect draw(study_of(nested(["a b c"]))).contains("Not drawn: 1 arrow implied by a chain above.")
   expect draw(study_of(nested(["a b c", "c a"]), max_enlarged: 0))
     .contains("Not drawn: 1 arrow implied by a chain above, and 1 on circles that aren")
@@ -329,13 +329,13 @@ test "pictures of working and damaged logs show what the model finds, and have e
   for role in Role.all { expect colors.count(color => color == role.name) >= 10 }
 }
 
-test "so does the picture of any three events on one lock, whether it's recursive or not" {
+test "the picture of any three events on one lock, recursive or not, shows what the model finds" {
   verbs = [each(Verb.all), each(Verb.all), each(Verb.all)]
   recursive: Recursive = if each(false, true) { [0] } else { [] }
   _ = check_picture([verbs.map(verb => Step { task: 0, verb, lock: 0 })], recursive, 1, 1)
 }
 
-test "so does the picture of any log of several boots" (
+test "the picture of any log of several boots shows what the model finds" (
   boots: [List<Step>; 3],
   recursive: Recursive,
   seed: u64,
@@ -344,7 +344,7 @@ test "so does the picture of any log of several boots" (
   _ = check_picture(model.frozen_boots(seed), recursive, 4, 100)
 }
 
-test "so does the picture of any log, whichever classes its locks are in" (
+test "the picture of any log shows what the model finds, whichever classes its locks are in" (
   steps: List<Step>,
   recursive: Recursive,
   max_length: ModelLength,
@@ -358,7 +358,7 @@ test "pictures of working and damaged logs with classes show what the model find
   _ = check_samples(is_damaged: each(false, true), recursive: [3], has_classes: true)
 }
 
-test "so does the picture of any log, whatever is hidden" (
+test "the picture of any log shows what the model finds, whatever is hidden" (
   steps: List<Step>,
   max_length: ModelLength,
   max_enlarged: u8,

@@ -1,6 +1,6 @@
 import ./samples { nested, study_of }
 
-test "a circle that's under its outer lock only at first" {
+test "a circle that's under its outer lock only at first is reported as dangerous" {
   expect write(study_of(nested(["g a b", "g b a", "b a", "x"]))) == """
     1 dangerous circle, 0 protected
     18 events, 4 tasks, 4 locks, 4 arrows
@@ -40,7 +40,7 @@ test "a protected circle names its protector" {
     .contains("Circle 1, protected: a → b → a\n  g was held exclusively in every occurrence")
 }
 
-test "a damaged log is owned up to" {
+test "the report warns of each kind of damage in a log" {
   text =
     write(study_of("u release z; " + nested(["g a b", "g b a"]).replace("t0 release g", "t0 rel")))
   expect text.contains("Skipped 1 line with no lock event, starting at line 5.")
@@ -49,7 +49,7 @@ test "a damaged log is owned up to" {
   expect text.contains("g seems to, but two tasks held it at once, by lines 2 and 8.")
 }
 
-test "so is a search that stopped short" {
+test "the report warns of a search that stopped short" {
   text = write(study_of(nested(["a b", "b c", "c a", "x x"]), max_length: 2, max_enlarged: 0))
   expect text.starts_with("1 dangerous circle of up to 2 locks, 0 protected\n")
   expect text.contains("There are circles of more than 2 locks.")

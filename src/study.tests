@@ -193,7 +193,7 @@ test "any log agrees with the model, whichever classes its locks are in" (
   _ = check_study(copy boots[..], recursive, max_length, classes)
 }
 
-test "so do working and damaged logs, which have each verdict inside classes and among them" {
+test "sample logs with classes agree with the model, and have each verdict inside and among them" {
   is_damaged = each(false, true)
   var kinds = Map<(Bool, Bool), Int>()
   for seed in 0..200 {

@@ -10,15 +10,15 @@ fn protector_in(lines: Str) -> Text? {
 
 test "one outer lock protects a circle" { expect protector_in(nested(["g a b", "g b a"])) == "g" }
 
-test "a different lock around each arrow doesn't" {
+test "a different lock around each arrow doesn't protect" {
   expect protector_in(nested(["g a b", "h b a"])) is none
 }
 
-test "a second outer lock still does when the first is left out" {
+test "a second outer lock still protects when the first is left out" {
   expect protector_in(nested(["g a", "b", "g h a b", "h b a"])) == "h"
 }
 
-test "one occurrence without the lock is enough, and is cited" {
+test "one occurrence without the outer lock makes a circle dangerous, and is cited" {
   lines = nested(["g a b", "g b a", "g b a", "b a", "g b a"])
   expect protector_in(lines) is none
 
