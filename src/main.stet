@@ -60,7 +60,7 @@ fn check_expendable(out: Path?) {
   first = reader.read_line() else return
   var last = copy first
   while reader.read_line() is some(line) { last = line }
-  if not picture.has_ends(first, last) and not report.has_ends(first, last) {
+  if not picture.is_picture(first, last) and not report.is_report(first, last) {
     fail OutIsLog.perhaps
   }
 }

@@ -159,4 +159,6 @@ pub fn draw(
 }
 
 // Whether a file with this first line and this last one is a picture.
-pub fn has_ends(first: [u8], last: [u8]) -> Bool { first.starts_with("<svg ") and last == "</svg>" }
+pub fn is_picture(first: [u8], last: [u8]) -> Bool {
+  first.starts_with("<svg ") and last == "</svg>"
+}

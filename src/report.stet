@@ -55,7 +55,7 @@ pub fn write(study: Study) -> Text {
 }
 
 // Whether a file with this first line and this last one is a report.
-pub fn has_ends(first: [u8], last: [u8]) -> Bool {
+pub fn is_report(first: [u8], last: [u8]) -> Bool {
   first.contains(" dangerous circle")
     and first.ends_with(" protected")
     and (last == "Arrows" or last.contains(", held since line "))

@@ -1,9 +1,9 @@
 // All that was learned from a log, and the sentences that the report and the picture share.
 import ./arrows { Arrow, Ends, Sighting }
-import ./clutter { Hidden }
 import ./cycles { Length, has_circle }
 import ./findings { Circle, Findings, is_dangerous, is_short_circle }
 import ./held { Citation, Lock }
+import ./hidden { Hidden }
 import ./ranking { Ranking }
 import ./trace { Trace }
 import ./verdict

@@ -9,18 +9,18 @@ import ./history {
 import ./locks { Locks }
 import ./log { Event }
 
-// Numbers each name as it first appears.
-pub type Names { known: Set<List<u8>> = Set() }
+// Numbers each task as the log first names it.
+pub type Tasks { known: Set<List<u8>> = Set() }
 
-spec fn Names.numbers(self, name: [u8], number: Int) -> Bool {
-  0 <= number < @known.size and @known.key_at(number) == name
+spec fn Tasks.numbers(self, name: [u8], task: Int) -> Bool {
+  0 <= task < @known.size and @known.key_at(task) == name
 }
 
-spec fn Names.extends(self, earlier: Names) -> Bool {
-  every number in 0..earlier.known.size { @numbers(earlier.known.key_at(number), number) }
+spec fn Tasks.extends(self, earlier: Tasks) -> Bool {
+  every task in 0..earlier.known.size { @numbers(earlier.known.key_at(task), task) }
 }
 
-fn Names.number(edit self, name: [u8]) -> Size {
+fn Tasks.number(edit self, name: [u8]) -> Task {
   claim @numbers(name, result) and @extends(old self)
 
   if @known.position(name) is some(at) { return at }
@@ -28,8 +28,8 @@ fn Names.number(edit self, name: [u8]) -> Size {
   @known.size - 1
 }
 
-pub fn Names.count(self) -> Size { @known.size }
-pub fn Names.name(self, number: Size) -> Text { @known.key_at(number).utf8_lossy() }
+pub fn Tasks.count(self) -> Size { @known.size }
+pub fn Tasks.name(self, task: Task) -> Text { @known.key_at(task).utf8_lossy() }
 
 // How many lines there were of some kind, and the first of them.
 pub data Tally { count: Int = 0, first: Citation? = none }
@@ -42,7 +42,7 @@ fn Tally.add(edit self, number: Int, line: [u8]) {
 // `events` has the latest boot's events so far, and `past` has those of each boot before it.
 pub type Trace {
   pub readonly locks: Locks,
-  pub readonly tasks: Names = Names {},
+  pub readonly tasks: Tasks = Tasks {},
   pub readonly arrows: Arrows = Arrows.new(),
   pub readonly audit: Audit = Audit.new(),
   pub readonly skipped: Tally = Tally {},

@@ -1,4 +1,4 @@
-// Proves that classes never hide a circle. Nothing here runs.
+// Proves that --class never loses a circle. Nothing here runs.
 //
 // A plain circle is one that's found without --class, and is defined by the log's nestings alone.
 // Each theorem ends at a short circle of the trace, which `findings.find` is proved to count.
