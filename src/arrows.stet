@@ -1,6 +1,7 @@
 // An arrow from one lock to another says that a task held the first while it waited for the second.
 // A class stands in for its locks, except in an arrow between two of them.
-import ./held { Held, Lock, Take }
+import ./held { Held, Take }
+import ./locks { Lock, Node }
 
 // A take that could have waited, with what its task held just before. Sightings share their Held.
 pub data Sighting { taken: Frozen<Take>, held: Frozen<Held> }
@@ -83,8 +84,8 @@ fn Arrow.add(edit self, sighting: Sighting, number: Int, dropped: [Lock]) {
   if dropped.any(lock => @has_guard(lock)) { @witnesses.push(sighting) }
 }
 
-// The two ends of an arrow: the lock or class that was held, and the one that was taken.
-pub type Ends = (Lock, Lock)
+// The two ends of an arrow: the node that was held, and the one that was taken.
+pub type Ends = (Node, Node)
 
 // The arrows, in the order that they first occurred. `seen` is every sighting that was recorded.
 pub type Arrows {

@@ -3,11 +3,12 @@
 //
 // A take may be logged before the task waits, so the task only counts as a holder once it has gone
 // on to its next event. A try-lock is only logged once it has been won, so it counts at once.
-import ./held { Citation, Lock, Take, Task }
+import ./held { Citation, Take, Task }
 import ./history {
   Entry, Turn, awaited, holding, is_doubtful, is_misuse, is_shut_out, is_take_of, shows_overlap,
   was_taken,
 }
+import ./locks { Lock }
 import ./log { Mode }
 
 pub type Reason =

@@ -14,7 +14,7 @@ fn add_quote(edit evidence: Drawing, role: Role, quote: Quote, gutter: F64) {
   y = evidence.height + line_height / 2.0
   if quote.part is :taking {
     height = F64(rows.size) * line_height
-    evidence.add(svg.box("wash {role.name}", 0.0, evidence.height, evidence.width, height, 4.0))
+    evidence.add(svg.rect("wash {role.name}", 0.0, evidence.height, evidence.width, height, 4.0))
     x = gutter - svg.tag_width(quote.line.number) / 2.0
     evidence.add(svg.tag(role, Point { x, y }, quote.line.number))
   } else {
@@ -61,8 +61,8 @@ pub fn draw(study: Study, min_width: F64) -> Drawing {
     top = cards.height + 16.0
     body = max(evidence.height, rings[at].height)
     height = 54.0 + body + padding
-    cards.add(svg.box("panel", 0.0, top, cards.width, height, 10.0))
-    cards.add(svg.box("ink {role.name}", 0.0, top + 14.0, 5.0, 28.0, 0.0))
+    cards.add(svg.rect("panel", 0.0, top, cards.width, height, 10.0))
+    cards.add(svg.rect("ink {role.name}", 0.0, top + 14.0, 5.0, 28.0, 0.0))
     heading = "Circle {at + 1}: {role.name}"
     cards.add(svg.text("heading ink {role.name}", padding, top + 30.0, heading))
 

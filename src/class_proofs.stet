@@ -4,11 +4,11 @@
 // Each theorem ends at a short circle of the trace, which `findings.find` is proved to count.
 import ./arrows { Ends }
 import ./findings { is_short_circle }
-import ./held { Lock, Task }
+import ./held { Task }
 import ./history {
   Boot, Entry, holding, holds_in_mode, is_ever_doubtful, is_nesting, is_occurrence,
 }
-import ./locks { Locks }
+import ./locks { Group, Lock, Locks }
 import ./trace { Trace, no_occurrence_is_missed }
 import ./verdict { is_always_held, protects }
 import ./walk { is_closed_path }
@@ -39,7 +39,7 @@ spec fn protects_plainly(trace: Trace, circle: [Ends], lock: Lock) -> Bool {
     and every pair in circle { is_always_nested_under(trace.boots(), pair, lock) }
 }
 
-spec fn group_of(locks: Locks, lock: Lock) -> Lock { locks.groups.get(lock) else lock }
+spec fn group_of(locks: Locks, lock: Lock) -> Group { locks.groups.get(lock) else lock }
 
 spec fn stays_in_group(locks: Locks, pair: Ends) -> Bool {
   group_of(locks, pair.0) == group_of(locks, pair.1)

@@ -1,23 +1,23 @@
-// Finds the short circles in a graph of locks.
+// Finds the short circles in a graph of nodes.
 import graph { Graph }
 import ./arrows { Ends }
-import ./held { Lock }
+import ./locks { Node }
 import ./walk { Links, Walk, is_closed_path, is_link, is_near }
 import ./way_back { are_distances, distances_to }
 
 pub type Length = Int where it >= 1, "must be at least 1"
 
-fn graph_of(lock_count: Size, edges: [Ends]) -> Graph {
+fn graph_of(node_count: Size, edges: [Ends]) -> Graph {
   pairs = edges.map(((from, to)) => (Int(from), Int(to)))
-  Graph.from_edges(lock_count, pairs) else panic("an arrow's locks are numbered by its trace")
+  Graph.from_edges(node_count, pairs) else panic("an arrow's nodes are numbered by its trace")
 }
 
-fn links_of(lock_count: Size, edges: [Ends]) -> Links {
-  claim result.size == lock_count and every ends: Ends { is_link(result, ends) == edges.has(ends) }
+fn links_of(node_count: Size, edges: [Ends]) -> Links {
+  claim result.size == node_count and every ends: Ends { is_link(result, ends) == edges.has(ends) }
 
-  var links: Links = List.filled(lock_count, Set())
+  var links: Links = List.filled(node_count, Set())
   for at, (from, to) in edges {
-    invariant links.size == lock_count
+    invariant links.size == node_count
       and every ends: Ends { is_link(links, ends) == edges[..at].has(ends) }
 
     links[from].add(to)
@@ -26,7 +26,7 @@ fn links_of(lock_count: Size, edges: [Ends]) -> Links {
   links
 }
 
-// Whether these arrows are among the edges, and make a circle that passes no lock twice.
+// Whether these arrows are among the edges, and make a circle that passes no node twice.
 pub spec fn is_circle(edges: [Ends], circle: [Ends]) -> Bool {
   is_closed_path(circle) and every ends in circle { edges.has(ends) }
 }
@@ -57,9 +57,9 @@ proof fn start_fixes_order(one: [Ends], other: [Ends], count: Int) {
   if count > 0 { start_fixes_order(one, other, count - 1) }
 }
 
-// No lock on a short circle seems too far from its start.
+// No node on a short circle seems too far from its start.
 proof fn circle_is_near(
-  distances: Map<Lock, Int>,
+  distances: Map<Node, Int>,
   backward: Links,
   is_done: [Bool],
   limit: Int,
@@ -78,7 +78,7 @@ proof fn circle_is_near(
   }
 }
 
-// Goes through the circles that have at most `max_length` locks. A lock is done once its walk has
+// Goes through the circles that have at most `max_length` nodes. A node is done once its walk has
 // begun, and later walks keep away from it.
 pub type Search {
   pub readonly edges: ProofOnly<List<Ends>>,
@@ -86,7 +86,7 @@ pub type Search {
   pub readonly walk: Walk,
   backward: Links,
   is_done: List<Bool>,
-  starts: List<Lock>,  // The last is next.
+  starts: List<Node>,  // The last is next.
 }
   // No circle is invented, or found twice.
   claim every circle in @found { @is_short(circle) and meets_done(circle, @is_done) }
@@ -99,7 +99,7 @@ pub type Search {
     }
   }
 
-  // None that passes a done lock has been missed.
+  // None that passes a done node has been missed.
   claim every circle: List<Ends> {
     if @is_short(circle) and meets_done(circle, @is_done) {
       has_circle(@found, circle) or is_coming(@walk, circle)
@@ -109,7 +109,7 @@ pub type Search {
   claim @walk.max_length >= 1
   claim every ends: Ends { is_link(@walk.links, ends) == @edges.has(ends) }
   claim every ends in @edges { is_link(@backward, (ends.1, ends.0)) }
-  claim every lock in 0..@walk.links.size { @is_done.get(lock) == true or @starts.has(lock) }
+  claim every node in 0..@walk.links.size { @is_done.get(node) == true or @starts.has(node) }
 
 pub spec fn are_distinct(circles: [List<Ends>]) -> Bool {
   every at in 0..circles.size {
@@ -125,22 +125,22 @@ spec fn is_coming(current: Walk, circle: [Ends]) -> Bool {
   any turned: List<Ends> { current.is_ahead(turned) and is_same_circle(turned, circle) }
 }
 
-pub fn Search.new(lock_count: Size, edges: [Ends], max_length: Length) -> Search {
+pub fn Search.new(node_count: Size, edges: [Ends], max_length: Length) -> Search {
   claim result.edges == edges and result.walk.max_length == max_length and result.found.is_empty()
 
-  forward = links_of(lock_count, edges)
-  backward = links_of(lock_count, edges.map(((from, to)) => (to, from)))
+  forward = links_of(node_count, edges)
+  backward = links_of(node_count, edges.map(((from, to)) => (to, from)))
 
-  // Each lock is dropped once its circles are found, so it pays to begin with the busiest.
-  var starts = List.filled_by(lock_count, lock => Lock(lock_count - 1 - lock))
-  prove every lock in 0..lock_count { starts[lock_count - 1 - lock] == lock and starts.has(lock) }
-  starts.sort_by_int(lock => forward[lock].size + backward[lock].size)
+  // Each node is dropped once its circles are found, so it pays to begin with the busiest.
+  var starts = List.filled_by(node_count, node => Node(node_count - 1 - node))
+  prove every node in 0..node_count { starts[node_count - 1 - node] == node and starts.has(node) }
+  starts.sort_by_int(node => forward[node].size + backward[node].size)
 
   Search {
     edges: proof_only(edges),
     walk: Walk.new(forward, max_length),
     backward,
-    is_done: List.filled(lock_count, false),
+    is_done: List.filled(node_count, false),
     starts,
   }
 }
@@ -150,7 +150,7 @@ fn Search.begin(edit self) {
   claim @edges == old @edges and @walk.max_length == old @walk.max_length and @found == old @found
 
   start = @starts.pop() else return
-  if @is_done[start] { panic("each lock is a start just once") }
+  if @is_done[start] { panic("each node is a start just once") }
   @walk.restart(start, distances_to(start, @backward, @is_done, @walk.max_length - 1))
 
   prove every circle: List<Ends> {
@@ -190,7 +190,7 @@ proof fn wants_new_circles(search: Search, current: Walk, circle: [Ends]) {
     search.is_done,
     current.max_length - 1,
   )
-  require every lock, _ in current.distances { search.is_done.get(lock) != true }
+  require every node, _ in current.distances { search.is_done.get(node) != true }
   claim current.wants(circle)
     == (search.is_short(circle)
       and circle[0].0 == current.start
@@ -251,12 +251,12 @@ pub fn Search.advance(edit self) -> Bool {
   false
 }
 
-// The arrows that are on a circle of any length, and the most locks that one circle could have.
-pub fn knots(lock_count: Size, edges: [Ends]) -> (List<Ends>, Int) {
+// The arrows that are on a circle of any length, and the most nodes that one circle could have.
+pub fn knots(node_count: Size, edges: [Ends]) -> (List<Ends>, Int) {
   claim every circle: List<Ends> { is_circle(result.0, circle) == is_circle(edges, circle) }
 
-  // An arrow is on a circle exactly if both of its locks are in one strongly connected component.
-  components = graph_of(lock_count, edges).strongly_connected_components()
+  // An arrow is on a circle exactly if both of its nodes are in one strongly connected component.
+  components = graph_of(node_count, edges).strongly_connected_components()
   labels = components.labels
 
   // The library's answer isn't proved. This is enough to show that no circle leaves a component.

@@ -20,6 +20,6 @@ test "each circle among five locks with every possible arrow is found" {
 }
 
 test "a long ring is passed over quickly" {
-  ring = List.filled_by(50_000, at => (Lock(at), Lock((at + 1) % 50_000)))
+  ring = List.filled_by(50_000, at => (Node(at), Node((at + 1) % 50_000)))
   expect count(50_000, ring, 4) == 0
 }

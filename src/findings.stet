@@ -1,7 +1,7 @@
 // Judges every short circle, and keeps the worst for a closer look.
 import ./arrows { Arrows, Ends }
 import ./cycles { Length, Search, are_distinct, has_circle, is_circle, is_same_circle }
-import ./held { Lock }
+import ./locks { Lock }
 import ./trace { Trace }
 import ./verdict { protects }
 import ./walk { is_closed_path }
@@ -165,7 +165,7 @@ pub fn find(trace: Trace, max_length: Length, max_kept: Size) -> Findings {
 
   var findings = Findings { max_length }
   all_ends = trace.arrows.by_ends.keys()
-  (knotted, largest_knot) = cycles.knots(trace.locks.end_count(), all_ends)
+  (knotted, largest_knot) = cycles.knots(trace.locks.node_count(), all_ends)
   for ends in knotted { findings.roles[ends] = :long }
   prove every ends: Ends { all_ends.has(ends) == trace.arrows.by_ends.has(ends) }
   prove every circle: List<Ends> {
@@ -174,7 +174,7 @@ pub fn find(trace: Trace, max_length: Length, max_kept: Size) -> Findings {
   }
 
   var by_severity: BySeverity = Map()
-  var search = Search.new(trace.locks.end_count(), knotted, max_length)
+  var search = Search.new(trace.locks.node_count(), knotted, max_length)
   while search.advance() {
     invariant search.edges == knotted and search.walk.max_length == max_length
     invariant findings.counted == search.found and findings.tallies(trace, findings.counted)

@@ -1,16 +1,14 @@
 // The locks that one task holds.
+import ./locks { Group, Lock, Node }
 import ./log { Mode }
 
-// Locks and tasks are numbered from 0, in the order that the log first names them. A class of locks
-// has a number among the locks.
-pub type Lock = Size
+// Tasks are numbered from 0, in the order that the log first names them.
 pub type Task = Size
 
 // A line of the log. The first line is number 1.
 pub data Citation { number: Int, text: Text }
 
-// `group` is the lock's class, or the lock itself if it's in none.
-pub data Take { task: Task, lock: Lock, group: Lock, mode: Mode, line: Citation }
+pub data Take { task: Task, lock: Lock, group: Group, mode: Mode, line: Citation }
 
 // `depth` counts the takes that haven't been released, of which `since` was the first.
 pub data Hold { since: Frozen<Take>, depth: Int } where depth >= 1
@@ -28,18 +26,18 @@ pub fn Held.has_in_mode(self, lock: Lock, mode: Mode) -> Bool {
 }
 
 // The take by which it holds this lock, or the lock of this class that it has held longest.
-pub fn Held.longest(self, end: Lock) -> Frozen<Take> {
+pub fn Held.longest(self, node: Node) -> Frozen<Take> {
   claim @holds.get(result.lock)?.since == result
-  claim if @has(end) {
-    result.lock == end
+  claim if @has(node) {
+    result.lock == node
   } else {
-    result.group == end and every _, hold in @holds {
-      if hold.since.group == end { result.line.number <= hold.since.line.number }
+    result.group == node and every _, hold in @holds {
+      if hold.since.group == node { result.line.number <= hold.since.line.number }
     }
   }
 
-  if @holds.get(end) is some(hold) { return hold.since }
-  members = @holds.values().filter(hold => hold.since.group == end)
+  if @holds.get(node) is some(hold) { return hold.since }
+  members = @holds.values().filter(hold => hold.since.group == node)
   members.min_by(hold => hold.since.line.number)?.since else panic("it holds one of the class")
 }
 

@@ -1,27 +1,26 @@
-// The boxes that --hide names, and the arrows that go with them.
+// The groups that --hide names, and the arrows that go with them.
 import ./arrows { Arrows, Ends }
-import ./held { Lock }
-import ./locks { Locks }
+import ./locks { Locks, Node }
 
-// `ends` has each hidden box, and the locks of each hidden class.
-pub type Hidden { names: Set<List<u8>>, ends: Set<Lock> }
+// `nodes` has each hidden group, and the locks of each hidden class.
+pub type Hidden { names: Set<List<u8>>, nodes: Set<Node> }
 
 pub fn Hidden.new(locks: Locks, names: [List<u8>]) -> Hidden {
-  // A lock goes by the name of its box, so its own name doesn't hide one that's in a class.
-  claim every lock: Lock {
-    result.has(lock) == (lock < locks.end_count() and names.has(locks.group_name(lock)))
+  // A lock goes by the name of its group, so its own name doesn't hide one that's in a class.
+  claim every node: Node {
+    result.has(node) == (node < locks.node_count() and names.has(locks.group_name(node)))
   }
 
-  var hidden = Hidden { names: Set.of(names), ends: Set() }
+  var hidden = Hidden { names: Set.of(names), nodes: Set() }
   if names.is_empty() { return hidden }
-  for lock in 0..locks.end_count() {
-    if hidden.names.has(locks.group_name(lock)) { hidden.ends.add(lock) }
+  for node in 0..locks.node_count() {
+    if hidden.names.has(locks.group_name(node)) { hidden.nodes.add(node) }
   }
 
   hidden
 }
 
-pub fn Hidden.has(self, lock: Lock) -> Bool { @ends.has(lock) }
+pub fn Hidden.has(self, node: Node) -> Bool { @nodes.has(node) }
 
 pub fn Hidden.has_arrow(self, ends: Ends) -> Bool { @has(ends.0) or @has(ends.1) }
 
@@ -32,7 +31,7 @@ pub fn Hidden.shown_arrows(self, arrows: Arrows) -> List<Ends> {
   }
 
   var shown = arrows.by_ends.keys()
-  if not @ends.is_empty() { shown.retain(ends => not @has_arrow(ends)) }
+  if not @nodes.is_empty() { shown.retain(ends => not @has_arrow(ends)) }
   shown
 }
 

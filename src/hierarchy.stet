@@ -1,14 +1,14 @@
-// Draws the locks by rank, with the outermost at the top.
+// Draws the boxes by rank, with the outermost at the top.
 //
-// Locks sit in the even rows. An arrow has a slot of its own in each row that it passes, so it
-// never runs behind a lock or a tag, and its tag sits in the odd row next to the lock it points at.
+// Boxes sit in the even rows. An arrow has a slot of its own in each row that it passes, so it
+// never runs behind a box or a tag, and its tag sits in the odd row next to the box it points at.
 import markup
 import ./arrows { Ends }
 import ./findings { Role }
-import ./held { Lock }
 import ./layout { Link, Slot }
+import ./locks { Group }
 import ./study { Study, counted }
-import ./svg { Drawing, LockSize, Point }
+import ./svg { Drawing, BoxSize, Point }
 
 const rank_gutter = 104.0
 const loop_reach = 30.0
@@ -19,7 +19,7 @@ pub const max_arrows = 10_000  // This many take a few seconds to lay out, and a
 // Nor is a hidden one.
 pub fn arrows_to_draw(study: Study) -> List<Ends> {
   var chosen = Set<Ends>()
-  for outer in 0..study.trace.locks.end_count() {
+  for outer in 0..study.trace.locks.node_count() {
     for inner in study.ranking.directly_inside(outer) { chosen.add((outer, inner)) }
   }
 
@@ -39,7 +39,7 @@ pub type Crowding = too_long | too_many
 
 pub data Fit { arrows: List<Ends>, crowding: Crowding? }
 
-// An arrow has slots in each rank that it passes, so thousands of tangled locks would need
+// An arrow has slots in each rank that it passes, so thousands of tangled boxes would need
 // millions. This keeps at most `max_count` arrows, which pass at most `max_passed` ranks in all:
 // first those of the enlarged circles, and then the shortest. They stay in their order.
 pub fn arrows_that_fit(study: Study, arrows: [Ends], max_passed: Size, max_count: Size) -> Fit {
@@ -79,17 +79,19 @@ fn cited_line(study: Study, ends: Ends) -> Int { study.arrow(ends).first().taken
 // The slots that an arrow joins, from top to bottom, whichever way it points.
 data Route { ends: Ends, slots: List<Size>, tag: Size }
 
-// The first slots are the locks', in the order of `locks`. `loops` has those with an arrow to
+// The first slots are the boxes', in the order of `groups`. `loops` has those with an arrow to
 // themselves.
 type Plan {
-  locks: Set<Lock>,
-  loops: Set<Lock>,
+  groups: Set<Group>,
+  loops: Set<Group>,
   slots: List<Slot> = [],
   links: List<Link> = [],
   routes: List<Route> = [],
 }
 
-fn Plan.slot_of(self, lock: Lock) -> Size { @locks.position(lock) else panic("it has an arrow") }
+fn Plan.slot_of(self, group: Group) -> Size {
+  @groups.position(group) else panic("it has an arrow")
+}
 
 fn Plan.add_route(edit self, study: Study, ends: Ends) {
   is_down = points_down(study, ends)
@@ -108,7 +110,7 @@ fn Plan.add_route(edit self, study: Study, ends: Ends) {
 
   passed.push(bottom)
 
-  // A circle's locks are kept close together, and a long arrow is kept straight.
+  // A circle's boxes are kept close together, and a long arrow is kept straight.
   pull = if study.findings.role(ends) is :orderly { 1.0 } else { 2.0 }
   for at in 1..passed.size {
     stiffness = if at == 1 or at == passed.size - 1 { pull } else { 12.0 * pull }
@@ -118,16 +120,16 @@ fn Plan.add_route(edit self, study: Study, ends: Ends) {
   @routes.push(Route { ends, slots: passed, tag })
 }
 
-fn Plan.new(study: Study, locks: [Lock], arrows: [Ends]) -> Plan {
+fn Plan.new(study: Study, groups: [Group], arrows: [Ends]) -> Plan {
   loops = arrows.filter(((from, to)) => from == to).map(ends => ends.0)
-  var plan = Plan { locks: Set.of(locks), loops: Set.of(loops) }
-  for lock in locks {
-    var width = svg.lock_width(:small, study.name(lock)) + 24.0
-    if plan.loops.has(lock) {
-      width += 2.0 * (loop_reach + svg.tag_width(cited_line(study, (lock, lock))))
+  var plan = Plan { groups: Set.of(groups), loops: Set.of(loops) }
+  for group in groups {
+    var width = svg.box_width(:small, study.name(group)) + 24.0
+    if plan.loops.has(group) {
+      width += 2.0 * (loop_reach + svg.tag_width(cited_line(study, (group, group))))
     }
 
-    plan.slots.push(Slot { row: 2 * study.ranking.ranks[lock], width })
+    plan.slots.push(Slot { row: 2 * study.ranking.ranks[group], width })
   }
 
   for ends in arrows {
@@ -154,17 +156,17 @@ fn Plan.row_levels(self, centers: [F64]) -> List<F64> {
   levels
 }
 
-// Where each route meets its top lock, or its bottom one. The arrows on one edge of a lock are
+// Where each route meets its top box, or its bottom one. The arrows on one edge of a box are
 // spread along it, in the order that they head off in.
 fn Plan.ports(self, study: Study, points: [Point], is_top: Bool) -> List<F64> {
-  var by_lock = Map<Size, List<(F64, Int)>>(), ports = List.filled(@routes.size, 0.0)
+  var by_box = Map<Size, List<(F64, Int)>>(), ports = List.filled(@routes.size, 0.0)
   for at, route in @routes {
     slots = if is_top { copy route.slots } else { route.slots.reversed() }
-    by_lock.get_or_insert(slots[0], []).push((points[slots[1]].x, at))
+    by_box.get_or_insert(slots[0], []).push((points[slots[1]].x, at))
   }
 
-  for slot, headings in by_lock {
-    room = svg.lock_width(:small, study.name(@locks.key_at(slot))) - 8.0
+  for slot, headings in by_box {
+    room = svg.box_width(:small, study.name(@groups.key_at(slot))) - 8.0
     spacing = min(room / F64(headings.size), 28.0)
     for order, (_, at) in headings.sorted_by(((x, _)) => x) {
       ports[at] = points[slot].x + (F64(order) - F64(headings.size - 1) / 2.0) * spacing
@@ -203,7 +205,7 @@ fn route_path(
   bottom_port: F64,
   is_down: Bool,
 ) -> Text {
-  half = LockSize.small.height / 2.0
+  half = BoxSize.small.height / 2.0
   last = route.slots.size - 1
   top_y = points[route.slots[0]].y + half + (if is_down { 0.0 } else { svg.arrowhead })
   bottom_y = points[route.slots[last]].y - half - (if is_down { svg.arrowhead } else { 0.0 })
@@ -212,7 +214,7 @@ fn route_path(
   for at in 1..last {
     point = points[route.slots[at]]
     if at % 2 == 0 {
-      // It goes straight through a row of locks.
+      // It goes straight through a row of boxes.
       stops.extend([Point { ..point, y: point.y - half }, Point { ..point, y: point.y + half }])
     } else {
       stops.push(point)
@@ -235,28 +237,28 @@ fn cited_arrow(study: Study, ends: Ends, path: Str, tag: Point) -> Html {
   svg.with_hint(svg.printable(heading) + quotes, shapes)
 }
 
-// An arrow from a lock's right side back to itself.
-fn loop_arrow(study: Study, lock: Lock, center: Point) -> Html {
-  side = center.x + svg.lock_width(:small, study.name(lock)) / 2.0
+// An arrow from a box's right side back to itself.
+fn loop_arrow(study: Study, group: Group, center: Point) -> Html {
+  side = center.x + svg.box_width(:small, study.name(group)) / 2.0
   start = Point { x: side, y: center.y - 10.0 }
   end = Point { x: side + svg.arrowhead, y: center.y + 10.0 }
   path = "M{start.coordinates()}h20a10 10 0 0 1 0 20L{end.coordinates()}"
-  x = side + loop_reach + svg.tag_width(cited_line(study, (lock, lock))) / 2.0
-  cited_arrow(study, (lock, lock), path, Point { ..center, x })
+  x = side + loop_reach + svg.tag_width(cited_line(study, (group, group))) / 2.0
+  cited_arrow(study, (group, group), path, Point { ..center, x })
 }
 
 fn add_ranks(edit drawing: Drawing, levels: [F64]) {
   for row in 0..levels.size by 2 {
-    drawing.add(svg.box("band", 0.0, levels[row] - 22.0, drawing.width, 44.0, 6.0))
+    drawing.add(svg.rect("band", 0.0, levels[row] - 22.0, drawing.width, 44.0, 6.0))
     end = if row == 0 { "outermost" } else if row == levels.size - 1 { "innermost" } else { "" }
     drawing.add(svg.text("quiet", 10.0, levels[row], "{row / 2 + 1}  {end}"))
   }
 }
 
-// Each lock takes the color of the worst circle that it's on, and a class that of the worst one
+// Each box takes the color of the worst circle that it's on, and a class that of the worst one
 // that's through it or inside it.
-pub fn lock_roles(study: Study) -> List<Role> {
-  var roles = List.filled(study.trace.locks.end_count(), Role.orderly)
+pub fn group_roles(study: Study) -> List<Role> {
+  var roles = List.filled(study.trace.locks.node_count(), Role.orderly)
   for (from, _), role in study.findings.roles {
     edit worst = roles[study.group(from)]
     if Int(role) > Int(worst) { worst = role }
@@ -265,16 +267,16 @@ pub fn lock_roles(study: Study) -> List<Role> {
   roles
 }
 
-// Draws these locks and the arrows among them. The drawing is at least `min_width` wide.
-pub fn draw(study: Study, locks: [Lock], arrows: [Ends], min_width: F64) -> Drawing {
+// Draws these boxes and the arrows among them. The drawing is at least `min_width` wide.
+pub fn draw(study: Study, groups: [Group], arrows: [Ends], min_width: F64) -> Drawing {
   proved require arrows.size <= max_arrows
 
-  plan = Plan.new(study, locks, arrows)
+  plan = Plan.new(study, groups, arrows)
   packed = layout.arrange(plan.slots, plan.links)
   right_edges = List.filled_by(packed.size, slot => packed[slot] + plan.slots[slot].width / 2.0)
   needed = right_edges.max_by(edge => edge) else return Drawing {}
 
-  // Spare room goes between the locks, up to a point.
+  // Spare room goes between the boxes, up to a point.
   stretch = ((min_width - rank_gutter) / needed).clamp(1.0, 1.5)
   used = needed * stretch
   width = max(min_width, rank_gutter + used)
@@ -305,13 +307,13 @@ pub fn draw(study: Study, locks: [Lock], arrows: [Ends], min_width: F64) -> Draw
   // The worst arrows are drawn on top.
   shapes.sort_by(((severity, _)) => severity)
   for (_, shape) in take shapes { drawing.add(shape) }
-  for lock in plan.loops {
-    drawing.add(loop_arrow(study, lock, points[plan.slot_of(lock)]))
+  for group in plan.loops {
+    drawing.add(loop_arrow(study, group, points[plan.slot_of(group)]))
   }
 
-  roles = lock_roles(study)
-  for slot, lock in locks {
-    drawing.add(svg.lock(:small, roles[lock], points[slot], study.name(lock)))
+  roles = group_roles(study)
+  for slot, group in groups {
+    drawing.add(svg.box(:small, roles[group], points[slot], study.name(group)))
   }
 
   drawing

@@ -2,8 +2,8 @@
 // definitions, and none of them runs. A list of events is always from a single boot, and is read as
 // if it were the whole log.
 import ./arrows { Ends, Sighting }
-import ./held { Held, Lock, Take, Task }
-import ./locks { Locks }
+import ./held { Held, Take, Task }
+import ./locks { Group, Lock, Locks }
 import ./log { Action, Mode }
 
 // An event, with its names numbered, and the line that it's on.
@@ -11,7 +11,7 @@ pub spec data Entry {
   task: Task,
   action: Action,
   lock: Lock,
-  group: Lock,         // The lock's class, or the lock itself if it's in none.
+  group: Group,
   is_recursive: Bool,  // --recursive names the lock, or its class.
   number: Int,
   line: List<u8>,

@@ -1,9 +1,19 @@
-// Numbers the locks, and sorts them into classes.
+// Numbers the locks, and sorts them into classes. The whole program uses these words:
 //
-// A class can stand in for its locks, so it's numbered among them, just before its first one. A
-// lock's group is its class, or the lock itself if it's in none. A class is its own group.
+// - A *lock* is one that the log names.
+// - A *class* stands in for the locks whose names start with a --class prefix.
+// - A *node* is a lock or a class. Circles are found among the nodes.
+// - An *end* is one of the two nodes that an arrow joins.
+// - A lock's *group* is its class, or the lock itself if it's in none. A class is its own group.
+// - A *box* is the shape that's drawn for a node. The hierarchy only has boxes for groups, but a
+//   circle that's inside a class is enlarged with a box for each of its locks.
 import ./arrows { Ends }
-import ./held { Lock }
+
+// Nodes are numbered from 0, in the order that the log first names them. A class comes just before
+// its first lock. These types only say which nodes are meant, and the compiler lets them mix.
+pub type Node = Size
+pub type Lock = Node
+pub type Group = Node
 
 // The prefix of the class that a lock with this name is in.
 fn prefix_of(prefixes: [List<u8>], name: [u8]) -> List<u8>? {
@@ -24,10 +34,10 @@ fn class_name(prefix: [u8]) -> List<u8> { prefix + ['*'] }
 // A lock may have the same name as a class, so they're looked up apart.
 pub type Locks {
   pub readonly prefixes: List<List<u8>>,
-  pub readonly groups: List<Lock> = [],
+  pub readonly groups: List<Group> = [],  // It has the group of each node.
   names: List<List<u8>> = [],
   by_name: Map<List<u8>, Lock> = Map(),
-  by_prefix: Map<List<u8>, Lock> = Map(),  // It has the classes that have a lock.
+  by_prefix: Map<List<u8>, Group> = Map(),  // It has the classes that have a lock.
 }
   // Each lock is in the class that its name puts it in, or else it's its own group.
   claim every name, lock in @by_name {
@@ -43,7 +53,7 @@ pub type Locks {
 
   claim @names.size == @groups.size and every group in @groups { @groups.get(group) == group }
 
-spec fn Locks.group_for(self, name: [u8], lock: Lock) -> Lock? {
+spec fn Locks.group_for(self, name: [u8], lock: Lock) -> Group? {
   if prefix_of(@prefixes, name) is some(prefix) { @by_prefix.get(prefix) } else { lock }
 }
 
@@ -60,10 +70,10 @@ pub spec fn Locks.extends(self, earlier: Locks) -> Bool {
   @prefixes == earlier.prefixes
     and (every name, lock in earlier.by_name { @numbers(name, lock) })
     and (every prefix, class in earlier.by_prefix { @by_prefix.get(prefix) == class })
-    and every lock, group in earlier.groups { @groups.get(lock) == group }
+    and every node, group in earlier.groups { @groups.get(node) == group }
 }
 
-fn Locks.class_number(edit self, prefix: [u8]) -> Lock {
+fn Locks.class_number(edit self, prefix: [u8]) -> Group {
   if @by_prefix.get(prefix) is some(known) { return known }
   class = @groups.size
   @by_prefix[prefix] = class
@@ -92,15 +102,14 @@ pub fn Locks.number(edit self, name: [u8]) -> Lock {
 // How many locks there are, without the classes.
 pub fn Locks.count(self) -> Size { @by_name.size }
 
-// How many locks and classes have a number.
-pub fn Locks.end_count(self) -> Size { @groups.size }
+// How many locks and classes there are. A class that has no lock isn't counted.
+pub fn Locks.node_count(self) -> Size { @groups.size }
 
-pub fn Locks.name(self, lock: Lock) -> Text { @names[lock].utf8_lossy() }
+pub fn Locks.name(self, node: Node) -> Text { @names[node].utf8_lossy() }
 
-// The name of the lock's class, or its own if it's in none.
-pub fn Locks.group_name(self, lock: Lock) -> [u8] {
+pub fn Locks.group_name(self, node: Node) -> [u8] {
   claim every name, known in @by_name {
-    if known == lock {
+    if known == node {
       if prefix_of(@prefixes, name) is some(prefix) {
         result == prefix + ['*']
       } else {
@@ -109,15 +118,15 @@ pub fn Locks.group_name(self, lock: Lock) -> [u8] {
     }
   }
 
-  @names[@groups[lock]]
+  @names[@groups[node]]
 }
 
-pub fn Locks.is_in_class(self, lock: Lock) -> Bool {
+pub fn Locks.is_in_class(self, node: Node) -> Bool {
   claim every name, known in @by_name {
-    if known == lock { result == (prefix_of(@prefixes, name) is not none) }
+    if known == node { result == (prefix_of(@prefixes, name) is not none) }
   }
 
-  @groups.get(lock) is some(group) and group != lock
+  @groups.get(node) is some(group) and group != node
 }
 
 // Only an arrow inside a class has one of that class's own locks as an end.

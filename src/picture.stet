@@ -2,10 +2,10 @@
 import ./cards
 import ./arrows { Ends }
 import ./findings { Role }
-import ./held { Lock }
 import ./hierarchy { ArrowCount, Fit }
+import ./locks { Group }
 import ./study { Study, counted }
-import ./svg { Drawing, LockSize, Point }
+import ./svg { Drawing, BoxSize, Point }
 
 const margin = 28.0
 const padding = 20.0
@@ -29,7 +29,7 @@ fn add_caveats(edit page: Drawing, caveats: [Text]) {
     notes.add_prose("", padding, page.width - 2.0 * padding, caveat)
   }
 
-  page.add(svg.box("caveats", 0.0, page.height + 16.0, page.width, notes.height + 20.0, 10.0))
+  page.add(svg.rect("caveats", 0.0, page.height + 16.0, page.width, notes.height + 20.0, 10.0))
   page.place(notes, 0.0, page.height + 26.0)
   page.height += notes.height + 36.0
 }
@@ -54,25 +54,25 @@ fn add_legend(edit body: Drawing, study: Study) {
   body.height += 42.0
 }
 
-// Locks that have no arrow have no rank either, so they're only listed. One whose arrows are all
+// Groups that have no arrow have no rank either, so they're only listed. One whose arrows are all
 // hidden may still be on a circle, and keeps that color.
-fn add_lone_locks(edit body: Drawing, study: Study, locks: [Lock]) {
-  if locks.is_empty() { return }
+fn add_lone_groups(edit body: Drawing, study: Study, groups: [Group]) {
+  if groups.is_empty() { return }
   body.height += 14.0
   body.add_prose("quiet", 0.0, body.width, "These locks have no arrows:")
 
-  roles = hierarchy.lock_roles(study)
-  pitch = LockSize.small.height + 8.0
+  roles = hierarchy.group_roles(study)
+  pitch = BoxSize.small.height + 8.0
   var x = 0.0
-  for lock in locks {
-    width = svg.lock_width(:small, study.name(lock))
+  for group in groups {
+    width = svg.box_width(:small, study.name(group))
     if x + width > body.width {
       x = 0.0
       body.height += pitch
     }
 
     center = Point { x: x + width / 2.0, y: body.height + pitch / 2.0 }
-    body.add(svg.lock(:small, roles[lock], center, study.name(lock)))
+    body.add(svg.box(:small, roles[group], center, study.name(group)))
     x += width + 8.0
   }
 
@@ -125,14 +125,14 @@ fn draw_order(study: Study, min_width: F64, max_passed: Size, max_count: ArrowCo
   body.place(ranks, 0.0, body.height)
   body.height += ranks.height
   add_omissions(edit body, study, fit)
-  add_lone_locks(edit body, study, lone)
+  add_lone_groups(edit body, study, lone)
 
   var panel = Drawing {
     width: max(body.width, ranks.width) + 2.0 * padding,
     height: body.height + padding,
   }
 
-  panel.add(svg.box("panel", 0.0, 0.0, panel.width, panel.height, 10.0))
+  panel.add(svg.rect("panel", 0.0, 0.0, panel.width, panel.height, 10.0))
   panel.place(body, padding, 0.0)
   panel
 }

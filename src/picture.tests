@@ -113,15 +113,15 @@ test "every lock is drawn once, whatever the log" (paths: List<(u8, u8, u8)>, en
   expect file.count("class=\"lock small") == study.trace.locks.count() and not file.contains("NaN")
 }
 
-fn lock_in(box: Label) -> Int { model.end_named(box.words) }
+fn node_in(box: Label) -> Int { model.end_named(box.words) }
 
-fn ends_of(arrow: DrawnArrow) -> (Int, Int) { (lock_in(arrow.from), lock_in(arrow.to)) }
+fn ends_of(arrow: DrawnArrow) -> (Int, Int) { (node_in(arrow.from), node_in(arrow.to)) }
 
 fn check_hierarchy(panel: Panel, slow: Model) {
-  expect panel.boxes.map(lock_in).sorted() == slow.shown_boxes()
+  expect panel.boxes.map(node_in).sorted() == slow.shown_boxes()
   for box in panel.boxes {
     expect box.role
-      == slow.worst_role(circle => circle.any(end => slow.box_of(end) == lock_in(box)))
+      == slow.worst_role(circle => circle.any(end => slow.box_of(end) == node_in(box)))
   }
 
   for arrow in panel.arrows() {
@@ -201,7 +201,7 @@ fn check_card(card: Panel, slow: Model) -> List<Int> {
 
   for quote in card.quotes { expect quote.text == slow.lines[quote.number - 1] }
   for arrow in card.arrows() {
-    own = slow.occurrences_of(lock_in(arrow.from), lock_in(arrow.to))
+    own = slow.occurrences_of(node_in(arrow.from), node_in(arrow.to))
     expect not own.is_empty() and arrow.tag.words == "{own[0].line}" and arrow.role == verdict
     expect card.quotes.any(quote => quote.number == own[0].line and quote.is_tagged)
     expect card.quotes.any(quote => quote.number == own[0].held_line and not quote.is_tagged)

@@ -1,42 +1,41 @@
-// Ranks the locks from outermost, which is rank 0, to innermost.
+// Ranks the nodes from outermost, which is rank 0, to innermost.
 //
 // No ranking can agree with all of a circle's arrows. The commonest arrows are honored first, so
 // the one that's left pointing upward is the rarest, which is usually the mistake.
 import ./arrows { Arrows, Ends }
-import ./held { Lock }
-import ./locks { Locks }
+import ./locks { Locks, Node }
 
 // `inner` has the arrows that were honored, and each of them leads to a greater rank.
-pub type Ranking { pub readonly ranks: List<Int>, pub readonly inner: List<List<Lock>> }
+pub type Ranking { pub readonly ranks: List<Int>, pub readonly inner: List<List<Node>> }
   claim @inner.size == @ranks.size and every rank in @ranks { rank >= 0 }
   claim every from in 0..min(@inner.size, @ranks.size) {
     every to in @inner[from] { to < @ranks.size and @ranks[from] < @ranks[to] }
   }
 
-// Whether at most `length` of these arrows lead from one lock to the other.
-pub spec fn has_chain(arrows: [Ends], from: Lock, to: Lock, length: Int) -> Bool {
+// Whether at most `length` of these arrows lead from one node to the other.
+pub spec fn has_chain(arrows: [Ends], from: Node, to: Node, length: Int) -> Bool {
   decreases max(length, 0)
 
   from == to
-    or (length > 0 and any last: Lock {
+    or (length > 0 and any last: Node {
       arrows.has((last, to)) and has_chain(arrows, from, last, length - 1)
     })
 }
 
 // The same, for any number of honored arrows.
-spec fn Ranking.reaches(self, from: Lock, to: Lock) -> Bool {
+spec fn Ranking.reaches(self, from: Node, to: Node) -> Bool {
   decreases @ranks.get(to) else 0
 
-  from == to or any last: Lock { @honors(last, to) and @reaches(from, last) }
+  from == to or any last: Node { @honors(last, to) and @reaches(from, last) }
 }
 
-spec fn Ranking.honors(self, from: Lock, to: Lock) -> Bool {
+spec fn Ranking.honors(self, from: Node, to: Node) -> Bool {
   from < @inner.size and @inner[from].has(to)
 }
 
 pub spec fn Ranking.honors_only(self, arrows: [Ends]) -> Bool {
-  every from: Lock {
-    every to: Lock {
+  every from: Node {
+    every to: Node {
       if @honors(from, to) { arrows.has((from, to)) }
     }
   }
@@ -45,15 +44,15 @@ pub spec fn Ranking.honors_only(self, arrows: [Ends]) -> Bool {
 proof fn honored_chain_is_real(
   ranking: Ranking,
   arrows: [Ends],
-  from: Lock,
-  to: Lock,
+  from: Node,
+  to: Node,
   length: Int,
 ) {
   require ranking.honors_only(arrows), to < ranking.ranks.size, ranking.ranks[to] <= length
   claim if ranking.reaches(from, to) { has_chain(arrows, from, to, length) }
   decreases length
 
-  prove every last: Lock {
+  prove every last: Node {
     if ranking.honors(last, to) and ranking.reaches(from, last) {
       has_chain(arrows, from, last, length - 1)
     }
@@ -63,48 +62,48 @@ proof fn honored_chain_is_real(
 }
 
 // Whether a search for `goal` has nothing to gain from an arrow to `next`.
-spec fn Ranking.is_passed(self, seen: Set<Lock>, goal: Lock, next: Lock) -> Bool {
+spec fn Ranking.is_passed(self, seen: Set<Node>, goal: Node, next: Node) -> Bool {
   next != goal and (seen.has(next) or (@ranks.get(next) else 0) >= (@ranks.get(goal) else 0))
 }
 
-spec fn Ranking.is_explored(self, seen: Set<Lock>, goal: Lock, lock: Lock) -> Bool {
-  every next: Lock {
-    if @honors(lock, next) { @is_passed(seen, goal, next) }
+spec fn Ranking.is_explored(self, seen: Set<Node>, goal: Node, node: Node) -> Bool {
+  every next: Node {
+    if @honors(node, next) { @is_passed(seen, goal, next) }
   }
 }
 
-proof fn search_is_complete(ranking: Ranking, seen: Set<Lock>, from: Lock, goal: Lock, lock: Lock) {
+proof fn search_is_complete(ranking: Ranking, seen: Set<Node>, from: Node, goal: Node, node: Node) {
   require seen.has(from), every each in seen { ranking.is_explored(seen, goal, each) }
-  claim if lock != from and ranking.reaches(from, lock) { ranking.is_passed(seen, goal, lock) }
-  decreases ranking.ranks.get(lock) else 0
+  claim if node != from and ranking.reaches(from, node) { ranking.is_passed(seen, goal, node) }
+  decreases ranking.ranks.get(node) else 0
 
-  prove every last: Lock {
-    if ranking.honors(last, lock) and ranking.reaches(from, last) {
-      ranking.is_passed(seen, goal, lock)
+  prove every last: Node {
+    if ranking.honors(last, node) and ranking.reaches(from, last) {
+      ranking.is_passed(seen, goal, node)
     }
   } by {
     search_is_complete(ranking, seen, from, goal, last)
   }
 }
 
-// Whether honored arrows lead from one lock to the other.
-fn Ranking.leads(self, from: Lock, to: Lock) -> Bool {
+// Whether honored arrows lead from one node to the other.
+fn Ranking.leads(self, from: Node, to: Node) -> Bool {
   claim from == to or result == @reaches(from, to)
 
-  var seen = Set.of([from]), pending: List<Lock> = [from]
-  while pending.pop() is some(lock) {
+  var seen = Set.of([from]), pending: List<Node> = [from]
+  while pending.pop() is some(node) {
     invariant seen.has(from) and every each in pending { @reaches(from, each) }
     invariant every each in seen { pending.has(each) or @is_explored(seen, to, each) }
 
-    for at, next in @inner[lock] {
+    for at, next in @inner[node] {
       invariant seen.has(from) and every each in pending { @reaches(from, each) }
       invariant every each in seen {
-        each == lock or pending.has(each) or @is_explored(seen, to, each)
+        each == node or pending.has(each) or @is_explored(seen, to, each)
       }
 
-      invariant every each in @inner[lock][..at] { @is_passed(seen, to, each) }
+      invariant every each in @inner[node][..at] { @is_passed(seen, to, each) }
 
-      prove @honors(lock, next) and @reaches(from, next)
+      prove @honors(node, next) and @reaches(from, next)
       if next == to { return true }
       if @ranks[next] < @ranks[to] and seen.add(next) { pending.push(next) }
     }
@@ -114,26 +113,26 @@ fn Ranking.leads(self, from: Lock, to: Lock) -> Bool {
   false
 }
 
-// Whether the lock is below this rank, or is due to be moved below it.
-spec fn will_be_below(ranks: [Int], needed: Map<Lock, Int>, lock: Lock, rank: Int) -> Bool {
-  (needed.get(lock) else ranks.get(lock) else 0) > rank
+// Whether the node is below this rank, or is due to be moved below it.
+spec fn will_be_below(ranks: [Int], needed: Map<Node, Int>, node: Node, rank: Int) -> Bool {
+  (needed.get(node) else ranks.get(node) else 0) > rank
 }
 
-// Moves a lock down to `rank`, and the locks inside it as far as they then have to go.
-fn Ranking.push_down(edit self, start: Lock, rank: Int) {
+// Moves a node down to `rank`, and the nodes inside it as far as they then have to go.
+fn Ranking.push_down(edit self, start: Node, rank: Int) {
   proved require start < @ranks.size and rank > @ranks[start]
   claim @inner == old @inner and @ranks[start] >= rank
-  claim every lock: Lock {
-    (old self).reaches(start, lock) or @ranks.get(lock) == (old @ranks).get(lock)
+  claim every node: Node {
+    (old self).reaches(start, node) or @ranks.get(node) == (old @ranks).get(node)
   }
 
-  // Going by the old ranks, a lock comes after all that can push it, so it only moves once.
-  var needed = Map<Lock, Int>(), pending = Heap<(Int, Lock)>()
+  // Going by the old ranks, a node comes after all that can push it, so it only moves once.
+  var needed = Map<Node, Int>(), pending = Heap<(Int, Node)>()
   needed[start] = rank
   pending.push((@ranks[start], start), (a, b) => a < b)
-  while pending.pop((a, b) => a < b) is some((_, lock)) {
+  while pending.pop((a, b) => a < b) is some((_, node)) {
     invariant @ranks.size == old @ranks.size and every each in @ranks { each >= 0 }
-    invariant every each: Lock {
+    invariant every each: Node {
       (old self).reaches(start, each) or @ranks.get(each) == (old @ranks).get(each)
     }
 
@@ -147,8 +146,8 @@ fn Ranking.push_down(edit self, start: Lock, rank: Int) {
       every to in @inner[from] { will_be_below(@ranks, needed, to, @ranks[from]) }
     }
 
-    @ranks[lock] = needed.swap_remove(lock) else panic("a pending lock has a rank to move to")
-    for at, next in @inner[lock] {
+    @ranks[node] = needed.swap_remove(node) else panic("a pending node has a rank to move to")
+    for at, next in @inner[node] {
       invariant will_be_below(@ranks, needed, start, rank - 1)
       invariant every each, least in needed {
         each < @ranks.size and least > @ranks[each] and (old self).reaches(start, each)
@@ -156,32 +155,32 @@ fn Ranking.push_down(edit self, start: Lock, rank: Int) {
 
       invariant every each, _ in needed { pending.items().has((@ranks[each], each)) }
       invariant every from in 0..@ranks.size {
-        from == lock or every to in @inner[from] { will_be_below(@ranks, needed, to, @ranks[from]) }
+        from == node or every to in @inner[from] { will_be_below(@ranks, needed, to, @ranks[from]) }
       }
 
-      invariant every to in @inner[lock][..at] { will_be_below(@ranks, needed, to, @ranks[lock]) }
+      invariant every to in @inner[node][..at] { will_be_below(@ranks, needed, to, @ranks[node]) }
 
-      prove (old self).honors(lock, next) and (old self).reaches(start, next)
-      if @ranks[next] > @ranks[lock] { continue }
+      prove (old self).honors(node, next) and (old self).reaches(start, next)
+      if @ranks[next] > @ranks[node] { continue }
       if not needed.has(next) { pending.push((@ranks[next], next), (a, b) => a < b) }
       edit least = needed.get_or_insert(next, 0)
-      least = max(least, @ranks[lock] + 1)
+      least = max(least, @ranks[node] + 1)
     }
   }
 }
 
-spec fn is_on_circle(arrows: [Ends], from: Lock, to: Lock) -> Bool {
+spec fn is_on_circle(arrows: [Ends], from: Node, to: Node) -> Bool {
   any length: Int { has_chain(arrows, to, from, length) }
 }
 
 // Honors the arrow, unless it would close a circle.
-fn Ranking.offer(edit self, from: Lock, to: Lock) {
+fn Ranking.offer(edit self, from: Node, to: Node) {
   claim from < @ranks.size and @ranks.size == old @ranks.size
-  claim every outer: Lock {
-    every lock: Lock {
-      @honors(outer, lock)
-        == ((old self).honors(outer, lock)
-          or (outer == from and lock == to and not (old self).reaches(to, from)))
+  claim every outer: Node {
+    every node: Node {
+      @honors(outer, node)
+        == ((old self).honors(outer, node)
+          or (outer == from and node == to and not (old self).reaches(to, from)))
     }
   }
 
@@ -194,14 +193,14 @@ fn Ranking.offer(edit self, from: Lock, to: Lock) {
   @inner[from].push(to)
 }
 
-proof fn chains_lead_down(ranking: Ranking, from: Lock, to: Lock) {
+proof fn chains_lead_down(ranking: Ranking, from: Node, to: Node) {
   claim if from != to and ranking.reaches(from, to) {
     (ranking.ranks.get(from) else 0) < (ranking.ranks.get(to) else 0)
   }
 
   decreases ranking.ranks.get(to) else 0
 
-  prove every last: Lock {
+  prove every last: Node {
     if ranking.honors(last, to) and ranking.reaches(from, last) {
       (ranking.ranks.get(from) else 0) < ranking.ranks[to]
     }
@@ -210,7 +209,7 @@ proof fn chains_lead_down(ranking: Ranking, from: Lock, to: Lock) {
   }
 }
 
-// An outer lock is ranked above its inner locks, unless they're on a circle together.
+// An outer node is ranked above its inner nodes, unless they're on a circle together.
 pub spec fn Ranking.agrees_with(self, locks: Locks, arrows: [Ends]) -> Bool {
   every ends in arrows {
     locks.is_inside(ends)
@@ -226,7 +225,7 @@ pub fn rank(locks: Locks, arrows: Arrows, shown: [Ends]) -> Ranking {
   // No arrow is made up.
   claim result.honors_only(shown)
 
-  count = locks.end_count()
+  count = locks.node_count()
   var ranking = Ranking { ranks: List.filled(count, 0), inner: List.filled(count, []) }
   ranked = shown.filter(ends => not locks.is_inside(ends))
   commonest = ranked.sorted_by(ends => -arrows.by_ends[ends].count)
@@ -243,16 +242,16 @@ pub fn rank(locks: Locks, arrows: Arrows, shown: [Ends]) -> Ranking {
   ranking
 }
 
-// The locks that are inside this one with no other lock ranked in between. Its other honored
+// The nodes that are inside this one with no other node ranked in between. Its other honored
 // arrows follow from a chain of these.
-pub fn Ranking.directly_inside(self, outer: Lock) -> List<Lock> {
-  deepest = @inner[outer].map(lock => @ranks[lock]).max() else return []
-  var implied = Set<Lock>(), pending = copy @inner[outer]
-  while pending.pop() is some(lock) {
-    for next in @inner[lock] {
+pub fn Ranking.directly_inside(self, outer: Node) -> List<Node> {
+  deepest = @inner[outer].map(node => @ranks[node]).max() else return []
+  var implied = Set<Node>(), pending = copy @inner[outer]
+  while pending.pop() is some(node) {
+    for next in @inner[node] {
       if @ranks[next] <= deepest and implied.add(next) { pending.push(next) }
     }
   }
 
-  @inner[outer].filter(lock => not implied.has(lock))
+  @inner[outer].filter(node => not implied.has(node))
 }

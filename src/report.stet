@@ -6,13 +6,14 @@ import ./study { Study, counted }
 fn add_ranks(edit lines: List<Text>, study: Study) {
   (nested, lone) = study.nested_and_lone()
   lines.extend(["", "Locks, outermost first"])
-  by_rank = nested.sorted_by(lock => study.ranking.ranks[lock])
-  for row in by_rank.chunks_by(lock => study.ranking.ranks[lock]) {
-    lines.push("  {study.ranking.ranks[row[0]] + 1}: {row.map(lock => study.name(lock)).join(" ")}")
+  by_rank = nested.sorted_by(group => study.ranking.ranks[group])
+  for row in by_rank.chunks_by(group => study.ranking.ranks[group]) {
+    names = row.map(group => study.name(group))
+    lines.push("  {study.ranking.ranks[row[0]] + 1}: {names.join(" ")}")
   }
 
   if not lone.is_empty() {
-    lines.push("  no arrows: {lone.map(lock => study.name(lock)).join(" ")}")
+    lines.push("  no arrows: {lone.map(group => study.name(group)).join(" ")}")
   }
 }
 

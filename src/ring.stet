@@ -1,8 +1,8 @@
-// Draws one circle, enlarged, with its locks running clockwise from the top.
+// Draws one circle, enlarged, with its boxes running clockwise from the top.
 import math { pi, tau }
 import ./findings { Circle }
 import ./study { Study }
-import ./svg { Drawing, LockSize, Point }
+import ./svg { Drawing, BoxSize, Point }
 
 const margin = 26.0
 
@@ -12,15 +12,15 @@ fn Ring.at(self, angle: F64) -> Point {
   Point { x: @center.x + @radius * angle.sin(), y: @center.y - @radius * angle.cos() }
 }
 
-// How far you have to go from the lock at `angle` to be `gap` outside its box. `direction` is 1
+// How far you have to go from the box at `angle` to be `gap` outside it. `direction` is 1
 // for clockwise, and -1 for the other way.
 fn Ring.clearance(self, angle: F64, direction: F64, box_width: F64, gap: F64) -> F64 {
-  lock = @at(angle)
+  middle = @at(angle)
   var turned = 0.0
   loop {
     point = @at(angle + direction * turned)
-    is_beside = (point.x - lock.x).abs() > box_width / 2.0 + gap
-    if is_beside or (point.y - lock.y).abs() > LockSize.large.height / 2.0 + gap { return turned }
+    is_beside = (point.x - middle.x).abs() > box_width / 2.0 + gap
+    if is_beside or (point.y - middle.y).abs() > BoxSize.large.height / 2.0 + gap { return turned }
     turned += 1.0 / @radius
   }
 }
@@ -38,25 +38,25 @@ pub fn draw(study: Study, circle: Circle) -> Drawing {
   count = circle.arrows.size
   role = circle.role()
   names = circle.arrows.map(ends => study.name(ends.0))
-  widths = names.map(name => svg.lock_width(:large, name))
+  widths = names.map(name => svg.box_width(:large, name))
   widest = widths.max_by(width => width) else panic("a circle has a lock")
   radius = radius_for(count, widest)
   protector = circle.protector.map(lock => "under {svg.label(study.name(lock))}")
 
   overhang = if count > 2 { widest / 2.0 } else { 30.0 }
   width = max(2.0 * (radius + overhang + margin), 290.0)
-  top = LockSize.large.height / 2.0 + margin + (if protector is none { -10.0 } else { 16.0 })
+  top = BoxSize.large.height / 2.0 + margin + (if protector is none { -10.0 } else { 16.0 })
   ring = Ring { center: Point { x: width / 2.0, y: top + radius }, radius }
-  var drawing = Drawing { width, height: top + 2.0 * radius + LockSize.large.height }
+  var drawing = Drawing { width, height: top + 2.0 * radius + BoxSize.large.height }
 
   // A protector is drawn as a fence around the whole circle.
   if protector is some(words) {
-    drawing.add(svg.box("fence", 8.0, 0.0, width - 16.0, drawing.height, 14.0))
+    drawing.add(svg.rect("fence", 8.0, 0.0, width - 16.0, drawing.height, 14.0))
     drawing.add(svg.text("code strong center ink protected", width / 2.0, 18.0, words))
   }
 
   corner = Point { x: ring.center.x - radius, y: top }
-  drawing.add(svg.box("wash {role.name}", corner.x, top, 2.0 * radius, 2.0 * radius, radius))
+  drawing.add(svg.rect("wash {role.name}", corner.x, top, 2.0 * radius, 2.0 * radius, radius))
 
   step = tau / F64(count)
   for at, ends in circle.arrows {
@@ -70,7 +70,7 @@ pub fn draw(study: Study, circle: Circle) -> Drawing {
     path = "M{ring.at(start).coordinates()}{arc} {middle.coordinates()}{arc} {ring.at(end).coordinates()}"
     drawing.add(svg.arrow(role, path))
     drawing.add(svg.tag(role, middle, study.arrow(ends).first().taken.line.number))
-    drawing.add(svg.lock(:large, role, ring.at(angle), names[at]))
+    drawing.add(svg.box(:large, role, ring.at(angle), names[at]))
   }
 
   drawing

@@ -2,15 +2,16 @@
 import ./arrows { Arrow, Ends, Sighting }
 import ./cycles { Length, has_circle }
 import ./findings { Circle, Findings, is_dangerous, is_short_circle }
-import ./held { Citation, Lock }
+import ./held { Citation }
 import ./hidden { Hidden }
+import ./locks { Group, Lock, Node }
 import ./ranking { Ranking }
 import ./trace { Trace }
 import ./verdict
 
 pub data Study { trace: Trace, findings: Findings, hidden: Hidden, ranking: Ranking }
 
-// `hide` names the boxes to leave out. Their circles are still found, since they're no less real.
+// `hide` names the groups to leave out. Their circles are still found, since they're no less real.
 pub fn Study.new(
   take replayed: Trace,
   max_length: Length,
@@ -45,23 +46,22 @@ pub fn Study.new(
   }
 }
 
-pub fn Study.name(self, lock: Lock) -> Text { @trace.locks.name(lock) }
+pub fn Study.name(self, node: Node) -> Text { @trace.locks.name(node) }
 
-// A lock's class, or the lock itself if it's in none.
-pub fn Study.group(self, lock: Lock) -> Lock { @trace.locks.groups[lock] }
+pub fn Study.group(self, node: Node) -> Group { @trace.locks.groups[node] }
 
 pub fn Study.arrow(self, ends: Ends) -> read Arrow { @trace.arrows.by_ends[ends] }
 
 pub fn Study.shown_arrows(self) -> List<Ends> { @hidden.shown_arrows(@trace.arrows) }
 
-// The boxes that have an arrow left, and those that have none. A hidden box is in neither list.
-pub fn Study.nested_and_lone(self) -> (List<Lock>, List<Lock>) {
-  var nested = Set<Lock>()
+// The groups that have an arrow left, and those that have none. A hidden one is in neither list.
+pub fn Study.nested_and_lone(self) -> (List<Group>, List<Group>) {
+  var nested = Set<Group>()
   for (from, to) in @shown_arrows() { nested.extend([@group(from), @group(to)]) }
-  locks = List
-    .filled_by(@trace.locks.end_count(), lock => Lock(lock))
-    .filter(lock => not @trace.locks.is_in_class(lock) and not @hidden.has(lock))
-  (locks.filter(lock => nested.has(lock)), locks.filter(lock => not nested.has(lock)))
+  groups = List
+    .filled_by(@trace.locks.node_count(), node => Node(node))
+    .filter(node => not @trace.locks.is_in_class(node) and not @hidden.has(node))
+  (groups.filter(group => nested.has(group)), groups.filter(group => not nested.has(group)))
 }
 
 pub fn counted(count: Int, noun: Str) -> Text {
@@ -210,7 +210,7 @@ pub data Exhibit { task: Text, quotes: List<Quote>, without: List<Lock> }
 fn Study.exhibit(
   self,
   sighting: Sighting,
-  from: Lock,
+  from: Node,
   outer: [Lock],
   take without: List<Lock>,
 ) -> Exhibit {

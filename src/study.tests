@@ -3,12 +3,12 @@ import ./model { Boots, Classes, Hide, Model, ModelLength, Recursive, Step }
 import ./report
 import ./samples { names_to_hide, replay_boots }
 
-fn Study.model_lock(self, lock: Lock) -> Int { model.end_named(@name(lock)) }
+fn Study.model_node(self, node: Node) -> Int { model.end_named(@name(node)) }
 
 fn check_arrows(study: Study, slow: Model) {
   expect study.trace.arrows.by_ends.size == slow.arrows().size
   for ends, arrow in study.trace.arrows.by_ends {
-    (from, to) = (study.model_lock(ends.0), study.model_lock(ends.1))
+    (from, to) = (study.model_node(ends.0), study.model_node(ends.1))
     own = slow.occurrences_of(from, to)
     expect arrow.count == own.size
     expect arrow.first().taken.line.number == own[0].line
@@ -36,17 +36,17 @@ fn check_ranks(study: Study, slow: Model) {
     for (from, to) in honored { ranks[to] = max(ranks[to], ranks[from] + 1) }
   }
 
-  for lock, rank in study.ranking.ranks { expect rank == ranks[study.model_lock(lock)] }
+  for lock, rank in study.ranking.ranks { expect rank == ranks[study.model_node(lock)] }
 }
 
 fn check_shown(study: Study, slow: Model) {
-  shown = study.shown_arrows().map(((from, to)) => (study.model_lock(from), study.model_lock(to)))
+  shown = study.shown_arrows().map(((from, to)) => (study.model_node(from), study.model_node(to)))
   expect shown.sorted() == slow.shown_arrows().sorted()
 
   (nested, lone) = study.nested_and_lone()
-  expect (nested + lone).map(lock => study.model_lock(lock)).sorted() == slow.shown_boxes()
+  expect (nested + lone).map(lock => study.model_node(lock)).sorted() == slow.shown_boxes()
   for lock in nested + lone {
-    box = study.model_lock(lock)
+    box = study.model_node(lock)
     expect nested.has(lock)
       == shown.any(((from, to)) => slow.box_of(from) == box or slow.box_of(to) == box)
   }
@@ -58,12 +58,12 @@ fn check_quotes(study: Study, circle: Circle, slow: Model) {
       for quote in exhibit.quotes { expect quote.line.text == slow.lines[quote.line.number - 1] }
       expect Set.of(exhibit.quotes.map(quote => quote.line.number)).size == exhibit.quotes.size
 
-      expect slow.occurrences_of(study.model_lock(ends.0), study.model_lock(ends.1)).any(
+      expect slow.occurrences_of(study.model_node(ends.0), study.model_node(ends.1)).any(
         seen => exhibit.quotes.any(
           quote => quote.part is :holding and quote.line.number == seen.held_line
         )
           and exhibit.quotes.any(quote => quote.part is :taking and quote.line.number == seen.line)
-          and exhibit.without.all(lock => not seen.exclusive.has(study.model_lock(lock)))
+          and exhibit.without.all(lock => not seen.exclusive.has(study.model_node(lock)))
       )
     }
   }
@@ -71,7 +71,7 @@ fn check_quotes(study: Study, circle: Circle, slow: Model) {
 
 // A lock's class is given as the reason just if nothing else stops it from protecting the circle.
 fn check_class_reasons(study: Study, circle: Circle, slow: Model) {
-  ends = circle.arrows.map(arrow => study.model_lock(arrow.0))
+  ends = circle.arrows.map(arrow => study.model_node(arrow.0))
   own = slow.occurrences.filter(seen => model.is_on(ends, seen.from, seen.to))
   for lock in 0..model.model_locks {
     (name, class) =
@@ -86,10 +86,10 @@ fn check_class_reasons(study: Study, circle: Circle, slow: Model) {
 fn check_circles(study: Study, slow: Model) {
   var reported = List<List<Int>>()
   for circle in study.findings.worst {
-    locks = circle.arrows.map(ends => study.model_lock(ends.0))
+    locks = circle.arrows.map(ends => study.model_node(ends.0))
     reported.push(model.lowest_first(locks))
     expect circle.role().name == slow.verdict(locks)
-    if circle.protector is some(lock) { expect slow.protectors(locks).has(study.model_lock(lock)) }
+    if circle.protector is some(lock) { expect slow.protectors(locks).has(study.model_node(lock)) }
     check_quotes(study, circle, slow)
     check_class_reasons(study, circle, slow)
   }
@@ -117,7 +117,7 @@ fn check_study(
     names_to_hide(hide, classes),
   )
   slow = Model.new(boots, recursive, max_length, classes, hide)
-  expect study.trace.audit.doubts.map((lock, _) => study.model_lock(lock)).sorted() == slow.doubted
+  expect study.trace.audit.doubts.map((lock, _) => study.model_node(lock)).sorted() == slow.doubted
   check_arrows(study, slow)
   check_ranks(study, slow)
   check_shown(study, slow)
@@ -208,7 +208,7 @@ test "sample logs with classes agree with the model, and have each verdict insid
 }
 
 fn Study.model_ends(self, circle: Circle) -> List<Int> {
-  model.lowest_first(circle.arrows.map(ends => @model_lock(ends.0)))
+  model.lowest_first(circle.arrows.map(ends => @model_node(ends.0)))
 }
 
 // Compares the program with itself, so the model's idea of a class's arrows plays no part.

@@ -108,7 +108,7 @@ pub fn text(class: Str, x: F64, y: F64, words: Str) -> Html {
   "<text class=\"{class}\" x=\"{short(x)}\" y=\"{short(y + 4.5)}\">{words}</text>\n"
 }
 
-pub fn box(class: Str, x: F64, y: F64, width: F64, height: F64, corner: F64) -> Html {
+pub fn rect(class: Str, x: F64, y: F64, width: F64, height: F64, corner: F64) -> Html {
   """
     <rect class="{class}" x="{short(x)}" y="{short(y)}" width="{short(width)}" height="{short(height)}" rx="{corner}"/>
 
@@ -138,13 +138,13 @@ pub fn tag_width(line_number: Int) -> F64 { columns("{line_number}") * 6.7 + 13.
 // The number of the log line that an arrow cites.
 pub fn tag(role: Role, center: Point, line_number: Int) -> Html {
   width = tag_width(line_number)
-  shape = box("", center.x - width / 2.0, center.y - tag_height / 2.0, width, tag_height, 8.5)
+  shape = rect("", center.x - width / 2.0, center.y - tag_height / 2.0, width, tag_height, 8.5)
   "<g class=\"tag {role.name}\">{shape}{text("", center.x, center.y - 0.5, "{line_number}")}</g>\n"
 }
 
-pub table LockSize | height: F64 | column: F64 {
-  small            | 30.0        | 7.85
-  large            | 36.0        | 9.05
+pub table BoxSize | height: F64 | column: F64 {
+  small           | 30.0        | 7.85
+  large           | 36.0        | 9.05
 }
 
 // A long name loses its middle, since paths and addresses tend to differ at their ends.
@@ -154,13 +154,13 @@ pub fn label(name: Str) -> Text {
   unicode.truncate(shown, 12, "") + unicode.truncate_start(shown, 12)
 }
 
-pub fn lock_width(size: LockSize, name: Str) -> F64 {
+pub fn box_width(size: BoxSize, name: Str) -> F64 {
   max(columns(label(name)) * size.column + 24.0, 56.0)
 }
 
-pub fn lock(size: LockSize, role: Role, center: Point, name: Str) -> Html {
-  width = lock_width(size, name)
-  shape = box("", center.x - width / 2.0, center.y - size.height / 2.0, width, size.height, 7.0)
+pub fn box(size: BoxSize, role: Role, center: Point, name: Str) -> Html {
+  width = box_width(size, name)
+  shape = rect("", center.x - width / 2.0, center.y - size.height / 2.0, width, size.height, 7.0)
   words = text("", center.x, center.y, label(name))
   "<g class=\"lock {size.name} {role.name}\"><title>{printable(name)}</title>{shape}{words}</g>\n"
 }

@@ -35,7 +35,7 @@ test "a long name keeps both of its ends" {
 
 test "a name can't become markup" {
   var drawing = Drawing {}
-  drawing.add(lock(:small, :orderly, Point { x: 0.0, y: 0.0 }, "<b>&\u{1}\u{ffff}"))
+  drawing.add(box(:small, :orderly, Point { x: 0.0, y: 0.0 }, "<b>&\u{1}\u{ffff}"))
   file = drawing.document("t")
   expect file.contains("&lt;b&gt;&amp;")
   expect not file.contains(each("<b>", "\u{1}", "\u{ffff}"))

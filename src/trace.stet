@@ -1,12 +1,12 @@
 // Replays a log a line at a time. Only the lines that may be cited are kept.
 import ./arrows { Arrows, Ends, Sighting }
 import ./audit { Audit }
-import ./held { Citation, Held, Lock, Take, Task }
+import ./held { Citation, Held, Take, Task }
 import ./history {
   Boot, Entry, Turn, holding, holds_in_mode, is_ever_doubtful, is_held_set, is_occurrence,
   is_sighting_of,
 }
-import ./locks { Locks }
+import ./locks { Lock, Locks }
 import ./log { Event }
 
 // Numbers each task as the log first names it.

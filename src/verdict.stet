@@ -1,9 +1,8 @@
 // Decides whether a circle is protected. A circle is given as its arrows, in order.
 import ./arrows { Arrows, Ends, Sighting }
 import ./audit { Doubt }
-import ./held { Lock }
 import ./history { Boot, holds_in_mode, is_ever_doubtful, is_occurrence }
-import ./locks { Locks }
+import ./locks { Lock, Locks }
 import ./trace { Trace, arrows_cite_real_lines, no_occurrence_is_missed }
 
 // A lock in a class can only protect a circle that's inside a class. Any other circle stands for

@@ -1,11 +1,11 @@
-// A depth-first walk through the circles that begin at one lock.
+// A depth-first walk through the circles that begin at one node.
 import ./arrows { Ends }
-import ./held { Lock }
+import ./locks { Node }
 
-// For each lock, the locks that its arrows lead to.
-pub type Links = List<Set<Lock>>
+// For each node, the nodes that its arrows lead to.
+pub type Links = List<Set<Node>>
 
-// An arrow's position among those that leave its first lock, or -1 if there's no such arrow.
+// An arrow's position among those that leave its first node, or -1 if there's no such arrow.
 spec fn position(links: Links, ends: Ends) -> Int {
   if ends.0 < links.size { links[ends.0].position(ends.1) else -1 } else { -1 }
 }
@@ -14,7 +14,7 @@ pub spec fn is_link(links: Links, ends: Ends) -> Bool {
   ends.0 < links.size and links[ends.0].has(ends.1)
 }
 
-// Whether each arrow begins where the one before it ends, and no lock is left twice.
+// Whether each arrow begins where the one before it ends, and no node is left twice.
 pub spec fn is_path(path: [Ends]) -> Bool {
   (every at in 1..path.size { path[at - 1].1 == path[at].0 }) and every at in 0..path.size {
     every before in 0..at { path[before].0 != path[at].0 }
@@ -26,24 +26,24 @@ pub spec fn is_closed_path(path: [Ends]) -> Bool {
 }
 
 // `distances` says how many arrows it takes to get back to `start`, and the walk only enters the
-// locks that it has. `tried` counts the arrows that were tried from each lock on the path.
+// nodes that it has. `tried` counts the arrows that were tried from each node on the path.
 pub type Walk {
   pub readonly links: Links,
   pub readonly max_length: Int,
-  pub readonly start: Lock = 0,
-  pub readonly distances: Map<Lock, Int> = Map(),
+  pub readonly start: Node = 0,
+  pub readonly distances: Map<Node, Int> = Map(),
   pub readonly circle: List<Ends> = [],  // The latest one that was found.
   path: List<Ends> = [],
   tried: List<Size> = [],
-  on_path: Set<Lock> = Set(),
+  on_path: Set<Node> = Set(),
 }
   claim @tried.size == @path.size + 1 or (@tried.is_empty() and @path.is_empty())
   claim is_path(@path) and (@path.is_empty() or @path[0].0 == @start)
   claim every at in 0..@path.size {
     every before in 0..at { @path[before].1 != @path[at].1 }
   }
-  claim every lock: Lock {
-    @on_path.has(lock) == any ends in @path { ends.1 == lock }
+  claim every node: Node {
+    @on_path.has(node) == any ends in @path { ends.1 == node }
   }
   claim every at, ends in @path {
     ends.1 != @start
@@ -52,8 +52,8 @@ pub type Walk {
       and position(@links, ends) < (@tried.get(at) else 0)
   }
 
-pub spec fn is_near(distances: Map<Lock, Int>, lock: Lock, limit: Int) -> Bool {
-  distances.get(lock) is some(left) and left < limit
+pub spec fn is_near(distances: Map<Node, Int>, node: Node, limit: Int) -> Bool {
+  distances.get(node) is some(left) and left < limit
 }
 
 // Whether this is one of the circles that the walk is looking for.
@@ -63,8 +63,8 @@ pub spec fn Walk.wants(self, circle: [Ends]) -> Bool {
 
 pub spec fn is_wanted(
   links: Links,
-  start: Lock,
-  distances: Map<Lock, Int>,
+  start: Node,
+  distances: Map<Node, Int>,
   max_length: Int,
   circle: [Ends],
 ) -> Bool {
@@ -99,7 +99,7 @@ pub fn Walk.new(take links: Links, max_length: Int) -> Walk {
 
 pub fn Walk.is_over(self) -> Bool { @tried.is_empty() }
 
-pub fn Walk.restart(edit self, start: Lock, take distances: Map<Lock, Int>) {
+pub fn Walk.restart(edit self, start: Node, take distances: Map<Node, Int>) {
   proved require @is_over()
   claim @start == start and identical(@distances, old distances)
   claim every circle: List<Ends> { @is_ahead(circle) == @wants(circle) }
@@ -109,7 +109,7 @@ pub fn Walk.restart(edit self, start: Lock, take distances: Map<Lock, Int>) {
   @tried.push(0)
 }
 
-fn Walk.tip(self) -> Lock { @path.last()?.1 else @start }
+fn Walk.tip(self) -> Node { @path.last()?.1 else @start }
 
 spec fn Walk.is_next(self, ends: Ends) -> Bool {
   @tried.size > 0 and ends.0 == @tip() and position(@links, ends) == @tried[@path.size]
@@ -165,7 +165,7 @@ fn Walk.back_up(edit self) {
   }
 }
 
-// No circle goes by an arrow to a lock that's on the path already, or too far from the start.
+// No circle goes by an arrow to a node that's on the path already, or too far from the start.
 proof fn is_dead_end(walk: Walk, ends: Ends, circle: [Ends]) {
   require walk.wants(circle), ends.1 != walk.start
   require walk.on_path.has(ends.1)
@@ -187,7 +187,7 @@ pub fn Walk.step(edit self) -> Bool {
     return false
   }
 
-  to: Lock = @links[from].key_at(@tried[@path.size])
+  to: Node = @links[from].key_at(@tried[@path.size])
   if to == @start {
     @pass_over(proof_only((from, to)))
     @circle.clear()
