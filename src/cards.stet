@@ -1,8 +1,9 @@
 // A card shows one circle beside the log lines that produced it.
 import ./arrows { Ends }
 import ./findings { Circle, Role }
+import ./quoting { Exhibit, Quote }
 import ./ring
-import ./study { Exhibit, Quote, Study }
+import ./study { Study }
 import ./svg { Drawing, Point, line_height }
 
 const padding = 20.0
@@ -40,7 +41,7 @@ fn draw_evidence(study: Study, circle: Circle, width: F64) -> Drawing {
   var evidence = Drawing { width }
   for reason in study.reasons(circle) { evidence.add_prose("", 0.0, width, reason) }
   for ends in circle.arrows {
-    for exhibit in study.exhibits(circle, ends) {
+    for exhibit in quoting.exhibits(study, circle, ends) {
       add_exhibit(edit evidence, study, circle.role(), ends, exhibit)
     }
   }

@@ -1,6 +1,7 @@
 // The findings as plain text. Unlike the picture, this shortens nothing, and lists every arrow that
 // isn't hidden.
 import printf
+import ./quoting
 import ./study { Study, counted }
 
 fn add_ranks(edit lines: List<Text>, study: Study) {
@@ -22,7 +23,7 @@ fn add_circles(edit lines: List<Text>, study: Study) {
     lines.extend(["", "Circle {at + 1}, {circle.role().name}: {study.route(circle)}"])
     for reason in study.reasons(circle) { lines.push("  {reason}") }
     for ends in circle.arrows {
-      for exhibit in study.exhibits(circle, ends) {
+      for exhibit in quoting.exhibits(study, circle, ends) {
         lines.push("  {study.name(ends.0)} → {study.name(ends.1)}, {study.caption(ends, exhibit)}")
         for quote in exhibit.quotes { lines.push("    {quote.line.number}: {quote.line.text}") }
       }

@@ -2,9 +2,9 @@
 import ./arrows { Arrow, Ends, Sighting }
 import ./cycles { Length, has_circle }
 import ./findings { Circle, Findings, is_dangerous, is_short_circle }
-import ./held { Citation }
 import ./hidden { Hidden }
 import ./locks { Group, Lock, Node }
+import ./quoting { Exhibit }
 import ./ranking { Ranking }
 import ./trace { Trace }
 import ./verdict
@@ -150,12 +150,6 @@ pub fn Study.route(self, circle: Circle) -> Text {
   "{circle.arrows.map(ends => @name(ends.0)).join(" → ")} → {@name(circle.arrows[0].0)}"
 }
 
-// The locks that seem to protect a dangerous circle, if you only look at the first occurrences.
-fn Study.near_misses(self, circle: Circle) -> List<Lock> {
-  if circle.protector is not none or circle.arrows.size == 1 { return [] }
-  verdict.apparent_protectors(@trace.arrows, circle.arrows)
-}
-
 // What to say of a take of a lock that its task already held.
 fn Study.advice(self, retake: Sighting) -> Text {
   trouble = "A task asked for a lock that it already held"
@@ -177,7 +171,7 @@ pub fn Study.reasons(self, circle: Circle) -> List<Text> {
     reasons.push("No one exclusive lock is known to cover every occurrence of these arrows.")
   }
 
-  for lock in @near_misses(circle) {
+  for lock in quoting.near_misses(self, circle) {
     lines = circle.arrows.filter_map(
       ends => verdict.first_without(@trace.arrows, ends, lock)?.taken.line.number
     )
@@ -197,52 +191,6 @@ pub fn Study.reasons(self, circle: Circle) -> List<Text> {
   }
 
   reasons
-}
-
-// What a quoted line shows: the task taking an outer lock, the arrow's first lock or its second.
-pub type Part = outer | holding | taking
-
-pub data Quote { part: Part, line: Citation }
-
-// One occurrence of an arrow. `without` has the near misses that it rules out.
-pub data Exhibit { task: Text, quotes: List<Quote>, without: List<Lock> }
-
-fn Study.exhibit(
-  self,
-  sighting: Sighting,
-  from: Node,
-  outer: [Lock],
-  take without: List<Lock>,
-) -> Exhibit {
-  holds = sighting.held.holds
-  cited = sighting.held.longest(from)
-
-  // If the arrow leads from a class, the lock that it cites may be one of the outer ones.
-  others = outer.filter(lock => lock != cited.lock)
-  var quotes =
-    others.filter_map(lock => Quote { part: :outer, line: (try holds.get(lock)).since.line })
-  quotes.push(Quote { part: :holding, line: cited.line })
-  quotes.push(Quote { part: :taking, line: sighting.taken.line })
-  quotes.sort_by(quote => quote.line.number)
-  Exhibit { task: @trace.tasks.name(sighting.taken.task), quotes, without }
-}
-
-// The arrow's first occurrence, and any later ones that the circle's verdict depends on.
-pub fn Study.exhibits(self, circle: Circle, ends: Ends) -> List<Exhibit> {
-  near_misses = @near_misses(circle)
-  outer: List<Lock> = if circle.protector is some(lock) { [lock] } else { copy near_misses }
-  var exhibits = List<Exhibit>()
-  for at, witness in @arrow(ends).witnesses {
-    without = near_misses.filter(
-      lock => verdict.first_without(@trace.arrows, ends, lock)?.taken.line.number
-        == witness.taken.line.number
-    )
-    if at == 0 or not without.is_empty() {
-      exhibits.push(@exhibit(witness, ends.0, outer, without))
-    }
-  }
-
-  exhibits
 }
 
 pub fn Study.caption(self, ends: Ends, exhibit: Exhibit) -> Text {

@@ -54,7 +54,7 @@ fn check_shown(study: Study, slow: Model) {
 
 fn check_quotes(study: Study, circle: Circle, slow: Model) {
   for ends in circle.arrows {
-    for exhibit in study.exhibits(circle, ends) {
+    for exhibit in quoting.exhibits(study, circle, ends) {
       for quote in exhibit.quotes { expect quote.line.text == slow.lines[quote.line.number - 1] }
       expect Set.of(exhibit.quotes.map(quote => quote.line.number)).size == exhibit.quotes.size
 
