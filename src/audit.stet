@@ -18,14 +18,6 @@ pub type Reason =
 
 pub data Doubt { line: Citation, reason: Reason }
 
-pub fn Doubt.explanation(self) -> Text {
-  match @reason {
-    :overlap(other) => "two tasks held it at once, by lines {other} and {@line.number}"
-    :retaken => "its holder took it again on line {@line.number}"
-    :stray_release => "a task that didn't hold it released it on line {@line.number}"
-  }
-}
-
 // `inherited` has the doubts that earlier boots raised.
 pub type Audit {
   pub readonly doubts: Map<Lock, Doubt> = Map(),  // The first doubt about each lock.

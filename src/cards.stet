@@ -5,6 +5,7 @@ import ./quoting { Exhibit, Quote }
 import ./ring
 import ./study { Study }
 import ./svg { Drawing, Point, line_height }
+import ./wording
 
 const padding = 20.0
 const min_evidence_width = 640.0
@@ -32,14 +33,19 @@ fn add_quote(edit evidence: Drawing, role: Role, quote: Quote, gutter: F64) {
 fn add_exhibit(edit evidence: Drawing, study: Study, role: Role, ends: Ends, exhibit: Exhibit) {
   evidence.height += 10.0
   arrow = "{study.name(ends.0)} → {study.name(ends.1)}"
-  evidence.add_prose("strong", 0.0, evidence.width, "{arrow}, {study.caption(ends, exhibit)}")
+  evidence.add_prose(
+    "strong",
+    0.0,
+    evidence.width,
+    "{arrow}, {wording.caption(study, ends, exhibit)}",
+  )
   gutter = svg.tag_width(study.trace.line_count) + 16.0
   for quote in exhibit.quotes { add_quote(edit evidence, role, quote, gutter) }
 }
 
 fn draw_evidence(study: Study, circle: Circle, width: F64) -> Drawing {
   var evidence = Drawing { width }
-  for reason in study.reasons(circle) { evidence.add_prose("", 0.0, width, reason) }
+  for reason in wording.reasons(study, circle) { evidence.add_prose("", 0.0, width, reason) }
   for ends in circle.arrows {
     for exhibit in quoting.exhibits(study, circle, ends) {
       add_exhibit(edit evidence, study, circle.role(), ends, exhibit)

@@ -7,8 +7,9 @@ import ./arrows { Ends }
 import ./findings { Role }
 import ./layout { Link, Slot }
 import ./locks { Group }
-import ./study { Study, counted }
+import ./study { Study }
 import ./svg { Drawing, BoxSize, Point }
+import ./wording { counted }
 
 const rank_gutter = 104.0
 const loop_reach = 30.0

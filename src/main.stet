@@ -9,6 +9,7 @@ import ./picture
 import ./report
 import ./study { Study }
 import ./trace { Trace }
+import ./wording
 
 // The only write is to the path that was checked against the log.
 claim before io.save_or_print(target, _) {
@@ -139,6 +140,6 @@ fn main() -> u8 {
     return io.report(3, "lockpic: {e}")
   }
 
-  if options.out is not none { io.print_error(result.headline()) }
+  if options.out is not none { io.print_error(wording.headline(result)) }
   0
 }

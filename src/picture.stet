@@ -4,8 +4,9 @@ import ./arrows { Ends }
 import ./findings { Role }
 import ./hierarchy { ArrowCount, Fit }
 import ./locks { Group }
-import ./study { Study, counted }
+import ./study { Study }
 import ./svg { Drawing, BoxSize, Point }
+import ./wording { counted }
 
 const margin = 28.0
 const padding = 20.0
@@ -15,11 +16,9 @@ const key = "An arrow leads from a held lock to one that was then taken. Its num
 
 fn add_header(edit page: Drawing, study: Study) {
   ink = if study.findings.dangerous_count > 0 { "ink dangerous" } else { "" }
-  page.add(svg.text("title {ink}", 0.0, 20.0, study.headline()))
+  page.add(svg.text("title {ink}", 0.0, 20.0, wording.headline(study)))
   page.height = 40.0
-  page.add_prose("quiet", 0.0, page.width, study.totals())
-  if study.classes() is some(line) { page.add_prose("quiet", 0.0, page.width, line) }
-  if study.hidden_counts() is some(line) { page.add_prose("quiet", 0.0, page.width, line) }
+  for line in wording.summary(study) { page.add_prose("quiet", 0.0, page.width, line) }
 }
 
 fn add_caveats(edit page: Drawing, caveats: [Text]) {
@@ -145,7 +144,7 @@ pub fn draw(
   circles = cards.draw(study, usual_width)
   var page = Drawing { width: max(usual_width, circles.width) }
   add_header(edit page, study)
-  add_caveats(edit page, study.caveats())
+  add_caveats(edit page, wording.caveats(study))
 
   order = draw_order(study, page.width, max_passed, max_count)
   page.place(order, 0.0, page.height + 16.0)
@@ -155,7 +154,7 @@ pub fn draw(
 
   var sheet = Drawing { width: order.width + 2.0 * margin, height: page.height + 2.0 * margin }
   sheet.place(page, margin, margin)
-  sheet.document("Lock order: {study.headline()}")
+  sheet.document("Lock order: {wording.headline(study)}")
 }
 
 // Whether a file with this first line and this last one is a picture.

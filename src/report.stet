@@ -2,7 +2,8 @@
 // isn't hidden.
 import printf
 import ./quoting
-import ./study { Study, counted }
+import ./study { Study }
+import ./wording { counted }
 
 fn add_ranks(edit lines: List<Text>, study: Study) {
   (nested, lone) = study.nested_and_lone()
@@ -20,11 +21,13 @@ fn add_ranks(edit lines: List<Text>, study: Study) {
 
 fn add_circles(edit lines: List<Text>, study: Study) {
   for at, circle in study.findings.worst {
-    lines.extend(["", "Circle {at + 1}, {circle.role().name}: {study.route(circle)}"])
-    for reason in study.reasons(circle) { lines.push("  {reason}") }
+    lines.extend(["", "Circle {at + 1}, {circle.role().name}: {wording.route(study, circle)}"])
+    for reason in wording.reasons(study, circle) { lines.push("  {reason}") }
     for ends in circle.arrows {
       for exhibit in quoting.exhibits(study, circle, ends) {
-        lines.push("  {study.name(ends.0)} → {study.name(ends.1)}, {study.caption(ends, exhibit)}")
+        lines.push(
+          "  {study.name(ends.0)} → {study.name(ends.1)}, {wording.caption(study, ends, exhibit)}"
+        )
         for quote in exhibit.quotes { lines.push("    {quote.line.number}: {quote.line.text}") }
       }
     }
@@ -44,10 +47,9 @@ fn add_arrows(edit lines: List<Text>, study: Study) {
 }
 
 pub fn write(study: Study) -> Text {
-  var lines: List<Text> = [study.headline(), study.totals()]
-  if study.classes() is some(line) { lines.push(line) }
-  if study.hidden_counts() is some(line) { lines.push(line) }
-  lines.extend(study.caveats())
+  var lines: List<Text> = [wording.headline(study)]
+  lines.extend(wording.summary(study))
+  lines.extend(wording.caveats(study))
   add_ranks(edit lines, study)
   add_circles(edit lines, study)
   add_arrows(edit lines, study)

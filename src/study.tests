@@ -1,7 +1,10 @@
 // Compares whole studies with the slow model.
+import ./findings { Circle }
 import ./model { Boots, Classes, Hide, Model, ModelLength, Recursive, Step }
+import ./quoting
 import ./report
 import ./samples { names_to_hide, replay_boots }
+import ./wording
 
 fn Study.model_node(self, node: Node) -> Int { model.end_named(@name(node)) }
 
@@ -78,7 +81,7 @@ fn check_class_reasons(study: Study, circle: Circle, slow: Model) {
       (model.name_of(slow.classes, lock), model.name_of(slow.classes, slow.box_of(lock)))
     would_protect =
       ends.size > 1 and not slow.doubted.has(lock) and own.all(seen => seen.exclusive.has(lock))
-    expect study.reasons(circle).has("{name} seems to, but it's in the class {class}.")
+    expect wording.reasons(study, circle).has("{name} seems to, but it's in the class {class}.")
       == (would_protect and slow.verdict(ends) == "dangerous")
   }
 }
