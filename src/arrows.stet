@@ -1,6 +1,6 @@
 // An arrow from one lock to another says that a task held the first while it waited for the second.
 // A class stands in for its locks, except in an arrow between two of them.
-import ./held { Held, Take }
+import ./held { Citation, Held, Take }
 import ./locks { Lock, Node }
 
 // A take that could have waited, with what its task held just before. Sightings share their Held.
@@ -38,6 +38,13 @@ spec fn Snapshot.is_from(self, seen: [Sighting]) -> Bool {
 pub data Arrow { count: Int, witnesses: List<Sighting>, latest: Snapshot } where witnesses.size > 0
 
 pub fn Arrow.first(self) -> read Sighting { @witnesses[0] }
+
+// The two lines that an arrow cites are those of its first occurrence. On this one, the task took
+// what it held of `from`, which is the arrow's first end.
+pub fn Arrow.holding_line(self, from: Node) -> Citation { @first().held.longest(from).line }
+
+// On this one, it asked for the second end. The picture tags the arrow with its number.
+pub fn Arrow.taking_line(self) -> read Citation { @first().taken.line }
 
 pub fn Arrow.has_guard(self, guard: Lock) -> Bool { @witnesses.all(each => each.is_under(guard)) }
 

@@ -32,13 +32,7 @@ fn add_quote(edit evidence: Drawing, role: Role, quote: Quote, gutter: F64) {
 
 fn add_exhibit(edit evidence: Drawing, study: Study, role: Role, ends: Ends, exhibit: Exhibit) {
   evidence.height += 10.0
-  arrow = "{study.name(ends.0)} → {study.name(ends.1)}"
-  evidence.add_prose(
-    "strong",
-    0.0,
-    evidence.width,
-    "{arrow}, {wording.caption(study, ends, exhibit)}",
-  )
+  evidence.add_prose("strong", 0.0, evidence.width, wording.caption(study, ends, exhibit))
   gutter = svg.tag_width(study.trace.line_count) + 16.0
   for quote in exhibit.quotes { add_quote(edit evidence, role, quote, gutter) }
 }

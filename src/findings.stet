@@ -57,7 +57,7 @@ fn in_log_order(arrows: Arrows, circle: [Ends]) -> List<Ends> {
     is_closed_path(result) and is_same_circle(result, circle) and result.size == circle.size
   }
 
-  closing = circle.find_max_by(ends => arrows.by_ends[ends].first().taken.line.number)
+  closing = circle.find_max_by(ends => arrows.by_ends[ends].taking_line().number)
     else panic("a circle has an arrow")
   circle[closing + 1..] + circle[..closing + 1]
 }

@@ -9,7 +9,7 @@ import ./layout { Link, Slot }
 import ./locks { Group }
 import ./study { Study }
 import ./svg { Drawing, BoxSize, Point }
-import ./wording { counted }
+import ./wording { printable }
 
 const rank_gutter = 104.0
 const loop_reach = 30.0
@@ -75,7 +75,9 @@ pub fn points_down(study: Study, ends: Ends) -> Bool {
   study.ranking.ranks[ends.0] < study.ranking.ranks[ends.1]
 }
 
-fn cited_line(study: Study, ends: Ends) -> Int { study.arrow(ends).first().taken.line.number }
+fn tag_width(study: Study, ends: Ends) -> F64 {
+  svg.tag_width(study.arrow(ends).taking_line().number)
+}
 
 // The slots that an arrow joins, from top to bottom, whichever way it points.
 data Route { ends: Ends, slots: List<Size>, tag: Size }
@@ -104,7 +106,7 @@ fn Plan.add_route(edit self, study: Study, ends: Ends) {
 
   var passed: List<Size> = [top]
   for row in first_row..=last_row {
-    width = if @slots.size == tag { svg.tag_width(cited_line(study, ends)) + 12.0 } else { 16.0 }
+    width = if @slots.size == tag { tag_width(study, ends) + 12.0 } else { 16.0 }
     passed.push(@slots.size)
     @slots.push(Slot { row, width })
   }
@@ -127,7 +129,7 @@ fn Plan.new(study: Study, groups: [Group], arrows: [Ends]) -> Plan {
   for group in groups {
     var width = svg.box_width(:small, study.name(group)) + 24.0
     if plan.loops.has(group) {
-      width += 2.0 * (loop_reach + svg.tag_width(cited_line(study, (group, group))))
+      width += 2.0 * (loop_reach + tag_width(study, (group, group)))
     }
 
     plan.slots.push(Slot { row: 2 * study.ranking.ranks[group], width })
@@ -231,11 +233,14 @@ fn route_path(
 fn cited_arrow(study: Study, ends: Ends, path: Str, tag: Point) -> Html {
   arrow = study.arrow(ends)
   role = study.findings.role(ends)
-  cited = [arrow.first().held.longest(ends.0).line, arrow.first().taken.line]
-  heading = "{study.name(ends.0)} → {study.name(ends.1)}, seen {counted(arrow.count, "time")}"
-  quotes = cited.map(line => "\n{line.number}: {svg.printable(line.text)}").join("")
-  shapes = [svg.arrow(role, path), svg.tag(role, tag, cited_line(study, ends))]
-  svg.with_hint(svg.printable(heading) + quotes, shapes)
+  hint = [
+    "{wording.arrow_name(study, ends)}, {wording.times_seen(arrow)}",
+    wording.numbered(arrow.holding_line(ends.0)),
+    wording.numbered(arrow.taking_line()),
+  ]
+
+  shapes = [svg.arrow(role, path), svg.tag(role, tag, arrow.taking_line().number)]
+  svg.with_hint(hint.map(line => printable(line)).join("\n"), shapes)
 }
 
 // An arrow from a box's right side back to itself.
@@ -244,7 +249,7 @@ fn loop_arrow(study: Study, group: Group, center: Point) -> Html {
   start = Point { x: side, y: center.y - 10.0 }
   end = Point { x: side + svg.arrowhead, y: center.y + 10.0 }
   path = "M{start.coordinates()}h20a10 10 0 0 1 0 20L{end.coordinates()}"
-  x = side + loop_reach + svg.tag_width(cited_line(study, (group, group))) / 2.0
+  x = side + loop_reach + tag_width(study, (group, group)) / 2.0
   cited_arrow(study, (group, group), path, Point { ..center, x })
 }
 

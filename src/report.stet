@@ -1,9 +1,8 @@
 // The findings as plain text. Unlike the picture, this shortens nothing, and lists every arrow that
 // isn't hidden.
-import printf
 import ./quoting
 import ./study { Study }
-import ./wording { counted }
+import ./wording { printable }
 
 fn add_ranks(edit lines: List<Text>, study: Study) {
   (nested, lone) = study.nested_and_lone()
@@ -25,10 +24,8 @@ fn add_circles(edit lines: List<Text>, study: Study) {
     for reason in wording.reasons(study, circle) { lines.push("  {reason}") }
     for ends in circle.arrows {
       for exhibit in quoting.exhibits(study, circle, ends) {
-        lines.push(
-          "  {study.name(ends.0)} → {study.name(ends.1)}, {wording.caption(study, ends, exhibit)}"
-        )
-        for quote in exhibit.quotes { lines.push("    {quote.line.number}: {quote.line.text}") }
+        lines.push("  {wording.caption(study, ends, exhibit)}")
+        for quote in exhibit.quotes { lines.push("    {wording.numbered(quote.line)}") }
       }
     }
   }
@@ -36,13 +33,10 @@ fn add_circles(edit lines: List<Text>, study: Study) {
 
 fn add_arrows(edit lines: List<Text>, study: Study) {
   lines.extend(["", "Arrows"])
-  for (from, to), arrow in study.trace.arrows.by_ends {
-    if study.hidden.has_arrow((from, to)) { continue }
-    first = arrow.first()
-    cited = "line {first.taken.line.number}, held since line {first.held.longest(from).line.number}"
-    lines.push(
-      "  {study.name(from)} → {study.name(to)}: {cited}, seen {counted(arrow.count, "time")}"
-    )
+  for ends, arrow in study.trace.arrows.by_ends {
+    if study.hidden.has_arrow(ends) { continue }
+    cited = "line {arrow.taking_line().number}, held since line {arrow.holding_line(ends.0).number}"
+    lines.push("  {wording.arrow_name(study, ends)}: {cited}, {wording.times_seen(arrow)}")
   }
 }
 
@@ -53,9 +47,7 @@ pub fn write(study: Study) -> Text {
   add_ranks(edit lines, study)
   add_circles(edit lines, study)
   add_arrows(edit lines, study)
-
-  // A log's control characters mustn't reach a terminal.
-  lines.map(line => printf.replace_control_chars(line.replace("\t", " ")) + "\n").join("")
+  lines.map(line => printable(line) + "\n").join("")
 }
 
 // Whether a file with this first line and this last one is a report.

@@ -69,7 +69,7 @@ pub fn draw(study: Study, circle: Circle) -> Drawing {
     arc = "A{svg.short(radius)} {svg.short(radius)} 0 0 1"
     path = "M{ring.at(start).coordinates()}{arc} {middle.coordinates()}{arc} {ring.at(end).coordinates()}"
     drawing.add(svg.arrow(role, path))
-    drawing.add(svg.tag(role, middle, study.arrow(ends).first().taken.line.number))
+    drawing.add(svg.tag(role, middle, study.arrow(ends).taking_line().number))
     drawing.add(svg.box(:large, role, ring.at(angle), names[at]))
   }
 

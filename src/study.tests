@@ -14,8 +14,8 @@ fn check_arrows(study: Study, slow: Model) {
     (from, to) = (study.model_node(ends.0), study.model_node(ends.1))
     own = slow.occurrences_of(from, to)
     expect arrow.count == own.size
-    expect arrow.first().taken.line.number == own[0].line
-    expect arrow.first().held.longest(ends.0).line.number == own[0].held_line
+    expect arrow.taking_line().number == own[0].line
+    expect arrow.holding_line(ends.0).number == own[0].held_line
 
     role = slow.worst_role(circle => model.is_on(circle, from, to))
     expect study.findings.role(ends).name == role

@@ -1,8 +1,8 @@
 // The shapes that the picture is made of. Their classes are defined in style.html.
 import markup
-import printf
 import unicode
 import ./findings { Role }
+import ./wording { printable }
 
 pub data Point { x: F64, y: F64 }
 
@@ -38,8 +38,6 @@ pub fn short(length: F64) -> F64 { (length * 10.0).round() / 10.0 }
 // An SVG can't measure its text, so names and log lines are set in a font of fixed width.
 pub const code_column = 7.85
 pub const line_height = 21.0
-
-pub fn printable(text: Str) -> Text { printf.replace_control_chars(text.replace("\t", " ")) }
 
 fn columns(text: Str) -> F64 { F64(unicode.display_width(text)) }
 

@@ -1,10 +1,15 @@
 // The sentences that the report and the picture share.
-import ./arrows { Ends, Sighting }
+import printf
+import ./arrows { Arrow, Ends, Sighting }
 import ./audit { Doubt }
 import ./findings { Circle }
+import ./held { Citation }
 import ./quoting { Exhibit }
 import ./study { Study }
 import ./verdict
+
+// A log's control characters mustn't reach a terminal, or break the picture.
+pub fn printable(text: Str) -> Text { printf.replace_control_chars(text.replace("\t", " ")) }
 
 pub fn counted(count: Int, noun: Str) -> Text {
   "{count.with_commas()} {noun}{if count == 1 { "" } else { "s" }}"
@@ -102,6 +107,15 @@ pub fn caveats(study: Study) -> List<Text> {
   notes
 }
 
+// Such as "a → b".
+pub fn arrow_name(study: Study, ends: Ends) -> Text {
+  "{study.name(ends.0)} → {study.name(ends.1)}"
+}
+
+pub fn times_seen(arrow: Arrow) -> Text { "seen {counted(arrow.count, "time")}" }
+
+pub fn numbered(line: Citation) -> Text { "{line.number}: {line.text}" }
+
 // Such as "a → b → a".
 pub fn route(study: Study, circle: Circle) -> Text {
   "{circle.arrows.map(ends => study.name(ends.0)).join(" → ")} → {study.name(circle.arrows[0].0)}"
@@ -150,10 +164,13 @@ pub fn reasons(study: Study, circle: Circle) -> List<Text> {
   sentences
 }
 
+// What goes above the quoted lines of one of an arrow's occurrences.
 pub fn caption(study: Study, ends: Ends, exhibit: Exhibit) -> Text {
+  arrow = arrow_name(study, ends)
   if exhibit.without.is_empty() {
-    "seen {counted(study.arrow(ends).count, "time")}, first in task {exhibit.task}"
+    "{arrow}, {times_seen(study.arrow(ends))}, first in task {exhibit.task}"
   } else {
-    "without {exhibit.without.map(lock => study.name(lock)).join(" or ")}, in task {exhibit.task}"
+    lacking = exhibit.without.map(lock => study.name(lock)).join(" or ")
+    "{arrow}, without {lacking}, in task {exhibit.task}"
   }
 }
