@@ -7,73 +7,13 @@ import ./arrows { Ends }
 import ./findings { Role }
 import ./layout { Link, Slot }
 import ./locks { Group }
+import ./selection { max_arrows }
 import ./study { Study }
 import ./svg { Drawing, BoxSize, Point }
 import ./wording { printable }
 
 const rank_gutter = 104.0
 const loop_reach = 30.0
-pub const max_arrows = 10_000  // This many take a few seconds to lay out, and add about 4 MB.
-
-// The arrows that make up the hierarchy, those of the enlarged circles, and those that close a
-// circle that was too long to search. A class is one box, so none that's inside a class is drawn.
-// Nor is a hidden one.
-pub fn arrows_to_draw(study: Study) -> List<Ends> {
-  var chosen = Set<Ends>()
-  for outer in 0..study.trace.locks.node_count() {
-    for inner in study.ranking.directly_inside(outer) { chosen.add((outer, inner)) }
-  }
-
-  for circle in study.findings.worst { chosen.extend(circle.arrows) }
-  for ends, role in study.findings.roles {
-    if role is :long and not points_down(study, ends) { chosen.add(ends) }
-  }
-
-  chosen.into_list()
-    .filter(ends => not study.trace.locks.is_inside(ends) and not study.hidden.has_arrow(ends))
-}
-
-pub type ArrowCount = Int where 0 <= it <= max_arrows
-
-// Why some arrows didn't fit. If there were too many, others may have been too long as well.
-pub type Crowding = too_long | too_many
-
-pub data Fit { arrows: List<Ends>, crowding: Crowding? }
-
-// An arrow has slots in each rank that it passes, so thousands of tangled boxes would need
-// millions. This keeps at most `max_count` arrows, which pass at most `max_passed` ranks in all:
-// first those of the enlarged circles, and then the shortest. They stay in their order.
-pub fn arrows_that_fit(study: Study, arrows: [Ends], max_passed: Size, max_count: Size) -> Fit {
-  claim result.arrows.size <= max_count
-
-  enlarged = Set.of(study.findings.worst.flat_map(circle => copy circle.arrows))
-  by_priority = List
-    .filled_by(arrows.size, at => at)
-    .sorted_by(at => (not enlarged.has(arrows[at]), ranks_passed(study, arrows[at])))
-  var kept = List<Int>(), room = max_passed, crowding: Crowding? = none
-  for at in by_priority {
-    passed = ranks_passed(study, arrows[at])
-    if passed > room {
-      crowding = :too_long
-    } else if kept.size == max_count {
-      crowding = :too_many
-      break
-    } else {
-      room -= passed
-      kept.push(at)
-    }
-  }
-
-  Fit { arrows: kept.sorted().map(at => arrows[at]), crowding }
-}
-
-fn ranks_passed(study: Study, ends: Ends) -> Size {
-  max((study.ranking.ranks[ends.0] - study.ranking.ranks[ends.1]).abs() - 1, 0)
-}
-
-pub fn points_down(study: Study, ends: Ends) -> Bool {
-  study.ranking.ranks[ends.0] < study.ranking.ranks[ends.1]
-}
 
 fn tag_width(study: Study, ends: Ends) -> F64 {
   svg.tag_width(study.arrow(ends).taking_line().number)
@@ -97,7 +37,7 @@ fn Plan.slot_of(self, group: Group) -> Size {
 }
 
 fn Plan.add_route(edit self, study: Study, ends: Ends) {
-  is_down = points_down(study, ends)
+  is_down = study.ranking.points_down(ends)
   top = @slot_of(if is_down { ends.0 } else { ends.1 })
   bottom = @slot_of(if is_down { ends.1 } else { ends.0 })
   first_row = @slots[top].row + 1
@@ -300,7 +240,7 @@ pub fn draw(study: Study, groups: [Group], arrows: [Ends], min_width: F64) -> Dr
   bottom_ports = plan.ports(study, points, is_top: false)
   var shapes = List<(Int, Html)>()
   for at, route in plan.routes {
-    is_down = points_down(study, route.ends)
+    is_down = study.ranking.points_down(route.ends)
     path = route_path(route, points, top_ports[at], bottom_ports[at], is_down)
     shapes.push(
       (

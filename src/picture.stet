@@ -1,17 +1,16 @@
 // Puts the whole picture together, from top to bottom.
 import ./cards
-import ./arrows { Ends }
 import ./findings { Role }
-import ./hierarchy { ArrowCount, Fit }
+import ./hierarchy
 import ./locks { Group }
+import ./selection { Room, Selection }
 import ./study { Study }
 import ./svg { Drawing, BoxSize, Point }
-import ./wording { counted }
+import ./wording
 
 const margin = 28.0
 const padding = 20.0
 const usual_width = 1120.0
-const usual_max_passed = 20_000  // Arrows that pass this many ranks add about 3 MB.
 const key = "An arrow leads from a held lock to one that was then taken. Its number is the log line where that first happened."
 
 fn add_header(edit page: Drawing, study: Study) {
@@ -78,52 +77,23 @@ fn add_lone_groups(edit body: Drawing, study: Study, groups: [Group]) {
   body.height += pitch
 }
 
-fn describe_omitted(study: Study, omitted: [Ends], fit: Fit) -> Text {
-  // A chain that implies an arrow may have lost one of its own.
-  if fit.crowding is some(crowding) {
-    reason = match crowding {
-      :too_long => "no room for all of the long ones"
-      :too_many => "only room for {fit.arrows.size.with_commas()}"
-    }
-
-    return "{counted(omitted.size, "arrow")}, since there's {reason}"
-  }
-
-  closing = omitted.count(ends => not hierarchy.points_down(study, ends))
-  implied = "{counted(omitted.size - closing, "arrow")} implied by a chain above"
-  if closing == 0 { return implied }
-  "{implied}, and {closing.with_commas()} on circles that aren't enlarged"
-}
-
-fn add_omissions(edit body: Drawing, study: Study, fit: Fit) {
-  is_drawn = Set.of(fit.arrows)
-  omitted = study.shown_arrows().filter(ends => not is_drawn.has(ends))
-  if omitted.is_empty() { return }
-
-  others = omitted.filter(ends => not study.trace.locks.is_inside(ends))
-  inside = omitted.size - others.size
-  var parts = List<Text>()
-  if not others.is_empty() { parts.push(describe_omitted(study, others, fit)) }
-  if inside > 0 { parts.push("{counted(inside, "arrow")} inside a class") }
-  var sentence = "Not drawn: {parts.join("; ")}. --text lists every arrow."
-  if fit.crowding == :too_many { sentence += " Use --class to group similar locks." }
-  body.height += 10.0
-  body.add_prose("quiet", 0.0, body.width, sentence)
-}
-
 // The panel with the hierarchy in it. It's at least `min_width` wide.
-fn draw_order(study: Study, min_width: F64, max_passed: Size, max_count: ArrowCount) -> Drawing {
+fn draw_order(study: Study, min_width: F64, room: Room) -> Drawing {
   (nested, lone) = study.nested_and_lone()
-  fit = hierarchy.arrows_that_fit(study, hierarchy.arrows_to_draw(study), max_passed, max_count)
+  selection = Selection.new(study, room)
   var body = Drawing { width: min_width - 2.0 * padding, height: 48.0 }
   body.add(svg.text("heading", 0.0, 30.0, "Order of acquisition"))
   body.add_prose("quiet", 0.0, body.width, key)
   add_legend(edit body, study)
 
-  ranks = hierarchy.draw(study, nested, fit.arrows, body.width)
+  ranks = hierarchy.draw(study, nested, selection.drawn, body.width)
   body.place(ranks, 0.0, body.height)
   body.height += ranks.height
-  add_omissions(edit body, study, fit)
+  if selection.omissions() is some(sentence) {
+    body.height += 10.0
+    body.add_prose("quiet", 0.0, body.width, sentence)
+  }
+
   add_lone_groups(edit body, study, lone)
 
   var panel = Drawing {
@@ -136,17 +106,14 @@ fn draw_order(study: Study, min_width: F64, max_passed: Size, max_count: ArrowCo
   panel
 }
 
-pub fn draw(
-  study: Study,
-  max_passed: Size = usual_max_passed,
-  max_count: ArrowCount = hierarchy.max_arrows,
-) -> Text {
+// Only tests pass `room`, so that they can crowd the hierarchy with a small log.
+pub fn draw(study: Study, room: Room = Room {}) -> Text {
   circles = cards.draw(study, usual_width)
   var page = Drawing { width: max(usual_width, circles.width) }
   add_header(edit page, study)
   add_caveats(edit page, wording.caveats(study))
 
-  order = draw_order(study, page.width, max_passed, max_count)
+  order = draw_order(study, page.width, room)
   page.place(order, 0.0, page.height + 16.0)
   page.height += 16.0 + order.height
   page.place(circles, 0.0, page.height)

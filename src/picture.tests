@@ -1,5 +1,6 @@
 import ./model { Boots, Classes, Hide, Model, ModelLength, Recursive, Step, Verb }
 import ./samples { names_to_hide, nested, replay_boots, study_of }
+import ./selection { ArrowCount }
 import ./viewer { DrawnArrow, Label, Panel }
 
 test "a dangerous circle is drawn with its lines, and the one that lacks the outer lock" {
@@ -63,7 +64,7 @@ test "arrows inside a class aren't drawn, and are counted apart" {
     .contains("Not drawn: 1 arrow implied by a chain above; 1 arrow inside a class. --text")
 
   study = study_of(nested(["a b", "b i1", "x i2", "i1 i2"]), ["i"])
-  expect draw(study, max_passed: 0).contains(
+  expect draw(study, Room { max_passed: 0 }).contains(
     "Not drawn: 1 arrow, since there&#39;s no room for all of the long ones; 1 arrow inside"
   )
 }
@@ -390,20 +391,16 @@ data Crowded { whole: Panel, panels: List<Panel>, slow: Model }
 
 // Draws each sample log with less room, and returns those that don't fit in it. Their pictures are
 // still true, and the others' are unchanged.
-fn crowded_samples(
-  is_damaged: Bool,
-  max_passed: Size = usual_max_passed,
-  max_count: ArrowCount = hierarchy.max_arrows,
-) -> List<Crowded> {
+fn crowded_samples(is_damaged: Bool, room: Room) -> List<Crowded> {
   var crowded = List<Crowded>()
   for (_, steps) in sample_logs(is_damaged) {
     study = Study.new(replay_boots([steps], []), 3, 2)
     whole = viewer.panels(draw(study))[1]
     expect not whole.texts.join(" ").contains("--class")
 
-    file = draw(study, max_passed, max_count)
+    file = draw(study, room)
     passed = whole.arrows().sum(arrow => rows_passed(whole, arrow))
-    if passed <= max_passed and whole.arrows().size <= max_count {
+    if passed <= room.max_passed and whole.arrows().size <= room.max_count {
       expect file == draw(study)
       continue
     }
@@ -421,7 +418,7 @@ fn crowded_samples(
 
 test "a hierarchy with no room for its long arrows says how many are missing, and is still true" {
   max_passed = each(0, 2, 5)
-  for sample in crowded_samples(is_damaged: false, max_passed: max_passed) {
+  for sample in crowded_samples(is_damaged: false, room: Room { max_passed }) {
     Crowded { whole, panels, slow } = sample
     drawn = panels[1].arrows()
     room = max_passed - drawn.sum(arrow => rows_passed(panels[1], arrow))
@@ -436,7 +433,7 @@ test "a hierarchy with no room for its long arrows says how many are missing, an
 
 test "a hierarchy with too many arrows keeps the most needed, says so and suggests --class" {
   max_count: ArrowCount = each(0, 3, 7)
-  for sample in crowded_samples(is_damaged: true, max_count: max_count) {
+  for sample in crowded_samples(is_damaged: true, room: Room { max_count }) {
     Crowded { whole, panels, slow } = sample
     enlarged = panels[2..].flat_map(card => card.arrows().map(ends_of))
     order = Map.of(

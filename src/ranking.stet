@@ -242,6 +242,13 @@ pub fn rank(locks: Locks, arrows: Arrows, shown: [Ends]) -> Ranking {
   ranking
 }
 
+pub fn Ranking.points_down(self, ends: Ends) -> Bool { @ranks[ends.0] < @ranks[ends.1] }
+
+// How many ranks lie between an arrow's ends.
+pub fn Ranking.ranks_passed(self, ends: Ends) -> Size {
+  max((@ranks[ends.0] - @ranks[ends.1]).abs() - 1, 0)
+}
+
 // The nodes that are inside this one with no other node ranked in between. Its other honored
 // arrows follow from a chain of these.
 pub fn Ranking.directly_inside(self, outer: Node) -> List<Node> {
