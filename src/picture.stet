@@ -59,7 +59,7 @@ fn add_lone_groups(edit body: Drawing, study: Study, groups: [Group]) {
   body.height += 14.0
   body.add_prose("quiet", 0.0, body.width, "These locks have no arrows:")
 
-  roles = hierarchy.group_roles(study)
+  roles = study.group_roles()
   pitch = BoxSize.small.height + 8.0
   var x = 0.0
   for group in groups {

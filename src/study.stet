@@ -1,7 +1,7 @@
 // All that was learned from a log. The report and the picture are both made from this.
 import ./arrows { Arrow, Ends }
 import ./cycles { Length, has_circle }
-import ./findings { Findings, is_dangerous, is_short_circle }
+import ./findings { Findings, Role, is_dangerous, is_short_circle }
 import ./hidden { Hidden }
 import ./locks { Group, Node }
 import ./ranking { Ranking }
@@ -60,4 +60,15 @@ pub fn Study.nested_and_lone(self) -> (List<Group>, List<Group>) {
     .filled_by(@trace.locks.node_count(), node => Node(node))
     .filter(node => not @trace.locks.is_in_class(node) and not @hidden.has(node))
   (groups.filter(group => nested.has(group)), groups.filter(group => not nested.has(group)))
+}
+
+// The role of each group, by its number. It's that of the worst circle through it or inside it.
+pub fn Study.group_roles(self) -> List<Role> {
+  var roles = List.filled(@trace.locks.node_count(), Role.orderly)
+  for (from, _), role in @findings.roles {
+    edit worst = roles[@group(from)]
+    if Int(role) > Int(worst) { worst = role }
+  }
+
+  roles
 }
