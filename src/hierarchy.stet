@@ -7,7 +7,7 @@ import ./locks { Group }
 import ./plan { Plan, Route, loop_reach, tag_width }
 import ./selection { max_arrows }
 import ./study { Study }
-import ./svg { Drawing, BoxSize, Point }
+import ./svg { BoxSize, Drawing, Point }
 import ./wording { printable }
 
 const rank_gutter = 104.0

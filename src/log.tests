@@ -30,27 +30,3 @@ test "a damaged line is an event only if its names are there" (position: u8, byt
     expect line.contains(event.task) and line.contains("take") and line.contains(event.lock)
   }
 }
-
-test "stray bytes are dropped, even one that another interrupted" {
-  line = each(
-    "a\u{0}\u{0}b",
-    "\u{feff}a\u{feff}b",
-    "\u{1b}[1;32ma\u{1b}[mb\u{1b}[K",
-    "a\u{1b}\u{0}[3\u{feff}1\u{1b}[0mmb",
-  )
-  expect without_strays(line) == "ab"
-}
-
-test "anything that only looks like a stray byte is kept" {
-  line = each(
-    "[0m",
-    "\u{1b}0m",
-    "\u{1b}[0",
-    "\u{1b}[?25l",
-    "\u{1b}[1 m",
-    "\u{1b}[1~",
-    "\u{1b}[é",
-    "\u{fefe}",
-  )
-  expect without_strays(line) == line
-}

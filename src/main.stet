@@ -3,8 +3,8 @@ import cli
 import io
 import streams
 import system
+import ./capture { CapturedLine }
 import ./cycles { Length }
-import ./log { without_opening_mark, without_strays }
 import ./picture
 import ./report
 import ./study { Study }
@@ -95,12 +95,7 @@ fn replay(take reader: io.Reader, options: Options) -> Trace {
   var replayed = Trace.new(recursive, boot_texts, prefixes)
   var lines = streams.LineReader.new(system.no_limit)
   while lines.next(() => reader.next()) {
-    // A CR stays, since the --boot text may have been copied from the log with it.
-    ended = lines.line_with_ending().strip_suffix("\n")
-    var line = ended else lines.line_with_ending()
-    if lines.number == 1 { line = without_opening_mark(line) }
-    replayed.add_line(line)
-    if ended is none and not without_strays(line).trim().is_empty() { replayed.note_cut() }
+    replayed.add_line(CapturedLine.new(lines.line_with_ending(), is_first: lines.number == 1))
   }
 
   replayed

@@ -5,7 +5,7 @@ import ./hierarchy
 import ./locks { Group }
 import ./selection { Room, Selection }
 import ./study { Study }
-import ./svg { Drawing, BoxSize, Point }
+import ./svg { BoxSize, Drawing, Point }
 import ./wording
 
 const margin = 28.0

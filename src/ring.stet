@@ -2,7 +2,7 @@
 import math { pi, tau }
 import ./findings { Circle }
 import ./study { Study }
-import ./svg { Drawing, BoxSize, Point }
+import ./svg { BoxSize, Drawing, Point }
 
 const margin = 26.0
 

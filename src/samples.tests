@@ -1,4 +1,5 @@
 // Short ways to write logs in tests.
+import ./capture { CapturedLine }
 import ./cycles { Length }
 import ./model { Boots, Classes, Hide, Recursive }
 import ./study { Study }
@@ -14,7 +15,10 @@ pub fn replay(
   classes: [Text] = [],
 ) -> Trace {
   var result = Trace.new(bytes_of(recursive), bytes_of(boot), bytes_of(classes))
-  for line in lines.split_text("; ") { result.add_line(line) }
+  for at, line in lines.split_text("; ").list() {
+    result.add_line(CapturedLine.new("{line}\n", is_first: at == 0))
+  }
+
   result
 }
 

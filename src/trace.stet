@@ -1,6 +1,7 @@
 // Replays a log a line at a time. Only the lines that may be cited are kept.
 import ./arrows { Arrows, Ends, Sighting }
 import ./audit { Audit }
+import ./capture { CapturedLine }
 import ./held { Citation, Held, Take, Task }
 import ./history {
   Boot, Entry, Turn, holding, holds_in_mode, is_ever_doubtful, is_held_set, is_occurrence,
@@ -116,9 +117,9 @@ spec fn Trace.has_added(self, earlier: [Entry], event: Event, line: [u8]) -> Boo
     and entry.line == line
 }
 
-pub fn Trace.add_line(edit self, line: [u8]) {
-  spec is_mark = any text in old @boot_texts { line.contains(text) }
-  spec parsed = log.parse(log.without_strays(line))
+pub fn Trace.add_line(edit self, line: CapturedLine) {
+  spec is_mark = any text in old @boot_texts { line.text.contains(text) }
+  spec parsed = log.parse(capture.without_strays(line.text))
 
   // Every line is counted. A mark ends the boot, and any other line becomes an event just if it's
   // parsed as one without its stray bytes. Names keep their numbers.
@@ -126,7 +127,7 @@ pub fn Trace.add_line(edit self, line: [u8]) {
   claim if is_mark {
     @past == (old self).boots() and @events.is_empty()
   } else if parsed is :event(event) {
-    @past == old @past and @has_added(old @events, event, line)
+    @past == old @past and @has_added(old @events, event, line.text)
   } else {
     @past == old @past and @events == old @events
   }
@@ -139,13 +140,13 @@ pub fn Trace.add_line(edit self, line: [u8]) {
     == old @skipped.count + Int(parsed is :other or (is_mark and parsed is :event(_)))
 
   @line_count += 1
-  is_new_boot = @boot_texts.any(text => line.contains(text))
+  if line.is_cut() { @cut_line = @line_count }
+  is_new_boot = @boot_texts.any(text => line.text.contains(text))
   if is_new_boot { @reboot() }
-  legible = if log.is_plain(line) { line } else { log.without_strays(line)[..] }
-  match log.parse(legible) {
+  match log.parse(line.legible()) {
     // A freeze may cut an event short, and leave the next boot's banner on the same line.
-    :event(event) if not is_new_boot => @add_event(event, line)
-    :event(_) | :other => @skipped.add(@line_count, line)
+    :event(event) if not is_new_boot => @add_event(event, line.text)
+    :event(_) | :other => @skipped.add(@line_count, line.text)
     :comment => {}
   }
 }
@@ -167,9 +168,6 @@ pub fn Trace.boot_count(self) -> Int {
 
   @past_boot_count + Int(not @held_by_task.is_empty())
 }
-
-// The latest line had no line end. A freeze may have cut it inside the name of a lock.
-pub fn Trace.note_cut(edit self) { @cut_line = @line_count }
 
 fn Trace.add_event(edit self, event: Event, line: [u8]) {
   claim @has_added(old @events, event, line)

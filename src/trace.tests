@@ -41,7 +41,10 @@ test "taking a lock again is an arrow to itself, unless it's recursive" {
 
 test "names that aren't UTF-8 stay apart" {
   var trace = Trace.new([])
-  for byte in [u8(0xfe), 0xff] { trace.add_line(concat(["t take ", [byte]])) }
+  for byte in [u8(0xfe), 0xff] {
+    trace.add_line(CapturedLine.new(concat(["t take ", [byte]]), is_first: false))
+  }
+
   expect trace.locks.count() == 2
 }
 

@@ -2,7 +2,7 @@
 import shlex
 import system
 import server/scenarios { CommandResult, run_command }
-import ../log { without_strays }
+import ../capture { without_strays }
 import ./tool { check_report, with_tool }
 
 test "a hidden lock has no rank, and its arrows aren't listed" with scenarios {

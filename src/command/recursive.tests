@@ -2,7 +2,7 @@
 import shlex
 import system
 import server/scenarios { run_command }
-import ../log { without_strays }
+import ../capture { without_strays }
 import ./tool { check_report, with_tool }
 
 test "a reader that asks to write is told so, and not to use --recursive" with scenarios {
