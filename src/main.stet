@@ -4,7 +4,7 @@ import io
 import streams
 import system
 import ./capture { CapturedLine }
-import ./cycles { Length }
+import ./options { Options, Patterns }
 import ./picture
 import ./report
 import ./study { Study }
@@ -17,35 +17,6 @@ claim before io.save_or_print(target, _) {
 }
 
 claim never uses files except [files.read, io.save_or_print]
-
-type NonEmpty = Text where not it.is_empty(), "can't be empty"
-
-// A class may be given by its name, which is its prefix and a star.
-fn class_prefix(given: Str) -> Str { given.trim_suffix("*") }
-
-type ClassOption = Text where not class_prefix(it).is_empty(), "can't be empty"
-
-// Draws the order in which a kernel's tasks take their locks, and the circles in that order.
-data Options {
-  log: cli.FileOrDash?,      // lines of `TASK take|release LOCK` (default: standard input)
-  out: cli.File?,            // save to FILE (default: standard output)
-  text: Bool,                // write a text report, and not an SVG picture
-  max_length: Length = 4,    // look for circles of up to N locks
-  enlarge: Size = 100,       // show the log lines of the worst N circles
-  recursive: List<Text>,     // a lock or class that its holder may take again
-  boot: List<cli.AnyText>,   // a line that contains TEXT marks a new boot
-  class: List<ClassOption>,  // group the locks that start with PREFIX into the class PREFIX*
-  hide: List<NonEmpty>,      // leave out a lock or class and its arrows, but not its circles
-} where boot.all(given => given.text() != ""), "--boot can't be empty"
-
-Options is cli.Cli {
-  log as "LOG",
-  out as "-o --out FILE",
-  recursive as "--recursive LOCK",
-  boot as "--boot TEXT",
-  class as "--class PREFIX",
-  hide as "--hide NAME"
-}
 
 table OutIsLog | message: LogLine {
   surely       | "--out is the log"
@@ -88,11 +59,8 @@ fn open_log(log: Path?, out: Path?) -> io.Reader {
 }
 
 // Unlike `each_line`, a LineReader shows whether the last line had its end.
-fn replay(take reader: io.Reader, options: Options) -> Trace {
-  recursive = options.recursive.map(name => system.raw_name_bytes(name))
-  boot_texts = options.boot.map(given => system.raw_name_bytes(given.text()))
-  prefixes = options.class.map(given => system.raw_name_bytes(class_prefix(given)))
-  var replayed = Trace.new(recursive, boot_texts, prefixes)
+fn replay(take reader: io.Reader, patterns: Patterns) -> Trace {
+  var replayed = Trace.new(patterns.recursive, patterns.boot_texts, patterns.prefixes)
   var lines = streams.LineReader.new(system.no_limit)
   while lines.next(() => reader.next()) {
     replayed.add_line(CapturedLine.new(lines.line_with_ending(), is_first: lines.number == 1))
@@ -101,12 +69,12 @@ fn replay(take reader: io.Reader, options: Options) -> Trace {
   replayed
 }
 
-fn read_trace(options: Options) -> Trace {
+fn read_trace(options: Options, patterns: Patterns) -> Trace {
   out = options.out?.path()
   reader = open_log(options.log?.path(), out)
   is_stream = reader.size() is none
   if is_stream { check_expendable(out) }
-  replayed = replay(reader, options)
+  replayed = replay(reader, patterns)
 
   // The file may have filled up since, as in `tee log | lockpic -o log`.
   if is_stream { check_expendable(out) }
@@ -115,7 +83,8 @@ fn read_trace(options: Options) -> Trace {
 
 fn main() -> u8 {
   options = cli.read<Options>("lockpic") catch e { return cli.report(e) }
-  replayed = read_trace(options) catch e {
+  patterns = options.patterns()
+  replayed = read_trace(options, patterns) catch e {
     return match e {
       OutIsLog(clash) => cli.report(cli.invalid("lockpic", clash.message))
       io.Error(reason) => io.report(2, "lockpic: {reason}")
@@ -128,8 +97,7 @@ fn main() -> u8 {
     return io.report(2, "lockpic: the log has no lines like `TASK take LOCK`")
   }
 
-  hide = options.hide.map(name => system.raw_name_bytes(name))
-  result = Study.new(replayed, options.max_length, options.enlarge, hide)
+  result = Study.new(replayed, options.max_length, options.enlarge, patterns.hide)
   output = if options.text { report.write(result) } else { picture.draw(result) }
   io.save_or_print(options.out?.path(), add => add(output)) catch e {
     return io.report(3, "lockpic: {e}")

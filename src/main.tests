@@ -31,3 +31,12 @@ test "--max-length, --enlarge and --recursive reach the search" with scenarios {
     expect run_command(each("log --max-length 0", "log --enlarge -1")).exit_code == 2
   })
 }
+
+test "of several empty options, --class is refused first, and then --hide" with scenarios {
+  with_tool(() => {
+    expect run_command("log --boot= --hide= --class=").stderr
+      == "lockpic: --class: can't be empty (see --help)\n"
+    expect run_command("log --boot= --hide=").stderr
+      == "lockpic: --hide: can't be empty (see --help)\n"
+  })
+}
