@@ -12,6 +12,11 @@ pub fn near_misses(study: Study, circle: Circle) -> List<Lock> {
   verdict.apparent_protectors(study.trace.arrows, circle.arrows)
 }
 
+// The line of the arrow's first occurrence that wasn't under the lock.
+pub fn first_line_without(study: Study, ends: Ends, lock: Lock) -> Int? {
+  verdict.first_without(study.trace.arrows, ends, lock)?.taken.line.number
+}
+
 // What a quoted line shows: the task taking an outer lock, the arrow's first lock or its second.
 pub type Part = outer | holding | taking
 
@@ -46,10 +51,8 @@ pub fn exhibits(study: Study, circle: Circle, ends: Ends) -> List<Exhibit> {
   outer: List<Lock> = if circle.protector is some(lock) { [lock] } else { copy missed }
   var found = List<Exhibit>()
   for at, witness in study.arrow(ends).witnesses {
-    without = missed.filter(
-      lock => verdict.first_without(study.trace.arrows, ends, lock)?.taken.line.number
-        == witness.taken.line.number
-    )
+    without =
+      missed.filter(lock => first_line_without(study, ends, lock) == witness.taken.line.number)
     if at == 0 or not without.is_empty() {
       found.push(exhibit(study, witness, ends.0, outer, without))
     }

@@ -47,7 +47,14 @@ pub fn write(study: Study) -> Text {
   add_ranks(edit lines, study)
   add_circles(edit lines, study)
   add_arrows(edit lines, study)
-  lines.map(line => printable(line) + "\n").join("")
+
+  var text = ""
+  for line in take lines {
+    text.add(printable(line))
+    text.push('\n')
+  }
+
+  text
 }
 
 // Whether a file with this first line and this last one is a report.

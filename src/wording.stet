@@ -6,10 +6,12 @@ import ./findings { Circle }
 import ./held { Citation }
 import ./quoting { Exhibit }
 import ./study { Study }
-import ./verdict
 
 // A log's control characters mustn't reach a terminal, or break the picture.
-pub fn printable(text: Str) -> Text { printf.replace_control_chars(text.replace("\t", " ")) }
+pub fn printable(text: Str) -> Text {
+  spaced = if text.has('\t') { text.replace("\t", " ")[..] } else { text }
+  printf.replace_control_chars(spaced)
+}
 
 pub fn counted(count: Int, noun: Str) -> Text {
   "{count.with_commas()} {noun}{if count == 1 { "" } else { "s" }}"
@@ -143,9 +145,7 @@ pub fn reasons(study: Study, circle: Circle) -> List<Text> {
   }
 
   for lock in quoting.near_misses(study, circle) {
-    lines = circle.arrows.filter_map(
-      ends => verdict.first_without(study.trace.arrows, ends, lock)?.taken.line.number
-    )
+    lines = circle.arrows.filter_map(ends => quoting.first_line_without(study, ends, lock))
     sentences.push(
       if lines.min() is some(number) {
         "{study.name(lock)} covers some, but wasn't held exclusively at line {number}."
