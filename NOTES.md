@@ -32,7 +32,6 @@ These are the ones that neither SPEC.md nor README.md gives.
 ### Reading the log
 - Any line whose second word, after the prefixes, is a verb and that has a third is an event, even
   "please take care". Names, and what the options give, are compared byte for byte.
-- A line that starts with `#` is a comment, even `#3 take a`, and is ignored without a warning.
 - A CR at either end of a line is ignored, and a line with one in its middle is skipped. A last line
   that has no line end is read as it stands, with a warning that it may be cut short, unless it has
   only spaces and stray bytes.
@@ -108,9 +107,9 @@ These are the ones that neither SPEC.md nor README.md gives.
 - The hierarchy leaves out an arrow that a chain of others implies, or that points upward on a short
   circle, unless it's on an enlarged circle. It says how many it left out, and counts those inside a
   class apart.
-- The hierarchy's arrows pass at most 20,000 ranks in all, and get that room in the same order as
-  the 10,000 places. If either limit leaves an arrow out, it gives that as the reason, with how many
-  aren't drawn in all. If the 10,000 did, that's the reason given, and it suggests `--class`.
-- A name that's wider than 24 columns loses its middle in a box, but not in the quoted lines.
+- The hierarchy's arrows pass at most 20,000 ranks in all. Those of enlarged circles get that room
+  first, and then the shortest. If any don't fit, it gives that as the reason for all that aren't
+  drawn. If the limit of 10,000 leaves any out, it gives that instead, and suggests `--class`.
+- A name only loses its middle in a box if it's wider than 24 columns.
 - A sentence is wrapped to stay inside its card, its box of warnings or the picture, in Arial or a
   font of the same widths. A word is only cut if it needs a row to itself.

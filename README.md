@@ -1,20 +1,84 @@
 # lockpic
 
-Turns a hobby kernel's lock trace into an SVG of the order in which its locks are taken. The locks
-are ranked from outermost to innermost. A circle in that order could leave tasks waiting on each
-other forever, so each one is enlarged beside the log lines that produced it. It's red if it's
-dangerous, and green if one outer lock lets only one task into it at a time.
+lockpic helps you find out why a kernel freezes. You give it a log of tasks taking and releasing
+locks, and it draws the order in which those locks are taken, from outermost to innermost. If that
+order has a circle in it, tasks could wait on each other forever. So lockpic shows each circle
+beside the log lines that produced it, even if the kernel didn't freeze that time.
 
-    stet build                                  # writes tmp/main
+## A first run
+In examples/crossed.log, two tasks take the same two locks in opposite orders:
+
+    shell take inode
+    shell take dir_cache
+    shell release dir_cache
+    shell release inode
+    flush take dir_cache
+    flush take inode
+    flush release inode
+    flush release dir_cache
+
+Build the program, which writes tmp/main, and ask for a text report:
+
+    stet build
+    tmp/main examples/crossed.log --text
+
+The second command prints this:
+
+    1 dangerous circle, 0 protected
+    8 events, 2 tasks, 2 locks, 2 arrows
+
+    Locks, outermost first
+      1: inode
+      2: dir_cache
+
+    Circle 1, dangerous: inode → dir_cache → inode
+      No one exclusive lock is known to cover every occurrence of these arrows.
+      inode → dir_cache, seen 1 time, first in task shell
+        1: shell take inode
+        2: shell take dir_cache
+      dir_cache → inode, seen 1 time, first in task flush
+        5: flush take dir_cache
+        6: flush take inode
+
+    Arrows
+      inode → dir_cache: line 2, held since line 1, seen 1 time
+      dir_cache → inode: line 6, held since line 5, seen 1 time
+
+### How to read a circle
+The *arrow* `inode → dir_cache` says that a task asked for `dir_cache` while it held `inode`. The
+lines under it are the evidence, with their numbers in the log: `shell` did that on lines 1 and 2.
+On lines 5 and 6, `flush` did the opposite, so the two arrows make a *circle*. If `shell` ever
+reaches line 1 as `flush` reaches line 5, each will wait for the lock that the other holds. To mend
+it, make both take the locks in one order.
+
+That circle is *dangerous*. If one outer lock had been held exclusively every time that either arrow
+occurred, only one task could be in the circle at a time, and it would be called *protected*.
+
+### The picture
+Without `--text`, you get an SVG. This draws a larger log, and prints its headline, "2 dangerous
+circles, 1 protected":
+
     tmp/main examples/kernel.log -o tmp/locks.svg
-    tmp/main examples/kernel.log --text
 
-Open the SVG in a browser. The example has two dangerous circles and a protected one. The number on
-an arrow is a line of the log, and resting the pointer on an arrow in the hierarchy quotes it.
+Open tmp/locks.svg in a browser. At the top is the *hierarchy*, which has a box for each lock, with
+the outermost first. Below it, each circle is enlarged beside its log lines, in red if it's
+dangerous and in green if it's protected. The number on an arrow is a line of the log, and resting
+the pointer on an arrow in the hierarchy quotes it.
 
+## How far you can trust it
+The reasoning is proved, for any log. Once the lines have been read as events, every arrow cites
+real lines, and no order of releases confuses it about what's held. Every circle of up to four
+locks, or of as many as you ask for, is counted exactly once. One is only judged protected if a
+single exclusive lock was held in every occurrence of all its arrows.
+
+Reading the options and the lines is only tested, and so are the picture, the report and the speed.
+[What's proved, and what's tested](#whats-proved-and-whats-tested) has the full list. A log only
+shows the orders that happened while it was recorded, so a clean result doesn't clear the kernel.
+
+## Options
 | Option | Meaning |
 |-|-|
-| `LOG` | The trace. Without it, or with `-`, standard input is read. |
+| `LOG` | Read this log. Without it, or with `-`, standard input is read. |
 | `-o FILE` | Save to a file, and not to standard output. |
 | `--text` | Write a text report, which lists every arrow, in place of the picture. |
 | `--max-length N` | Look for circles of up to N locks (4). |
@@ -24,8 +88,9 @@ an arrow is a line of the log, and resting the pointer on an arrow in the hierar
 | `--class PREFIX` | Group the locks that start with PREFIX as `PREFIX*`. Repeat for each class. |
 | `--hide NAME` | Leave out a lock or class and its arrows, but not its circles. Repeat for each. |
 
-It exits with 0 whatever it finds, with 2 for a bad option, a log that's unreadable or has no events
-or an output that may be the log, and with 3 if the output can't be written.
+The program exits with 0 whatever it finds. It exits with 2 for a bad option, a log that's
+unreadable or has no events, or an output that may be the log, and with 3 if the output can't be
+written.
 
 ## The log
 An event is a line with a task, a verb and a lock. Bracketed prefixes and trailing words are only
@@ -51,18 +116,6 @@ it's quoted and searched for a `--boot` text with them. An escape code is ESC, `
 semicolons, and one ASCII letter, as in a color code. Other garbling isn't mended, and can lose a
 circle with no warning: if two lines run together as `u take b[1] v take c`, that's one take of a
 lock called `b[1]`.
-
-A log is read as a stream: 19 million lines take about 2 seconds and 13 MB, or four times as long if
-they're all in color. Circles cost more. A hundred locks that are taken in every order make 24
-million of them, which take 15 seconds, and twice the locks make sixteen times as many. For such a
-tangle, use `--max-length 3`.
-
-It's also slow if tasks hold a hundred locks at once, and a different hundred each time: 200,000
-such lines take 11 seconds. And every lock gets a box, so with tens of thousands, use `--text`.
-
-The hierarchy draws at most 10,000 arrows: those of the enlarged circles, and then the shortest. It
-says how many it left out, and `--text` lists them all. A picture of that many is very wide, so
-group the locks with `--class`.
 
 ## Several boots
 If the log goes on after a reset, give `--boot` some text that the kernel prints only as it starts.
@@ -125,9 +178,6 @@ that nobody holds around a buffer, the kernel is safe, but the circle is still s
   class may be held next time.
 - `--recursive 'inode*'` names every lock of the class.
 
-A long log is read about as fast with classes. The exception is tasks that take turns while each
-holds hundreds of locks from many classes: with 26 classes, that can take 20 times as long.
-
 ## Hiding clutter
 Many paths end in the allocator. In examples/kernel.log, 11 of the 38 arrows lead to `heap` or
 `page_alloc`, and crowd out the rest. This leaves them out of the hierarchy and the list of arrows:
@@ -151,14 +201,46 @@ The totals still count everything, and `heap → page_alloc` counts for both nam
 - The rest are ranked without the hidden arrows. One that's left with none goes under "no arrows".
 - A hidden lock is still held, so it can still protect a circle, or freeze the kernel. A circle
   through a hidden box or inside one is counted and enlarged as usual, and its other boxes and
-  arrows keep their color. So `--hide inode` still shows both of the example's dangerous circles.
+  arrows keep their color. So `--hide inode` still shows both of that log's dangerous circles.
+
+## Limits
+A log is read as a stream: 19 million lines take about 2 seconds and 13 MB, or four times as long if
+they're all in color. But some kinds of log cost much more:
+- A hundred locks that are taken in every order make 24 million circles, which take 15 seconds, and
+  twice the locks make sixteen times as many. For such a tangle, use `--max-length 3`.
+- If tasks hold a hundred locks at once, and a different hundred each time, 200,000 lines take 11
+  seconds.
+- Three kinds of log take minutes: one with a few wrong orders among a thousand held locks, one with
+  circles under a thousand locks that are released one by one, and one with a long list that grows
+  at its head, where each new lock is taken around the one before it.
+- A lock that another task releases stays held by the task that took it. Such locks pile up, and so
+  do their arrows: 4,000 of them make 8 million arrows, and need 3.5 GB.
+- Classes cost little, unless tasks take turns while each holds hundreds of locks from many classes.
+  With 26 classes, that can take 20 times as long.
+
+A large picture can be hard to read:
+- Every lock gets a box, so with tens of thousands, use `--text`.
+- The hierarchy draws at most 10,000 arrows: those of the enlarged circles, and then the shortest.
+  It says how many it left out, and `--text` lists them all. A picture of that many is very wide, so
+  group the locks with `--class`.
+- A long name loses its middle in a box, so two locks can share a label. The quoted lines tell them
+  apart.
+- Each lock that isn't trusted to protect a circle gets a warning, and there's no limit on those.
+
+You can also miss a real circle:
+- Circles inside a class can crowd one between classes out of those that are enlarged. It's still
+  counted, and a larger `--enlarge` shows it.
+- `--recursive` excuses a reader that takes its lock again even while a writer waits, though that
+  can freeze a kernel.
+- A line that starts with a task called `#3` is a comment, and is ignored without a warning.
 
 ## What's proved, and what's tested
 Here an *occurrence* of an arrow is a take that makes it, and a *short* circle has at most
 `--max-length` locks. A lock is *doubted* if the log shows that it may not keep other tasks out, as
 when two hold it at once.
 
-Proved, for any log, going by what src/history.stet says its events mean:
+### Proved
+These are proved for any log, going by what src/history.stet says its events mean:
 - A line starts a new boot exactly when it contains a `--boot` text, and the boots that have an
   event are counted. Nothing that was held in one boot makes an arrow, raises a doubt or protects a
   circle in another.
@@ -195,33 +277,52 @@ The proofs don't cover how the options are read, which of a line's bytes are ign
 into a task, a verb and a lock, or anything that's drawn or printed. Nor do they show that a run
 finishes, is quick or never panics.
 
-Checked on every run: the search leaves out the arrows that a library says are on no circle. If that
-could lose a circle, the program panics.
+One step is checked on every run. The search leaves out the arrows that a library says are on no
+circle, and the program panics if that could lose a circle.
 
-Only tested, on generated logs and against a slow model that shares no code with the program:
-- The picture, which is read back from the SVG. Each arrow, in the hierarchy and in the rings, joins
-  the right boxes the right way round, in the right color and with the right line number. The quoted
-  lines and the headline are right, and it says what was doubted, left out or not searched.
-- That `--recursive` is advised just if it would excuse the take that's quoted.
-- That the dangerous circles are enlarged first and once each, that an arrow cites its first
-  occurrence, how often it was seen, and the exact ranks.
-- The sizes, boxes and colors of classes, that `--recursive` can name one, that an arrow from one
-  quotes the lock that was held longest, and when a lock's class is said to keep it from protecting.
-- That the hierarchy and the report leave out just what's hidden, how many arrows each name hid, and
-  that the report's totals, warnings, circles and other arrows read the same as without `--hide`.
+### Only tested
+These are tested on generated logs, against a slow model that shares no code with the program:
+- The picture is read back from the SVG. Each arrow, in the hierarchy and in the enlarged circles,
+  joins the right boxes the right way round, in the right color and with the right line number. The
+  quoted lines and the headline are right, and it says what was doubted, left out or not searched.
+- `--recursive` is advised just if it would excuse the take that's quoted.
+- The dangerous circles are enlarged first, and once each. An arrow cites its first occurrence and
+  says how often it was seen, and each lock has exactly the right rank.
+- Classes have the right sizes, boxes and colors, and `--recursive` can name one. An arrow from a
+  class quotes the lock that was held longest, and a lock's class is only said to keep it from
+  protecting when nothing else does.
+- The hierarchy and the report leave out just what's hidden, and say how many arrows each name hid.
+  The report's totals, warnings, circles and other arrows read the same as without `--hide`.
 
-Only tested, on generated input, by comparing two runs: that NULs, byte-order marks and escape codes
-change nothing in a report but its quotes, that every `--boot` text counts, in any order, and that
-a class's name means that class to each option.
+Other tests compare two runs on generated input. They check that NULs, byte-order marks and escape
+codes change nothing in a report but its quotes, that every `--boot` text counts, in any order, and
+that a class's name means that class to each option.
 
-Only tested, by measuring pictures in Chromium where that's installed: that each sentence stays
+Where Chromium is installed, a script measures pictures in it. It checks that each sentence stays
 inside its card, its box or the picture, whatever letters the names have. That's in Liberation Sans,
 which has Arial's widths.
 
-Only tested, on examples: reading and parsing the lines, the options, the text report, the warnings
-about skipped and unfinished lines and a missing `--boot` text, the order among circles with the
-same verdict, the time that large logs take, that any name gives well-formed XML, and that a log
-that's piped in or redirected isn't overwritten. Nothing can stop the shell from overwriting it, as
-with `> LOG`.
+The rest is tested on examples. That covers reading and parsing the lines, the options, the text
+report, the warnings about skipped and unfinished lines and a missing `--boot` text, the order among
+circles with the same verdict, and the time that large logs take. Examples also check that any name
+gives well-formed XML, and that a log that's piped in or redirected isn't overwritten. Nothing can
+stop the shell from overwriting it, as with `> LOG`.
 
-A trace only shows the orders that happened while it was recorded. NOTES.md has the finer rules.
+## Changing the program
+NOTES.md has the rules that must always hold, and the finer ones that this page leaves out. The top
+of src/locks.stet defines the words that the code uses. A log passes through src/ in this order:
+
+| Step | Modules |
+|-|-|
+| Run the command | `main`, `options`, `overwrite` |
+| Read a line | `capture`, `log` |
+| Replay the events | `trace`, `locks`, `held`, `arrows`, `audit` |
+| Find and judge the circles | `findings`, `cycles`, `walk`, `way_back`, `verdict` |
+| Rank the locks, and gather the results | `study`, `hidden`, `ranking` |
+| Choose what both outputs say | `wording`, `quoting` |
+| Write the report | `report` |
+| Draw the picture | `picture`, `selection`, `hierarchy`, `plan`, `layout`, `curve`, `cards`, `ring`, `svg` |
+
+`history` and `class_proofs` are only for the proofs, and never run. A module's tests are beside it,
+those of the whole command are in src/command/, and the scripts in test/ run the built program.
+Check a change with `stet prove --thorough` and `stet test --thorough --scripts`.

@@ -2,9 +2,24 @@
 import server/scenarios { run_command, write_file }
 import ./tool { with_tool }
 
+const readme: [u8] = embed "../../README.md"
+const first_log: [u8] = embed "../../examples/crossed.log"
 const example: [u8] = embed "../../examples/kernel.log"
 const two_boots: [u8] = embed "../../examples/two_boots.log"
 const inodes: [u8] = embed "../../examples/inodes.log"
+
+// The text as README.md shows it, in an indented block of its own.
+fn as_block(text: Str) -> Text {
+  "\n\n{text.lines().map(line => if line.is_empty() { "\n" } else { "    {line}\n" }).join("")}\n"
+}
+
+test "README.md shows examples/crossed.log and its whole report" with scenarios {
+  with_tool(() => {
+    write_file("crossed.log", first_log)
+    expect readme.contains(as_block(first_log.utf8_lossy()))
+    expect readme.contains(as_block(run_command("crossed.log --text").stdout))
+  })
+}
 
 test "examples/kernel.log has the circles that README.md describes" with scenarios {
   with_tool(() => {
