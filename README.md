@@ -259,10 +259,10 @@ These are proved for any log, going by what src/history.stet says its events mea
 - Every short circle is counted exactly once, under its true verdict, and nothing else is. So the
   count of dangerous circles is never 0 while there's a short one. All of a dangerous one's arrows
   are marked dangerous. Each circle that's chosen for enlarging is real, and has its true verdict.
-- Classes never hide a circle (src/class_proofs.stet). One that lies inside a class is still counted, with
-  the same verdict. Any other still shows as a circle, no longer than it was, among the classes and
-  locks that it passes. A dangerous one stays dangerous if it has no two locks of one class.
-  Otherwise it may show as a protected one.
+- Classes never hide a circle (src/class_proofs.stet). One that lies inside a class is still
+  counted, with the same verdict. Any other still shows as a circle, no longer than it was, among
+  the classes and locks that it passes. A dangerous one stays dangerous if it has no two locks of
+  one class. Otherwise it may show as a protected one.
 - An outer lock or class is ranked above its inner ones, unless they're on a circle together, of any
   length. Only the arrows that aren't hidden, and aren't inside a class, are held to this.
 - `--hide` picks exactly the boxes that it names, and the arrows that touch them. Leaving those out
